@@ -1,0 +1,64 @@
+// A set of patches, such as the grass or all that one mower can reach.
+import ./row { Row, Span }
+
+// A patch, by its column and row.
+pub data Patch { x: Int, y: Int }
+
+// Some patches that are side by side in row `y`.
+pub data Run { y: Int, span: Span }
+
+pub fn Run.has(self, patch: Patch) -> Bool { patch.y == @y and @span.has(patch.x) }
+
+pub data Region { rows: List<Row> }
+
+// An empty region, with room for this many rows.
+pub fn Region.new(height: Size) -> Region {
+  claim result.rows.size == height
+  claim every patch: Patch { not result.has(patch) }
+
+  Region { rows: List.filled(height, Row()) }
+}
+
+pub fn Region.has(self, patch: Patch) -> Bool {
+  0 <= patch.y < @rows.size and @rows[patch.y].has(patch.x)
+}
+
+pub fn Region.count(self) -> Int { @rows.sum(row => row.count()) }
+
+// Adds a run, unless it's above the first row or below the last.
+pub fn Region.add(edit self, run: Run) {
+  claim @rows.size == old @rows.size
+  claim every patch: Patch {
+    @has(patch) == ((old self).has(patch) or (run.has(patch) and 0 <= patch.y < @rows.size))
+  }
+
+  if 0 <= run.y < @rows.size { @rows[run.y].add(run.span) }
+}
+
+pub fn Region.add_all(edit self, runs: [Run]) {
+  claim @rows.size == old @rows.size
+  claim every patch: Patch {
+    @has(patch)
+      == ((old self).has(patch) or (runs.any(run => run.has(patch)) and 0 <= patch.y < @rows.size))
+  }
+
+  for run in runs { @add(run) }
+}
+
+pub fn Region.without(self, other: Region) -> Region {
+  claim result.rows.size == @rows.size
+  claim every patch: Patch { result.has(patch) == (@has(patch) and not other.has(patch)) }
+
+  var rows = List<Row>()
+  for y, row in @rows {
+    rows.push(if y < other.rows.size { row.without(other.rows[y]) } else { row })
+  }
+
+  Region { rows }
+}
+
+pub fn Region.within(self, other: Region) -> Region {
+  claim every patch: Patch { result.has(patch) == (@has(patch) and other.has(patch)) }
+
+  @without(@without(other))
+}
