@@ -1,6 +1,10 @@
 // A set of patches, such as the grass or all that one mower can reach.
 import ./row { Row, Span }
 
+// The ground is divided into square patches, with sides this long.
+pub const patch_inches = 3
+pub const patches_per_foot = 12 / patch_inches
+
 // A patch, by its column and row.
 pub data Patch { x: Int, y: Int }
 

@@ -1,0 +1,90 @@
+// The ground under a mower. A mower is taken to be a disc as wide as its deck, and it covers every
+// patch that the disc overlaps at all. Where it stands is called a spot.
+//
+// Lengths here are in half inches, so that a deck's radius is the same number as its width in
+// inches.
+import ../grid/region { Patch, Run, patch_inches }
+import ../grid/row { Row, Span }
+import ../grid/sweep { paints }
+
+pub type Width = Int where 12 <= it <= 192, "A mower is from 12 to 192 inches wide."
+
+const patch_side = 2 * patch_inches
+
+pub fn patches_across(width: Width) -> Int { (width + patch_inches - 1) / patch_inches }
+
+// How far the disc's center is from the top left corner of its spot, both across and down. It's
+// placed so that a mower fits a gap of exactly its own number of patches.
+fn center(width: Width) -> Int {
+  if patches_across(width) % 2 == 0 { 0 } else { patch_side / 2 }
+}
+
+// The distance, across or down, from the disc's center to the patch that's `offset` from its spot.
+spec fn distance_to(width: Width, offset: Int) -> Int {
+  max(0, max(offset * patch_side - center(width), center(width) - (offset + 1) * patch_side))
+}
+
+spec fn is_in_disc(width: Width, across: Int, down: Int) -> Bool {
+  opaque
+
+  claim if result { -width < across < width and -width < down < width }
+  claim if across == 0 { result == (-width < down < width) }
+  claim if down == 0 { result == (-width < across < width) }
+
+  across * across + down * down < width * width
+}
+
+pub spec fn covers(width: Width, spot: Patch, patch: Patch) -> Bool {
+  is_in_disc(width, distance_to(width, patch.x - spot.x), distance_to(width, patch.y - spot.y))
+}
+
+// The deck as a brush, which paints what the mower covers.
+pub fn footprint(width: Width) -> List<Run> {
+  claim every spot: Patch {
+    every patch: Patch {
+      covers(width, spot, patch) == any stroke in result { paints(stroke, spot, patch) }
+    }
+  }
+
+  half = patches_across(width) / 2
+  var strokes = List<Run>()
+  for y in -half..=half {
+    invariant every spot: Patch {
+      every patch: Patch {
+        (patch.y - spot.y < y and covers(width, spot, patch))
+          == any stroke in strokes { paints(stroke, spot, patch) }
+      }
+    }
+
+    strokes.extend(footprint_row(width, y).spans.map(span => Run { y, span }))
+  }
+
+  strokes
+}
+
+fn footprint_row(width: Width, y: Int) -> Row {
+  claim every x: Int {
+    result.has(x) == is_in_disc(width, distance_to(width, x), distance_to(width, y))
+  }
+
+  half = patches_across(width) / 2
+  var row = Row()
+  for next in -half..=half {
+    invariant every x: Int {
+      row.has(x) == (x < next and is_in_disc(width, distance_to(width, x), distance_to(width, y)))
+    }
+
+    if overlaps(width, next, y) { row.add(Span { from: next, to: next + 1 }) }
+  }
+
+  row
+}
+
+fn overlaps(width: Width, x: Int, y: Int) -> Bool {
+  claim result == is_in_disc(width, distance_to(width, x), distance_to(width, y))
+
+  middle = center(width)
+  across = (middle.clamp(x * patch_side, (x + 1) * patch_side) - middle).abs()
+  down = (middle.clamp(y * patch_side, (y + 1) * patch_side) - middle).abs()
+  across * across + down * down < width * width
+}
