@@ -23,6 +23,17 @@ pub fn Region.new(height: Size) -> Region {
   Region { rows: List.filled(height, Row()) }
 }
 
+pub fn Region.rectangle(height: Size, across: Span, down: Span) -> Region {
+  claim result.rows.size == height
+  claim every patch: Patch {
+    result.has(patch) == (across.has(patch.x) and down.has(patch.y) and 0 <= patch.y < height)
+  }
+
+  var row = Row()
+  row.add(across)
+  Region { rows: List.filled_by(height, y => if down.has(y) { row } else { Row() }) }
+}
+
 pub fn Region.has(self, patch: Patch) -> Bool {
   0 <= patch.y < @rows.size and @rows[patch.y].has(patch.x)
 }

@@ -13,6 +13,12 @@ const patch_side = 2 * patch_inches
 
 pub fn patches_across(width: Width) -> Int { (width + patch_inches - 1) / patch_inches }
 
+// How many patches the deck sticks out to the left of its spot and to the right. It's the same
+// above and below.
+pub fn overhang(width: Width) -> (Int, Int) {
+  (patches_across(width) / 2, (patches_across(width) - 1) / 2)
+}
+
 // How far the disc's center is from the top left corner of its spot, both across and down. It's
 // placed so that a mower fits a gap of exactly its own number of patches.
 fn center(width: Width) -> Int {
@@ -87,4 +93,20 @@ fn overlaps(width: Width, x: Int, y: Int) -> Bool {
   across = (middle.clamp(x * patch_side, (x + 1) * patch_side) - middle).abs()
   down = (middle.clamp(y * patch_side, (y + 1) * patch_side) - middle).abs()
   across * across + down * down < width * width
+}
+
+pub proof fn stays_within(width: Width, spot: Patch, columns: Size, rows: Size) {
+  spec before = overhang(width).0
+  spec after = overhang(width).1
+  claim (before <= spot.x < columns - after and before <= spot.y < rows - after)
+    == every patch: Patch {
+      if covers(width, spot, patch) { 0 <= patch.x < columns and 0 <= patch.y < rows }
+    }
+
+  // A deck that's too near an edge covers the patch that's just beyond it.
+  prove covers(width, spot, spot)
+  prove if 0 <= spot.x < before { covers(width, spot, Patch { ..spot, x: -1 }) }
+  prove if 0 <= spot.y < before { covers(width, spot, Patch { ..spot, y: -1 }) }
+  prove if columns - after <= spot.x < columns { covers(width, spot, Patch { ..spot, x: columns }) }
+  prove if rows - after <= spot.y < rows { covers(width, spot, Patch { ..spot, y: rows }) }
 }
