@@ -110,3 +110,27 @@ pub proof fn stays_within(width: Width, spot: Patch, columns: Size, rows: Size) 
   prove if columns - after <= spot.x < columns { covers(width, spot, Patch { ..spot, x: columns }) }
   prove if rows - after <= spot.y < rows { covers(width, spot, Patch { ..spot, y: rows }) }
 }
+
+// Where the disc's center is, across or down, when its spot is in this column or row.
+pub spec fn center_at(width: Width, line: Int) -> Int { line * patch_side + center(width) }
+
+// Whether a position is in this column or row, or on its edge.
+pub spec fn is_within(position: Int, line: Int) -> Bool {
+  line * patch_side <= position <= (line + 1) * patch_side
+}
+
+pub proof fn covers_its_disc(width: Width, spot: Patch, patch: Patch, x: Int, y: Int) {
+  require is_within(x, patch.x) and is_within(y, patch.y)
+
+  spec across = x - center_at(width, spot.x)
+  spec down = y - center_at(width, spot.y)
+  claim if across * across + down * down < width * width { covers(width, spot, patch) }
+
+  squares_grow(distance_to(width, patch.x - spot.x), across)
+  squares_grow(distance_to(width, patch.y - spot.y), down)
+}
+
+proof fn squares_grow(near: Int, far: Int) {
+  require 0 <= near <= far or 0 <= near <= -far
+  claim near * near <= far * far
+}

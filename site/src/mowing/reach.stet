@@ -17,7 +17,7 @@ pub spec fn fits(ground: Ground, mower: Mower, spot: Patch) -> Bool {
 
 // Whether the mower can drive here from a trailer, a patch at a time, and fit all the way.
 pub spec fn can_get_to(ground: Ground, mower: Mower, spot: Patch) -> Bool {
-  walks.is_connected(room(ground, mower), ground.trailers, spot)
+  fits(ground, mower, spot) and walks.is_connected(room(ground, mower), ground.trailers, spot)
 }
 
 pub spec fn can_cut(ground: Ground, mower: Mower, patch: Patch) -> Bool {
