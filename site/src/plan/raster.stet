@@ -1,0 +1,79 @@
+// Turns a shape into the patches that it overlaps. Any overlap counts, however small, so a thin
+// fence can't fall between two patches, and a gap is never taken to be wider than it is.
+import ../grid/region { Run, patch_inches }
+import ../grid/row { Row, Span }
+import ./shape { Point, Shape }
+
+const side = F64(patch_inches)
+
+// A straight line between two places, which needn't be on whole inches.
+data Line { x1: F64, y1: F64, x2: F64, y2: F64 }
+
+// A patch is overlapped if the outline passes through it, or else if it's wholly inside.
+pub fn patches_under(shape: Shape) -> List<Run> {
+  bounds = shape.bounds()
+  first_row = (bounds.top - shape.radius).floor_div(patch_inches)
+  end_row = (bounds.bottom + shape.radius).ceil_div(patch_inches)
+  edges = shape.edges()
+  var runs = List<Run>()
+  for y in first_row..end_row {
+    top = F64(y) * side
+    var row = Row()
+    for (a, b) in edges {
+      row.add(span_over(edge_extremes(a, b, F64(shape.radius), top)))
+    }
+
+    for pair in shape.crossings(top + side / 2.0).chunks(2) { row.add(span_over(pair)) }
+    for span in row.spans { runs.push(Run { y, span }) }
+  }
+
+  runs
+}
+
+// The columns from the least of these positions to the greatest.
+fn span_over(positions: [F64]) -> Span {
+  (some(left), some(right)) = (positions.min(), positions.max()) else return Span { from: 0, to: 0 }
+  Span { from: whole((left / side).floor()), to: whole((right / side).ceil()) }
+}
+
+fn whole(number: F64) -> Int { number.to_int() else panic("a shape is of a limited size") }
+
+// An edge that's grown by a radius is two circles and the two lines that join them. This gives how
+// far each of those goes, left and right, in the row of patches that begins at `top`.
+fn edge_extremes(a: Point, b: Point, radius: F64, top: F64) -> List<F64> {
+  var found = List<F64>()
+  if F64(max(a.y, b.y)) + radius <= top or F64(min(a.y, b.y)) - radius >= top + side {
+    return found
+  }
+
+  add_circle(edit found, a, radius, top)
+  if a != b {
+    add_circle(edit found, b, radius, top)
+    add_line(edit found, beside(a, b, radius), top)
+    add_line(edit found, beside(a, b, -radius), top)
+  }
+
+  found
+}
+
+fn beside(a: Point, b: Point, distance: F64) -> Line {
+  length = a.distance_to(b)
+  (across, down) = (F64(a.y - b.y) * distance / length, F64(b.x - a.x) * distance / length)
+  Line { x1: F64(a.x) + across, y1: F64(a.y) + down, x2: F64(b.x) + across, y2: F64(b.y) + down }
+}
+
+fn add_circle(edit found: List<F64>, center: Point, radius: F64, top: F64) {
+  down = F64(center.y).clamp(top, top + side) - F64(center.y)
+  if down.abs() >= radius { return }
+  across = (radius * radius - down * down).sqrt()
+  found.extend([F64(center.x) - across, F64(center.x) + across])
+}
+
+fn add_line(edit found: List<F64>, line: Line, top: F64) {
+  Line { x1, y1, x2, y2 } = line
+  if max(y1, y2) <= top or min(y1, y2) >= top + side { return }
+  if y1 == y2 { return found.extend([x1, x2]) }
+  for end in [y1, y2] {
+    found.push(x1 + (end.clamp(top, top + side) - y1) * (x2 - x1) / (y2 - y1))
+  }
+}

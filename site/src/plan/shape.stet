@@ -1,0 +1,100 @@
+// Everything on the plan has the same kind of shape: a polygon, grown all round by a radius. One
+// corner makes a circle, and two make a strip with round ends. Lengths are in inches.
+
+pub const longest_side_feet = 1000
+
+pub type Inches = Int where 0 <= it <= longest_side_feet * 12
+
+// A place on the site, measured from its top left corner.
+pub data Point { x: Inches, y: Inches }
+
+pub data Shape { corners: List<Point>, radius: Inches = 0 } where corners.size >= 1
+
+// The smallest upright rectangle that holds a shape's corners.
+pub data Bounds { left: Int, top: Int, right: Int, bottom: Int }
+
+pub fn Point.distance_to(self, other: Point) -> F64 { F64(@x - other.x).hypot(F64(@y - other.y)) }
+
+pub fn Point.halfway_to(self, other: Point) -> Point {
+  Point { x: (@x + other.x) / 2, y: (@y + other.y) / 2 }
+}
+
+pub fn rectangle(a: Point, b: Point) -> Shape {
+  Shape { corners: [a, Point { x: b.x, y: a.y }, b, Point { x: a.x, y: b.y }] }
+}
+
+// Each corner with the one after it, and the last with the first.
+pub fn Shape.edges(self) -> List<(Point, Point)> {
+  List.filled_by(@corners.size, at => (@corners[at], @corners[(at + 1) % @corners.size]))
+}
+
+pub fn Shape.bounds(self) -> Bounds {
+  first = @corners[0]
+  var bounds = Bounds { left: first.x, top: first.y, right: first.x, bottom: first.y }
+  for corner in @corners {
+    bounds.left = min(bounds.left, corner.x)
+    bounds.top = min(bounds.top, corner.y)
+    bounds.right = max(bounds.right, corner.x)
+    bounds.bottom = max(bounds.bottom, corner.y)
+  }
+
+  bounds
+}
+
+// A shape has no area if it has no radius and its corners are all in a line.
+pub fn Shape.has_area(self) -> Bool { @radius > 0 or hull(@corners).size >= 3 }
+
+// How far outside the shape a point is, which is 0 for one that's inside.
+pub fn Shape.distance_to(self, point: Point) -> F64 {
+  if @crossings(F64(point.y)).count(x => x < F64(point.x)) % 2 == 1 { return 0.0 }
+  nearest =
+    @edges().map(((a, b)) => distance_to_edge(point, a, b)).min() else panic("a shape has a corner")
+  max(0.0, nearest - F64(@radius))
+}
+
+// Where the polygon's edges cross the level line at `y`, from left to right.
+pub fn Shape.crossings(self, y: F64) -> List<F64> {
+  var found = List<F64>()
+  for (a, b) in @edges() {
+    if (F64(a.y) <= y) != (F64(b.y) <= y) {
+      found.push(F64(a.x) + (y - F64(a.y)) * F64(b.x - a.x) / F64(b.y - a.y))
+    }
+  }
+
+  found.sorted()
+}
+
+fn distance_to_edge(point: Point, a: Point, b: Point) -> F64 {
+  if a == b { return point.distance_to(a) }
+  (edge_x, edge_y) = (F64(b.x - a.x), F64(b.y - a.y))
+  (x, y) = (F64(point.x - a.x), F64(point.y - a.y))
+  along = ((x * edge_x + y * edge_y) / (edge_x * edge_x + edge_y * edge_y)).clamp(0.0, 1.0)
+  (x - along * edge_x).hypot(y - along * edge_y)
+}
+
+// The corners that a rope would touch if it were pulled tight round these points.
+pub fn hull(points: [Point]) -> List<Point> {
+  sorted = Set.of(points).keys().sorted_by(point => (point.x, point.y))
+  if sorted.size <= 2 { return sorted }
+  half_hull(sorted) + half_hull(sorted.reversed())
+}
+
+// One side of the hull. It leaves out the last point, where the other side begins.
+fn half_hull(sorted: [Point]) -> List<Point> {
+  var side = List<Point>()
+  for point in sorted {
+    while side.size >= 2 and turn(side[side.size - 2], side[side.size - 1], point) <= 0 {
+      _ = side.pop()
+    }
+
+    side.push(point)
+  }
+
+  _ = side.pop()
+  side
+}
+
+// This is positive for a turn that's clockwise on the plan, and zero for a straight line.
+fn turn(a: Point, b: Point, c: Point) -> Int {
+  (b.x - a.x) * (c.y - a.y) - (b.y - a.y) * (c.x - a.x)
+}
