@@ -1,0 +1,19 @@
+import ./sketches { disc, open_lawn }
+
+test "a new item takes the first name and id that are free" {
+  var plan = open_lawn()
+  first = plan.add(:tree, disc(40, 20, 9))
+  plan.add(:tree, disc(50, 20, 9))
+  plan = plan.without([first])
+  plan.add(:tree, disc(60, 20, 9))
+  expect plan.items.map(item => "{item.id} {item.name}")
+    == ["1 Lawn 1", "2 Trailer 1", "4 Tree 2", "3 Tree 1"]
+}
+
+test "a plan reads back, unless it's been damaged" {
+  text = json.encode(open_lawn())
+  expect from_json(text) == open_lawn()
+  expect from_json(text.replace(`"id":2`, `"id":1`)) is none
+  expect from_json(text.replace(`"width":60`, `"width":0`)) is none
+  expect from_json("\{}") is none
+}

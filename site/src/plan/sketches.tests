@@ -1,0 +1,29 @@
+// Helpers for drawing a plan in a test. Positions are in feet.
+import ../mowing/mower { Mower }
+import ./plan { Plan }
+import ./shape { Inches, Point, Shape, rectangle }
+
+pub fn feet(x: Int, y: Int) -> Point { Point { x: x * 12, y: y * 12 } }
+
+pub fn box(left: Int, top: Int, right: Int, bottom: Int) -> Shape {
+  rectangle(feet(left, top), feet(right, bottom))
+}
+
+pub fn disc(x: Int, y: Int, radius: Inches) -> Shape { Shape { corners: [feet(x, y)], radius } }
+
+// A lawn of 60 by 40 feet with pavement all round it, a trailer, a rider and a push mower.
+pub fn open_lawn() -> Plan {
+  var plan = Plan {
+    name: "Test",
+    width: 100,
+    depth: 60,
+    mowers: [
+      Mower { id: 1, name: "Rider", width: 60, speed: 5.0, slope_limit: 15 },
+      Mower { id: 2, name: "Push", width: 24, speed: 2.5, slope_limit: 25 },
+    ],
+  }
+
+  plan.add(:lawn, box(30, 10, 90, 50))
+  plan.add(:trailer, disc(10, 30, 48))
+  plan
+}

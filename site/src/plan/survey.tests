@@ -1,0 +1,28 @@
+import ./sketches { box, disc, feet, open_lawn }
+
+fn ground_of(plan: Plan) -> Ground { survey(plan, place(plan)) }
+
+fn grass_square_feet(plan: Plan) -> Int { ground_of(plan).grass.count() / 16 }
+
+test "paving covers earlier grass, and later grass covers paving" {
+  var plan = open_lawn()
+  plan.add(:paving, box(40, 0, 50, 60))
+  expect grass_square_feet(plan) == 2400 - 400
+  plan.add(:lawn, box(42, 20, 48, 30))
+  expect grass_square_feet(plan) == 2400 - 400 + 60
+}
+
+test "a lawn that's drawn over a bed or a bank doesn't remove it" {
+  var plan = open_lawn()
+  plan.add(:bed, box(40, 20, 50, 30))
+  plan.add(:bank, box(60, 20, 70, 30))
+  plan.add(:lawn, box(30, 10, 90, 50))
+  expect grass_square_feet(plan) == 2300
+  expect ground_of(plan).is_too_steep(patch_at(feet(65, 25)), 19)
+}
+
+test "grass beyond the site's edge isn't counted" {
+  var plan = open_lawn().without([1])
+  plan.add(:lawn, disc(0, 0, 6))
+  expect ground_of(plan).grass.count() == 4
+}
