@@ -1,0 +1,68 @@
+import ../plan/shape { Point, Shape }
+import ../plan/sketches { box, disc, feet, open_lawn }
+import ../plan/survey { patch_at }
+
+test "an open lawn is all the rider's" {
+  // 5 feet at 440 feet a minute and 75% is 1,650 square feet a minute, and 28 × 2,400 ÷ 1,650 is
+  // 40.7.
+  labor = estimate(open_lawn()).labor
+  expect labor.mowing == [41, 0] and labor.total() == 41
+}
+
+test "each job's time is as worked out by hand" {
+  var plan = open_lawn()
+  plan.add(:building, box(40, 20, 50, 25))
+  plan.add(:bed, box(60, 20, 70, 30))
+  plan.add(:bank, box(40, 35, 60, 40))
+  plan.add(:bank, box(70, 38, 82, 43))
+  plan.items[5].slope = 26
+  expect estimate(plan).labor == Labor {
+    mowing: [35, 8],   // 28 × 2,090 ÷ 1,650, and 28 × 100 ÷ 330.
+    hand_cutting: 28,  // 28 × 60 ÷ 60.
+    trimming: 17,      // 28 × 30 ÷ 50.
+    edging: 14,        // 28 × 40 ÷ 80.
+    stops: 28,         // The building and the bed, at half a minute each.
+    scraps: 56,        // The two banks, at a minute each.
+    bed_care: 10,
+  }
+}
+
+test "a tree in a bed or on the pavement needs no trimming" {
+  var plan = open_lawn()
+  plan.add(:bed, box(60, 20, 70, 30))
+  before = estimate(plan).labor.by_hand()
+  plan.add(:tree, disc(65, 25, 9))
+  plan.add(:tree, disc(20, 5, 9))
+  expect estimate(plan).labor.by_hand() == before
+}
+
+test "an empty plan takes no time" {
+  expect estimate(Plan { name: "", width: 20, depth: 20 }).labor.total() == 0
+}
+
+type Offset = Int where 0 <= it <= 70
+type DeckWidth = Int where 12 <= it <= 72
+
+// Two fences cross the site, one from the top and one from the bottom, and their ends make the gap.
+// The grid can narrow a slanted gap by three diagonals of a patch, or 12.7 inches: one for each
+// fence, and one for the mower's zigzag.
+test "a gap at any angle stops a wider mower, and not one with 13 inches to spare" (
+  shift: Offset,
+  across: Offset,
+  down: Offset,
+  width: DeckWidth,
+) {
+  set_time_limit(120s)
+  var plan = Plan { name: "", width: 30, depth: 20, mowers: open_lawn().mowers[..1] }
+  plan.mowers[0].width = width
+  upper = Point { x: 130 + shift % 7, y: 80 + shift / 7 }
+  lower = Point { x: upper.x + across, y: upper.y + down }
+  plan.add(:lawn, box(0, 0, 30, 20))
+  plan.add(:trailer, disc(4, 10, 48))
+  plan.add(:fence, Shape { corners: [Point { x: upper.x - across / 2, y: 0 }, upper], radius: 1 })
+  plan.add(:fence, Shape { corners: [lower, Point { x: lower.x + across / 2, y: 240 }], radius: 1 })
+  gap = upper.distance_to(lower) - 2.0
+  gets_through = estimate(plan).shares.by_mower[0].has(patch_at(feet(26, 10)))
+  if gap < F64(width) { expect not gets_through }
+  if gap >= F64(width + 13) { expect gets_through }
+}
