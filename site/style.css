@@ -10,3 +10,26 @@
 .mower-4 { --owner: #2a8c7c }
 .mower-5 { --owner: #eea0c4 }
 .by-hand { --owner: #d9352b }
+
+:root { --owner: #a3a199; --font-size: 14px }
+
+.swatch {
+  display: inline-block;
+  flex: none;
+  width: 0.8em;
+  height: 0.8em;
+  margin-inline-end: 0.5em;
+  border-radius: 0.2em;
+  background: var(--owner);
+}
+
+.note { margin: 0; color: var(--muted-foreground); font-size: 0.8rem }
+.compact :is(th, td) { padding: 0.35rem 0.5rem; white-space: nowrap }
+.compact :is(th, td):first-child { white-space: normal }
+
+.app { display: flex; flex-direction: column; height: 100dvh }
+.app > main { display: grid; flex: 1; grid-template-columns: minmax(0, 1fr) 25rem; min-height: 0 }
+.app aside { overflow-y: auto; border-inline-start: 1px solid var(--border) }
+
+.top-bar { display: flex; align-items: center; gap: 0.25rem; padding: 0.5rem 1rem; border-bottom: 1px solid var(--border) }
+.top-bar h1 { display: flex; align-items: center; gap: 0.5rem; margin: 0; color: var(--primary-text); font-size: 1.05rem; white-space: nowrap }

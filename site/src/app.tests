@@ -1,4 +1,6 @@
 import test_tabs { css, open_tab }
+import ./plan/sketches { box, open_lawn }
+import ./visits { open_with, text_of }
 
 with test_tabs
 
@@ -6,4 +8,30 @@ test "the page opens on the sample site" {
   tab = open_tab("/")
   expect tab.count(css(".thing.tree")) == 18
   expect tab.texts(css(".caption")) == ["18°", "24°", "34°", "Offices", "Pond"]
+}
+
+// The times are worked out in labor/estimate.tests.
+test "each job is listed, and they add up to the total" {
+  var plan = open_lawn()
+  plan.add(:building, box(40, 20, 50, 25))
+  plan.add(:bed, box(60, 20, 70, 30))
+  plan.add(:bank, box(40, 35, 60, 40))
+  plan.add(:bank, box(70, 38, 82, 43))
+  plan.items[5].slope = 26
+  tab = open_with(plan)
+  expect tab.texts(css("tbody :is(td, th)")).chunks(3).map(cells => cells.join(", ")) == [
+    "Rider (60 in), 2,090 sq ft, 35 min",
+    "Push (24 in), 100 sq ft, 8 min",
+    "Cutting by hand, 60 sq ft, 28 min",
+    "Trimming round things, 30 ft, 17 min",
+    "Edging beds, 40 ft, 14 min",
+    "Stops with the trimmer, 2, 28 min",
+    "Trips to scraps, 2, 56 min",
+    "Weeding and mulching, 100 sq ft, 10 min",
+  ]
+  expect text_of(tab, "#total, #by-hand") == "3 h 16 min | 1 h 27 min"
+
+  // The push mower has the first bank, and the steeper one is left to hand trimming.
+  expect tab.attribute(css(".mower-1 .share"), "d") == "M480 420H720V480H480Z"
+  expect tab.attribute(css(".share.by-hand"), "d") == "M840 456H984V516H840Z"
 }

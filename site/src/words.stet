@@ -1,0 +1,37 @@
+// How the page writes its figures.
+import ./grid/region { patches_per_foot }
+import ./labor/labor { rounded }
+import ./labor/work { patches_per_square_foot }
+
+pub fn time(minutes: Int) -> Text {
+  if minutes < 60 { return "{minutes} min" }
+  "{(minutes / 60).with_commas()} h {(minutes % 60).zero_pad(2)} min"
+}
+
+pub fn time_change(minutes: Int) -> Text {
+  sign = if minutes > 0 { "+" } else if minutes < 0 { "−" } else { "" }
+  sign + time(minutes.abs())
+}
+
+pub fn area(patches: Int) -> Text {
+  square_feet = rounded(patches, patches_per_square_foot)
+  if square_feet == 0 and patches > 0 {
+    "under 1 sq ft"
+  } else {
+    "{square_feet.with_commas()} sq ft"
+  }
+}
+
+pub fn length(patch_sides: Int) -> Text {
+  "{rounded(patch_sides, patches_per_foot).with_commas()} ft"
+}
+
+pub fn feet(inches: F64) -> Text {
+  text = (inches / 12.0).to_fixed(1)
+  "{text.strip_suffix(".0") else text} ft"
+}
+
+expect [0, 59, 60, 60_125].map(time) == ["0 min", "59 min", "1 h 00 min", "1,002 h 05 min"]
+expect [-61, 0, 5].map(time_change) == ["−1 h 01 min", "0 min", "+5 min"]
+expect [0, 7, 8, 16_000].map(area) == ["0 sq ft", "under 1 sq ft", "1 sq ft", "1,000 sq ft"]
+expect [120.0, 42.0].map(feet) == ["10 ft", "3.5 ft"]
