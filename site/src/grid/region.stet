@@ -38,6 +38,11 @@ pub fn Region.has(self, patch: Patch) -> Bool {
   0 <= patch.y < @rows.size and @rows[patch.y].has(patch.x)
 }
 
+pub fn Region.meets(self, run: Run) -> Bool {
+  @rows.get(run.y) is some(row)
+    and row.spans.any(span => span.from < run.span.to and run.span.from < span.to)
+}
+
 pub fn Region.count(self) -> Int { @rows.sum(row => row.count()) }
 
 // Adds a run, unless it's above the first row or below the last.
