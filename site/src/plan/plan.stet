@@ -44,10 +44,20 @@ pub fn from_json(text: Str) -> Plan? {
   plan = try json.try_decode<Plan>(text)
   has_good_ids = are_distinct(plan.items.map(item => item.id))
     and are_distinct(plan.mowers.map(mower => mower.id))
-  if has_good_ids and plan.mowers.size <= most_mowers { plan } else { none }
+  if has_good_ids and plan.mowers.size <= most_mowers and plan.holds_its_items() {
+    plan
+  } else {
+    none
+  }
 }
 
 fn are_distinct(ids: [Int]) -> Bool { Set.of(ids).size == ids.size }
+
+pub fn Plan.holds_its_items(self) -> Bool {
+  @items.all(
+    item => item.shape.corners.all(corner => corner.x <= @width * 12 and corner.y <= @depth * 12)
+  )
+}
 
 pub fn Plan.item(self, id: Int) -> Item? { @items.first_where(item => item.id == id) }
 

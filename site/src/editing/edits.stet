@@ -1,0 +1,62 @@
+// Changes to a plan's items. Each gives a new plan, so that it can be tried before it's kept.
+import ../plan/item { Kind }
+import ../plan/plan { Plan }
+import ../plan/shape { Point, Shape }
+
+// What's drawn or dragged lands on multiples of this many inches, which are edges of patches.
+pub const snap_inches = 6
+
+const sign_length = 72
+
+pub fn snapped(inches: Int) -> Int {
+  (inches + snap_inches / 2).floor_div(snap_inches) * snap_inches
+}
+
+pub fn snapped_point(point: Point) -> Point { Point { x: snapped(point.x), y: snapped(point.y) } }
+
+// Moves the items together, as far as they can go with every corner still on the site.
+pub fn moved(plan: Plan, ids: [Int], right: Int, down: Int) -> Plan {
+  corners = plan.items.filter(item => ids.has(item.id)).flat_map(item => item.shape.corners)
+  if corners.is_empty() { return plan }
+  bounds = Shape { corners }.bounds()
+  x = right.clamp(-bounds.left, plan.width * 12 - bounds.right)
+  y = down.clamp(-bounds.top, plan.depth * 12 - bounds.bottom)
+  var next = plan
+  for edit item in next.items {
+    if not ids.has(item.id) { continue }
+    item.shape.corners =
+      item.shape.corners.map(corner => Point { x: corner.x + x, y: corner.y + y })
+  }
+
+  next
+}
+
+// Gives none for a shape with no area, and for an exact copy, as a double click would make.
+pub fn with_new(plan: Plan, kind: Kind, shape: Shape) -> Plan? {
+  if not shape.has_area() or plan.items.any(item => item.kind == kind and item.shape == shape) {
+    return none
+  }
+
+  var next = plan
+  next.add(kind, shape)
+  next
+}
+
+// The shape of a thing that's placed with one click.
+pub fn stamp(plan: Plan, kind: Kind, at: Point) -> Shape {
+  if kind is not :sign { return Shape { corners: [at], radius: kind.usual_radius } }
+  left = (at.x - sign_length / 2).clamp(0, plan.width * 12 - sign_length)
+  Shape {
+    corners: [Point { ..at, x: left }, Point { ..at, x: left + sign_length }],
+    radius: kind.usual_radius,
+  }
+}
+
+// Gives none if the item has gone, or would be left with no area.
+pub fn with_shape(plan: Plan, id: Int, shape: Shape) -> Plan? {
+  at = try plan.items.find_where(item => item.id == id)
+  if not shape.has_area() { return none }
+  var next = plan
+  next.items[at].shape = shape
+  next
+}

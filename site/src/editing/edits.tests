@@ -1,0 +1,23 @@
+import ../plan/sketches { box, disc, feet, open_lawn }
+
+expect [-4, -3, 2, 3, 8].map(snapped) == [-6, 0, 0, 6, 6]
+
+test "things that are moved together stop together at the site's edge" {
+  plan = moved(open_lawn(), [1, 2], -500, 500)
+  expect plan.items.map(item => item.shape) == [box(20, 20, 80, 60), disc(0, 40, 48)]
+}
+
+test "no move takes anything off the site" (right: Int, down: Int) {
+  expect moved(open_lawn(), [1], right, down).holds_its_items()
+}
+
+test "a sign by the edge keeps its length" {
+  expect stamp(open_lawn(), :sign, feet(99, 5)).corners == [feet(94, 5), feet(100, 5)]
+}
+
+test "a shape with no area is refused, and so is a second copy" {
+  expect with_new(open_lawn(), :bed, box(5, 5, 5, 20)) is none
+  expect with_new(open_lawn(), :lawn, box(30, 10, 90, 50)) is none
+  expect with_new(open_lawn(), :bank, box(30, 10, 90, 50)) is not none
+  expect with_shape(open_lawn(), 1, box(5, 5, 5, 20)) is none
+}
