@@ -1,0 +1,173 @@
+// What presses, drags and clicks mean. A gesture never changes the plan while it lasts: it has a
+// preview, and gives a new plan when it ends. So one that's interrupted leaves nothing behind.
+import ../plan/item { Item, Kind }
+import ../plan/plan { Plan }
+import ../plan/shape { Point, Shape, rectangle }
+import ./edits { snapped, snapped_point }
+import ./picking { Handle }
+
+pub type Tool = select | pan | draw(Kind)
+
+pub type Gesture =
+  | idle
+  | moving(from: Point, id: Int)
+  | reshaping(Handle)
+  | boxing(from: Point, under: Int?, adds: Bool)
+  | starting(Point)  // A drawing tool's first press, which may become a drag or a click.
+  | outlining(corners: List<Point>)
+
+pub data Editor {
+  tool: Tool = :select,
+  selection: List<Int> = [],
+  gesture: Gesture = :idle,
+  pointer: Point? = none,
+  is_dragging: Bool = false,
+}
+
+pub fn Editor.selected(self, plan: Plan) -> List<Item> {
+  plan.items.filter(item => @selection.has(item.id))
+}
+
+pub fn Editor.cancel(edit self) {
+  @gesture = :idle
+  @is_dragging = false
+}
+
+// With `adds`, the press adds to the selection or takes from it.
+pub fn Editor.press(edit self, plan: Plan, at: Point, slack: F64, adds: Bool = false) {
+  @pointer = at
+  @is_dragging = false
+  match @tool {
+    :select => @grab(plan, at, slack, adds)
+    :pan => {}
+    :draw(_) => if @gesture is not :outlining(_) { @gesture = :starting(snapped_point(at)) }
+  }
+}
+
+fn Editor.grab(edit self, plan: Plan, at: Point, slack: F64, adds: Bool) {
+  if not adds and @selected(plan) is [only] and picking.handle_at(only, at, slack) is some(handle) {
+    @gesture = :reshaping(handle)
+    return
+  }
+
+  // Lawns are under everything, so dragging on one draws a box, unless it's been clicked first.
+  under = picking.item_at(plan, at, slack)
+  if not adds and under is some(item) and (@selection.has(item.id) or not item.kind.is_surface()) {
+    if not @selection.has(item.id) { @selection = [item.id] }
+    @gesture = :moving(at, item.id)
+  } else {
+    @gesture = :boxing(at, under?.id, adds)
+  }
+}
+
+pub fn Editor.drag_to(edit self, at: Point) {
+  @pointer = at
+  @is_dragging = true
+}
+
+// Returns the new plan, if the gesture has made one.
+pub fn Editor.release(edit self, plan: Plan, slack: F64) -> Plan? {
+  previewed = @preview(plan)
+  (gesture, is_click) = (copy @gesture, not @is_dragging)
+  @cancel()
+  at = try @pointer
+  match gesture {
+    :idle => {}
+    :moving(_, id) if is_click => @selection = [id]
+    :moving(_, _) | :reshaping(_) => return previewed
+    :boxing(_, under, adds) if is_click => @click_on(under, adds)
+    :boxing(from, _, adds) => {
+      if not adds { @selection = [] }
+      inside = picking.items_inside(plan, rectangle(from, at).bounds())
+      @selection = Set.of(@selection + inside).keys()
+    }
+    :starting(from) => {
+      if is_click and @tool is :draw(kind) and kind.form is not :spot {
+        @gesture = :outlining([from])
+      } else {
+        return @keep(previewed)
+      }
+    }
+    :outlining(corners) => return @add_corner(plan, corners, at, slack)
+  }
+
+  none
+}
+
+// A plain click on the lawn only lets go of what was selected.
+fn Editor.click_on(edit self, under: Int?, adds: Bool) {
+  if not adds and not @selection.is_empty() { return @selection.clear() }
+  id = under else return
+  if @selection.has(id) { @selection.retain(other => other != id) } else { @selection.push(id) }
+}
+
+// A click on the first corner closes an outline, and so does a second click on the last.
+fn Editor.add_corner(edit self, plan: Plan, corners: [Point], at: Point, slack: F64) -> Plan? {
+  corner = snapped_point(at)
+  is_repeat = [corners[0], corners[corners.size - 1]].any(
+    end => end == corner or end.distance_to(at) <= slack
+  )
+  @gesture = :outlining(if is_repeat { corners } else { corners + [corner] })
+  is_line = @tool is :draw(kind) and kind.form is :line
+  if is_repeat or is_line { @finish_outline(plan) } else { none }
+}
+
+// Does nothing until the corners make a shape.
+pub fn Editor.finish_outline(edit self, plan: Plan) -> Plan? {
+  (:draw(kind), :outlining(corners)) = (@tool, copy @gesture) else return none
+  @keep(with_outline(plan, kind, corners))
+}
+
+// A new area is selected, so that it can be adjusted. Smaller things tend to come in numbers, so
+// their tool stays.
+fn Editor.keep(edit self, drawn: Plan?) -> Plan? {
+  item = try (try drawn).items.last()
+  @cancel()
+  if item.kind.form is :area {
+    @tool = :select
+    @selection = [item.id]
+  }
+
+  drawn
+}
+
+// The plan as it would be if the gesture ended here.
+pub fn Editor.preview(self, plan: Plan) -> Plan? {
+  at = try @pointer
+  if @tool is :draw(kind) { return @drawing_preview(plan, kind, snapped_point(at)) }
+  if not @is_dragging { return none }
+  match @gesture {
+    :moving(from, _) =>
+      edits.moved(plan, @selection, snapped(at.x - from.x), snapped(at.y - from.y))
+    :reshaping(handle) => reshaped(plan, handle, snapped_point(at))
+    else => none
+  }
+}
+
+fn Editor.drawing_preview(self, plan: Plan, kind: Kind, at: Point) -> Plan? {
+  if kind.form is :spot {
+    return edits.with_new(plan, kind, edits.stamp(plan, kind, at))
+  }
+
+  match @gesture {
+    :starting(from) if kind.form is :area => edits.with_new(plan, kind, rectangle(from, at))
+    :starting(from) => with_outline(plan, kind, [from, at])
+    :outlining(corners) => with_outline(plan, kind, corners + [at])
+    else => none
+  }
+}
+
+fn with_outline(plan: Plan, kind: Kind, corners: [Point]) -> Plan? {
+  if corners.all(corner => corner == corners[0]) { return none }
+  edits.with_new(plan, kind, Shape { corners, radius: kind.usual_radius })
+}
+
+// A corner that's dropped on the one beside it is removed.
+fn reshaped(plan: Plan, handle: Handle, to: Point) -> Plan? {
+  shape = (try plan.item(handle.id)).shape
+  var corners = copy shape.corners
+  if handle.is_new { corners.insert(handle.index, to) } else { corners[handle.index] = to }
+  kept = Shape { corners }.edges().filter(((corner, next)) => corner != next).map(edge => edge.0)
+  if kept.size < 2 { return none }
+  edits.with_shape(plan, handle.id, Shape { ..shape, corners: kept })
+}

@@ -1,0 +1,103 @@
+import json
+import ../plan/sketches { box, disc, feet, open_lawn }
+
+data Desk { plan: Plan, editor: Editor = Editor {} }
+
+// The lawn has the id 1, and the trees have 3 and 4.
+fn desk_with(tool: Tool) -> Desk {
+  var plan = open_lawn()
+  plan.add(:tree, disc(40, 20, 9))
+  plan.add(:tree, disc(50, 20, 9))
+  Desk { plan, editor: Editor { tool } }
+}
+
+fn Desk.release(edit self) {
+  if @editor.release(@plan, 6.0) is some(next) { @plan = next }
+}
+
+fn Desk.click(edit self, at: Point, adds: Bool = false) {
+  @editor.press(@plan, at, 6.0, adds: adds)
+  @release()
+}
+
+fn Desk.drag(edit self, from: Point, to: Point) {
+  @editor.press(@plan, from, 6.0)
+  @editor.drag_to(to)
+  @release()
+}
+
+fn Desk.shapes(self) -> List<Shape> { @plan.items.map(item => item.shape) }
+
+test "a drag on the lawn selects what's in the box, and those then move together" {
+  var desk = desk_with(:select)
+  desk.drag(feet(35, 15), feet(55, 25))
+  desk.drag(feet(40, 20), feet(42, 30))
+  expect desk.shapes() == [box(30, 10, 90, 50), disc(10, 30, 48), disc(42, 30, 9), disc(52, 30, 9)]
+}
+
+test "clicks select, add, take away and let go" {
+  var desk = desk_with(:select)
+  desk.click(feet(40, 20))
+  desk.click(feet(50, 20), adds: true)
+  expect desk.editor.selection == [3, 4]
+  desk.click(feet(40, 20), adds: true)
+  expect desk.editor.selection == [4]
+  desk.click(feet(70, 30))
+  expect desk.editor.selection == []
+  desk.click(feet(70, 30))
+  expect desk.editor.selection == [1]
+}
+
+test "a corner can be moved, inserted and removed" {
+  var desk = desk_with(:select)
+  desk.click(feet(70, 30))
+  desk.click(feet(60, 10))
+  desk.drag(feet(90, 50), feet(95, 55))
+  desk.drag(feet(60, 10), feet(60, 5))
+  desk.drag(feet(30, 50), feet(30, 10))
+  expect desk.shapes()[0].corners == [feet(30, 10), feet(60, 5), feet(90, 10), feet(95, 55)]
+}
+
+test "a drag draws a rectangle, which is then selected" {
+  var desk = desk_with(:draw(:bed))
+  desk.drag(feet(60, 20), feet(60, 30))
+  desk.drag(feet(60, 20), feet(70, 30))
+  expect desk.shapes()[4..] == [box(60, 20, 70, 30)]
+  expect desk.editor.tool is :select and desk.editor.selection == [5]
+}
+
+test "clicks draw an outline, which can't be closed until it has an area" {
+  var desk = desk_with(:draw(:bed))
+  (a, b, c) = (feet(60, 20), feet(70, 20), feet(70, 30))
+  for corner in [a, a, b, b, c, each(a, c)] { desk.click(corner) }
+  expect desk.shapes()[4..] == [Shape { corners: [a, b, c] }]
+}
+
+test "a fence takes two clicks, and a double click plants one tree" {
+  var desk = desk_with(:draw(:fence))
+  for corner in [feet(60, 20), feet(60, 20), feet(70, 25)] { desk.click(corner) }
+  desk.editor.tool = :draw(:tree)
+  for _ in 0..2 { desk.click(feet(80, 40)) }
+  expect desk.shapes()[4..]
+    == [Shape { corners: [feet(60, 20), feet(70, 25)], radius: 3 }, disc(80, 40, 9)]
+}
+
+type Tens = Int where 0 <= it <= 6
+type Step = pick(Tool) | press(Tens, Tens, Bool) | drag(Tens, Tens) | release | finish | cancel
+
+test "no order of gestures makes a plan that couldn't be read back" (steps: List<Step>) {
+  var desk = desk_with(:select)
+  for step in steps {
+    match step {
+      :pick(tool) => desk.editor = Editor { tool }
+      :press(x, y, adds) => desk.editor.press(desk.plan, feet(x * 10, y * 10), 6.0, adds: adds)
+      :drag(x, y) => desk.editor.drag_to(feet(x * 10, y * 10))
+      :release => desk.release()
+      :finish => if desk.editor.finish_outline(desk.plan) is some(next) { desk.plan = next }
+      :cancel => desk.editor.cancel()
+    }
+  }
+
+  expect plan.from_json(json.encode(desk.plan)) == desk.plan
+  expect desk.shapes().all(drawn => drawn.has_area())
+}
