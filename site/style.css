@@ -28,7 +28,7 @@
 .compact :is(th, td):first-child { white-space: normal }
 
 .app { display: flex; flex-direction: column; height: 100dvh }
-.app > main { display: grid; flex: 1; grid-template-columns: minmax(0, 1fr) 25rem; min-height: 0 }
+.app > main { display: grid; flex: 1; grid-template-columns: auto minmax(0, 1fr) 25rem; min-height: 0 }
 .app aside { overflow-y: auto; border-inline-start: 1px solid var(--border) }
 
 .top-bar { display: flex; align-items: center; gap: 0.25rem; padding: 0.5rem 1rem; border-bottom: 1px solid var(--border) }

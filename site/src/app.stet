@@ -1,7 +1,9 @@
 import icons { Icon }
 import ./map/map { SiteMap }
+import ./map/tools { ToolRail }
 import ./panels/season { Jobs, SeasonTotal }
 import ./state/document
+import ./state/session
 
 view Page() {
   <div class="app">
@@ -9,10 +11,11 @@ view Page() {
       <h1><Icon name={icons.tractor}/>"Mower Reach Planner"</h1>
     </header>
     <main>
+      <ToolRail/>
       <SiteMap/>
       <aside>
-        <SeasonTotal labor={document.estimate.labor}/>
-        <Jobs estimate={document.estimate} mowers={document.plan.mowers}/>
+        <SeasonTotal labor={session.shown.labor}/>
+        <Jobs estimate={session.shown} mowers={document.plan.mowers}/>
       </aside>
     </main>
   </div>

@@ -164,7 +164,11 @@ fn with_outline(plan: Plan, kind: Kind, corners: [Point]) -> Plan? {
 
 // A corner that's dropped on the one beside it is removed.
 fn reshaped(plan: Plan, handle: Handle, to: Point) -> Plan? {
-  shape = (try plan.item(handle.id)).shape
+  item = try plan.item(handle.id)
+
+  // Another tab may have changed the item since its handle was picked up.
+  if not picking.handles_of(item).has(handle) { return none }
+  shape = item.shape
   var corners = copy shape.corners
   if handle.is_new { corners.insert(handle.index, to) } else { corners[handle.index] = to }
   kept = Shape { corners }.edges().filter(((corner, next)) => corner != next).map(edge => edge.0)

@@ -1,3 +1,18 @@
 .map { display: flex; flex-direction: column; min-width: 0; min-height: 0; background: var(--muted) }
 .frame { position: relative; flex: 1 }
 #map { position: absolute; width: 100%; height: 100%; outline: none; touch-action: none; user-select: none }
+#map.drawing { cursor: crosshair }
+#map.panning { cursor: grab }
+
+/* The map works out for itself what's under the pointer, and its shapes come and go during a drag. */
+#map :global(*) { pointer-events: none }
+
+/* Its height is fixed, or the map would shift under the pointer as the words change. */
+.guidance { display: flex; align-items: center; justify-content: center; gap: 0.5rem; height: 3rem; padding: 0.4rem 0.5rem 0; line-height: 1.2; text-align: center }
+
+/* The buttons stay at the end, so that they hold still as the pointer leaves the map for them. */
+.guidance p { margin: 0 auto }
+
+#price { padding: 0.4rem 0.9rem; border-radius: 1.2rem; background: #4a4f49; color: #fff }
+#price.costs { background: #a8291f }
+#price.saves { background: #226b30 }

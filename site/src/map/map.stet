@@ -1,62 +1,91 @@
-// The map: the drawing, and all that the pointer does on it.
-import extra/gestures { Pointers }
+// The map, with the words and buttons that are round it.
 import extra/zoomable/buttons
-import ../plan/shape { Point }
+import ../labor/labor { Change }
 import ../state/document
-import ./camera { Camera, Frame, most_zoom }
+import ../state/session
+import ../words
+import ./camera { Camera, most_zoom }
 import ./drawing { Drawing }
+import ./overlay { Overlay }
+import ./pointing
 import ./readout { Readout }
-
-var camera = Camera {}
-var pointers = Pointers.new()
-var pointer: Point? = none
-
-fn frame_of(event: PointerEvent) -> Frame { Frame { width: event.width, height: event.height } }
-
-fn point_of(event: PointerEvent) -> Point {
-  (x, y) = @camera.place_at(document.plan, frame_of(event), event.x, event.y)
-  Point {
-    x: x.round().to_int_clamped(0, document.plan.width * 12),
-    y: y.round().to_int_clamped(0, document.plan.depth * 12),
-  }
-}
-
-fn move(event: PointerEvent) {
-  if @pointers.move(event) is some(motion) {
-    @camera.follow(document.plan, frame_of(event), motion)
-  }
-
-  @pointer = point_of(event)
-}
+import ./tools
 
 pub view SiteMap() {
   <section class="map" aria-label="Map">
+    <Guidance/>
     <div class="frame">
-      <svg
-        id="map"
-        role="img"
-        aria-label="Site plan"
-        viewBox={@camera.view_box(document.plan)}
-        font-size={@camera.letter_size(document.plan)}
-        on.pointerdown={@pointers.press(event)}
-        on.pointermove={move(event)}
-        on.pointerup={@pointers.lift(event)}
-        on.pointercancel={@pointers.cancel(event)}
-        on.pointerleave={@pointer = none}
-        on.wheel.prevent={@camera.follow(
-          document.plan,
-          frame_of(event),
-          gestures.wheel(event, always_zooms: true),
-        )}
-      >
-        <Drawing plan={document.plan} estimate={document.estimate}/>
-      </svg>
+      <Picture/>
       <buttons.Buttons
-        can_zoom_in={@camera.zoom < most_zoom}
-        can_zoom_out={@camera != Camera {}}
-        on.zoom={@camera = @camera.zoomed(value)}
+        can_zoom_in={pointing.camera.zoom < most_zoom}
+        can_zoom_out={pointing.camera != Camera {}}
+        on.zoom={pointing.zoom_by(value)}
       />
     </div>
-    <Readout estimate={document.estimate} mowers={document.plan.mowers} pointer={@pointer}/>
+    <Readout
+      estimate={session.shown}
+      mowers={document.plan.mowers}
+      pointer={session.editor.pointer}
+    />
   </section>
+}
+
+view Picture() {
+  live letter = pointing.camera.letter_size(document.plan)
+
+  <svg
+    id="map"
+    role="img"
+    aria-label="Site plan"
+    tabindex="-1"
+    class.drawing={session.editor.tool is :draw(_)}
+    class.panning={session.editor.tool is :pan}
+    viewBox={pointing.camera.view_box(document.plan)}
+    font-size={@letter}
+    on.pointerdown={pointing.press(event)}
+    on.pointermove={pointing.move(event)}
+    on.pointerup={pointing.lift(event)}
+    on.pointercancel={pointing.cancel(event)}
+    on.pointerleave={session.hover(none)}
+    on.wheel.prevent={pointing.turn_wheel(event)}
+    on.contextmenu={event.prevent_default()}
+  >
+    <Drawing plan={session.shown_plan} estimate={session.shown}/>
+    <Overlay
+      plan={session.shown_plan}
+      editor={session.editor}
+      is_previewing={session.preview is not none}
+      letter={@letter}
+    />
+  </svg>
+}
+
+// It says what the change in hand would cost, or else how to use the tool.
+view Guidance() {
+  <div class="guidance">
+    if session.preview is none {
+      <p id="hint" class="muted">{tools.hint(session.editor)}</p>
+    } else {
+      <Price change={session.shown.labor.change_from(document.estimate.labor)}/>
+    }
+    if session.editor.gesture is :outlining(corners) {
+      <button class="small" disabled={corners.size < 3} on.click={session.finish_outline()}>
+        "Finish"
+      </button>
+      <button class="small ghost" on.click={session.cancel()}>"Cancel"</button>
+    }
+  </div>
+}
+
+view Price(change: Change) {
+  live subject = if session.editor.tool is :draw(kind) {
+    "A {kind.name} here"
+  } else {
+    "This change"
+  }
+
+  <p id="price" class.costs={change.total > 0} class.saves={change.total < 0}>
+    "{@subject}: " <b>{words.time_change(change.by_hand)}</b> " of hand trimming a season, "
+    <b>{words.time_change(change.total)}</b> " in all"
+  </p>
 }

@@ -1,0 +1,61 @@
+// Sorts the map's pointer events into those that move the camera and those that edit the plan.
+import extra/gestures { Pointers }
+import ../plan/shape { Point }
+import ../state/document
+import ../state/session
+import ./camera as cameras { Camera, Frame }
+
+pub var camera = Camera {}
+var pointers = Pointers.new()
+var is_panning = false
+
+pub fn zoom_by(factor: F64) { @camera = @camera.zoomed(factor) }
+
+pub fn turn_wheel(event: PointerEvent) {
+  @camera.follow(document.plan, frame_of(event), gestures.wheel(event, always_zooms: true))
+}
+
+// A second finger, or any button but the main one, moves the map with every tool.
+pub fn press(event: PointerEvent) {
+  @pointers.press(event)
+  @is_panning = session.editor.tool is :pan or event.button != 0 or @pointers.count() > 1
+  if @is_panning { return session.interrupt() }
+  session.press(point_of(event), slack_of(event), event.shift)
+}
+
+pub fn move(event: PointerEvent) {
+  if @pointers.count() == 0 { return session.hover(point_of(event)) }
+  motion = @pointers.move(event) else return
+  if @is_panning {
+    @camera.follow(document.plan, frame_of(event), motion)
+  } else {
+    session.drag_to(point_of(event))
+  }
+}
+
+pub fn lift(event: PointerEvent) {
+  was_pressed_here = @pointers.count() > 0
+  @pointers.lift(event)
+  if was_pressed_here and not @is_panning { session.release(slack_of(event)) }
+}
+
+pub fn cancel(event: PointerEvent) {
+  @pointers.cancel(event)
+  session.interrupt()
+}
+
+fn frame_of(event: PointerEvent) -> Frame { Frame { width: event.width, height: event.height } }
+
+// The point of the site that's nearest to the pointer.
+fn point_of(event: PointerEvent) -> Point {
+  (x, y) = @camera.place_at(document.plan, frame_of(event), event.x, event.y)
+  Point {
+    x: x.round().to_int_clamped(0, document.plan.width * 12),
+    y: y.round().to_int_clamped(0, document.plan.depth * 12),
+  }
+}
+
+fn slack_of(event: PointerEvent) -> F64 {
+  pixels = if event.touch { 16.0 } else { 9.0 }
+  pixels * @camera.inches_per_pixel(document.plan, frame_of(event))
+}

@@ -1,0 +1,48 @@
+// What the person is in the middle of: the tool, the selection, and a change that isn't yet made.
+import ../editing/editor as editors { Editor, Tool }
+import ../labor/estimate { estimate }
+import ../plan/plan { Plan }
+import ../plan/shape { Point }
+import ./document
+
+pub var editor = Editor {}
+
+pub live selected = @editor.selected(document.plan)
+pub live preview: Plan? = @editor.preview(document.plan)
+
+// The map and the labor follow the preview, while there is one.
+pub live shown_plan: Plan = @preview else document.plan
+pub live shown = if @preview is some(tried) { estimate(tried) } else { document.estimate }
+
+pub fn choose_tool(tool: Tool) {
+  @editor.cancel()
+  @editor.tool = tool
+  if tool is :draw(_) { @editor.selection = [] }
+}
+
+pub fn select(ids: [Int]) {
+  @editor = Editor { selection: ids, pointer: @editor.pointer }
+}
+
+pub fn hover(at: Point?) { @editor.pointer = at }
+
+pub fn press(at: Point, slack: F64, adds: Bool) {
+  @editor.press(document.plan, at, slack, adds: adds)
+}
+
+pub fn drag_to(at: Point) { @editor.drag_to(at) }
+
+pub fn release(slack: F64) {
+  if @editor.release(document.plan, slack) is some(next) { document.commit(next) }
+}
+
+pub fn finish_outline() {
+  if @editor.finish_outline(document.plan) is some(next) { document.commit(next) }
+}
+
+pub fn cancel() { @editor.cancel() }
+
+// The corners of an outline are kept, so that the map can be moved halfway through one.
+pub fn interrupt() {
+  if @editor.gesture is not :outlining(_) { @editor.cancel() }
+}
