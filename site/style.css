@@ -33,3 +33,11 @@
 
 .top-bar { display: flex; align-items: center; gap: 0.25rem; padding: 0.5rem 1rem; border-bottom: 1px solid var(--border) }
 .top-bar h1 { display: flex; align-items: center; gap: 0.5rem; margin: 0; color: var(--primary-text); font-size: 1.05rem; white-space: nowrap }
+
+.inspector { --gap: 0.6rem; margin: 0.5rem 1rem; padding: 0.75rem; border-color: #1552d6 }
+.inspector :is(h2, p) { margin: 0 }
+.inspector h2 { font-size: 1.05rem }
+
+.fields { display: grid; grid-template-columns: repeat(auto-fit, minmax(5.5rem, 1fr)); gap: 0.5rem }
+.fields label { gap: 0.15rem; margin: 0; font-size: 0.8rem }
+.fields input { width: 100%; min-width: 0 }

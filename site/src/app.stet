@@ -1,6 +1,7 @@
 import icons { Icon }
 import ./map/map { SiteMap }
 import ./map/tools { ToolRail }
+import ./panels/inspector { Inspector }
 import ./panels/season { Jobs, SeasonTotal }
 import ./state/document
 import ./state/session
@@ -15,6 +16,7 @@ view Page() {
       <SiteMap/>
       <aside>
         <SeasonTotal labor={session.shown.labor}/>
+        if not session.selected.is_empty() { <Inspector items={session.selected}/> }
         <Jobs estimate={session.shown} mowers={document.plan.mowers}/>
       </aside>
     </main>

@@ -1,5 +1,7 @@
 // What the person is in the middle of: the tool, the selection, and a change that isn't yet made.
 import ../editing/editor as editors { Editor, Tool }
+import ../editing/edits
+import ../editing/joining
 import ../labor/estimate { estimate }
 import ../plan/plan { Plan }
 import ../plan/shape { Point }
@@ -45,4 +47,20 @@ pub fn cancel() { @editor.cancel() }
 // The corners of an outline are kept, so that the map can be moved halfway through one.
 pub fn interrupt() {
   if @editor.gesture is not :outlining(_) { @editor.cancel() }
+}
+
+pub fn join(ids: [Int]) {
+  next = joining.joined(document.plan, ids) else return
+  document.commit(next)
+  select([next.items[next.items.size - 1].id])
+}
+
+pub fn delete_selected() {
+  document.commit(document.plan.without(@editor.selection))
+  select([])
+}
+
+pub fn nudge(right: Int, down: Int) {
+  @editor.cancel()
+  document.commit(edits.moved(document.plan, @editor.selection, right, down))
 }

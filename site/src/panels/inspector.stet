@@ -1,0 +1,119 @@
+// What's selected: what it costs, and what can be done with it.
+import icons { Icon }
+import ../editing/edits
+import ../editing/joining
+import ../labor/estimate { estimate }
+import ../mowing/ground { Degrees }
+import ../plan/item { Item }
+import ../state/document
+import ../state/session
+import ../words
+
+type Thickness = Int where 1 <= it <= 600, "Enter from 1 to 600 inches."
+type Margin = Int where 0 <= it <= 600, "Enter from 0 to 600 inches."
+
+pub view Inspector(items: List<Item>) {
+  live ids = items.map(item => item.id)
+
+  <section class="inspector card stack" aria-label="Selection">
+    <div class="row">
+      <h2>
+        if items is [only] { "{only.name}" } else { "{items.size} things" }
+      </h2>
+      <button class="ghost small end" on.click={session.delete_selected()}>
+        <Icon name={icons.trash}/>"Delete"
+      </button>
+    </div>
+    if items.all(item => item.kind is not :trailer) { <Cost ids={@ids}/> }
+    if items is [only] { <Fields item={only} key={only.id}/> }
+    <JoinOffer ids={@ids}/>
+  </section>
+}
+
+view Cost(ids: List<Int>) {
+  live change = document.estimate.labor.change_from(estimate(document.plan.without(ids)).labor)
+
+  <p id="cost">
+    "With {if ids.size == 1 { "it" } else { "them" }} here, a season has "
+    <b>{words.time_change(@change.by_hand)}</b> " of hand trimming, and "
+    <b>{words.time_change(@change.total)}</b> " in all."
+  </p>
+}
+
+view JoinOffer(ids: List<Int>) {
+  live change = joining.joined(document.plan, ids)
+    .map(next => estimate(next).labor.change_from(document.estimate.labor))
+
+  if @change is some(change) {
+    <div class="row">
+      <button class.primary={change.total < 0} on.click={session.join(ids)}>
+        if ids.size == 1 { "Mulch round it" } else { "Join into one bed" }
+      </button>
+      <span id="saving">
+        "{if change.total <= 0 { "Saves" } else { "Adds" }} {words.time(change.total.abs())} a season"
+      </span>
+    </div>
+  }
+}
+
+view Fields(item: Item) {
+  <div class="fields">
+    <label>
+      "Name" <input maxlength="40" value={item.name} on.change={rename(item.id, value)}/>
+    </label>
+    if item.kind is :bank {
+      <label>
+        "Slope (°)"
+        <input inputmode="numeric" value={item.slope} on.change={set_slope(item.id, value)}/>
+      </label>
+    }
+    if item.kind.form is :area {
+      margin = Margin.of(item.shape.radius)
+      <label>
+        "Margin (in)"
+        <input
+          inputmode="numeric"
+          value={margin}
+          on.change={set_radius(item.id, value else return)}
+        />
+      </label>
+    } else if item.kind is not :trailer {
+      thickness = Thickness.of(2 * item.shape.radius)
+      <label>
+        "Thickness (in)"
+        <input
+          inputmode="numeric"
+          value={thickness}
+          on.change={set_radius(item.id, (value else return).ceil_div(2))}
+        />
+      </label>
+    }
+  </div>
+  if item.kind.is_surface()
+      and document.plan.items.last_where(other => other.kind.is_surface())?.id != item.id {
+    <div class="row">
+      <button class="small" on.click={bring_to_front(item.id)}>"Bring to front"</button>
+    </div>
+  }
+}
+
+fn change_item(id: Int, make_change: fn(edit Item)) {
+  at = document.plan.items.find_where(item => item.id == id) else return
+  document.change(plan => make_change(edit plan.items[at]))
+}
+
+fn rename(id: Int, name: Str) {
+  if not name.is_blank() { change_item(id, item => item.name = name.trim()) }
+}
+
+fn set_slope(id: Int, slope: Degrees) { change_item(id, item => item.slope = slope) }
+
+fn set_radius(id: Int, radius: Int) {
+  var shape = (document.plan.item(id) else return).shape
+  shape.radius = radius
+  if edits.with_shape(document.plan, id, shape) is some(next) { document.commit(next) }
+}
+
+fn bring_to_front(id: Int) {
+  document.change(plan => plan.items.sort_by(item => item.id == id))
+}

@@ -1,0 +1,47 @@
+import test_tabs
+import ../plan/sketches { box, disc, open_lawn }
+import ../visits { begin_drag, click_at, open_with, saved_plan, text_of }
+
+with test_tabs
+
+test "joining trees saves what its button said" {
+  var plan = open_lawn()
+  for x in [50, 54, 58] { plan.add(:tree, disc(x, 30, 9)) }
+  tab = open_with(plan)
+  begin_drag(tab, (45.0, 25.0), (65.0, 35.0))
+  tab.pointer_up()
+
+  // The trees take 42 minutes of stops, and 10 to trim 18 feet. The bed is 13.5 by 5.5 feet, so it
+  // takes 14 of stops, 13 to edge 38 feet and 6 to weed round the trunks, and there's a minute less
+  // of mowing.
+  expect text_of(tab, "#total, #cost b, #saving")
+    == "1 h 33 min | +52 min | +52 min | Saves 20 min a season"
+  tab.click("Join into one bed")
+  expect text_of(tab, "#total, .inspector h2") == "1 h 13 min | Bed 1"
+  tab.click("Delete")
+  expect saved_plan(tab) == plan
+}
+
+test "a bank goes to the rider once it's gentle enough, and a bad slope is refused" {
+  var plan = open_lawn()
+  plan.add(:bank, box(40, 35, 60, 40))
+  tab = open_with(plan)
+  click_at(tab, 50.0, 37.0)
+  tab.type("Slope (°)", "95")
+  tab.press("enter")
+  expect text_of(tab, "#total") == "1 h 15 min"
+  tab.type("Slope (°)", "15")
+  tab.press("enter")
+  expect text_of(tab, ".caption, #total") == "15° | 41 min"
+}
+
+test "a half-finished entry goes to the thing that it was typed for" {
+  var plan = open_lawn()
+  for x in [40, 60] { plan.add(:tree, disc(x, 30, 9)) }
+  tab = open_with(plan)
+  click_at(tab, 40.0, 30.0)
+  tab.type("Thickness (in)", "29")
+  click_at(tab, 60.0, 30.0)
+  expect tab.value("Thickness (in)") == "18"
+  expect saved_plan(tab).items[2..].map(item => item.shape.radius) == [15, 9]
+}
