@@ -24,7 +24,7 @@
 }
 
 .note { margin: 0; color: var(--muted-foreground); font-size: 0.8rem }
-.compact :is(th, td) { padding: 0.35rem 0.5rem; white-space: nowrap }
+.compact :is(th, td) { height: 2.1rem; padding: 0.35rem 0.5rem; white-space: nowrap }
 .compact :is(th, td):first-child { white-space: normal }
 
 .app { display: flex; flex-direction: column; height: 100dvh }
@@ -41,3 +41,20 @@
 .fields { display: grid; grid-template-columns: repeat(auto-fit, minmax(5.5rem, 1fr)); gap: 0.5rem }
 .fields label { gap: 0.15rem; margin: 0; font-size: 0.8rem }
 .fields input { width: 100%; min-width: 0 }
+input:user-invalid { border-color: var(--destructive) }
+
+.sidebar > :is([role="tablist"], .alert) { margin: 0.5rem 1rem }
+.sidebar > [role="tabpanel"] { --gap: 0.75rem; margin: 0; padding: 0.25rem 1rem 1rem }
+
+.machine { --gap: 0.4rem; padding-inline-start: 0.75rem; border-inline-start: 5px solid var(--owner) }
+.machine .row input { flex: 1; width: 0; font-weight: 600 }
+
+.rates { display: grid; gap: 0.4rem }
+.rates label { grid-template-columns: 1fr 4.5rem; align-items: center; margin: 0; font-weight: 400 }
+.rates input { width: 100%; min-width: 0 }
+
+@media (max-width: 860px) {
+  .app { height: auto }
+  .app > main { grid-template: auto min(70dvh, 100vw + 2rem) auto / minmax(0, 1fr) }
+  .app aside { border-top: 1px solid var(--border); border-inline-start: 0 }
+}

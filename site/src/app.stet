@@ -1,10 +1,8 @@
 import icons { Icon }
+import widgets/toasts
 import ./map/map { SiteMap }
 import ./map/tools { ToolRail }
-import ./panels/inspector { Inspector }
-import ./panels/season { Jobs, SeasonTotal }
-import ./state/document
-import ./state/session
+import ./panels/sidebar { Sidebar }
 
 view Page() {
   <div class="app">
@@ -14,11 +12,8 @@ view Page() {
     <main>
       <ToolRail/>
       <SiteMap/>
-      <aside>
-        <SeasonTotal labor={session.shown.labor}/>
-        if not session.selected.is_empty() { <Inspector items={session.selected}/> }
-        <Jobs estimate={session.shown} mowers={document.plan.mowers}/>
-      </aside>
+      <Sidebar/>
     </main>
+    <toasts.ToastList/>
   </div>
 }

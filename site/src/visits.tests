@@ -31,3 +31,8 @@ pub fn begin_drag(tab: BrowserTab, from: (F64, F64), to: (F64, F64)) {
 pub fn saved_plan(tab: BrowserTab) -> Plan {
   plan.from_json(tab.stored(:local, "plan") else "") else panic("no plan is saved")
 }
+
+pub fn enter(tab: BrowserTab, field: Str, text: Str) {
+  tab.type(field, text)
+  tab.press("enter")
+}

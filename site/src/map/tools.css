@@ -15,3 +15,7 @@ button {
 button :global(svg) { width: 1.2rem; height: 1.2rem }
 button:hover { background: var(--muted) }
 button[aria-pressed="true"] { background: var(--primary); color: var(--primary-foreground) }
+
+@media (max-width: 860px) {
+  .tools { flex-direction: row; border-inline-end: 0 }
+}

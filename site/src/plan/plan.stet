@@ -70,6 +70,12 @@ pub fn Plan.add(edit self, kind: Kind, shape: Shape) -> ignorable Int {
   id
 }
 
+pub fn Plan.add_mower(edit self) {
+  if @mowers.size >= most_mowers { return }
+  id = first_free(number => @mowers.any(mower => mower.id == number))
+  @mowers.push(Mower { id, name: "Mower {id}", width: 48, speed: 4.5, slope_limit: 20 })
+}
+
 pub fn Plan.without(self, ids: [Int]) -> Plan {
   Plan { ..self, items: @items.filter(item => not ids.has(item.id)) }
 }

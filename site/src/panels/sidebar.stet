@@ -1,0 +1,40 @@
+// All that's beside the map.
+import widgets/tabs
+import ../state/document
+import ../state/session
+import ./inspector { Inspector }
+import ./mowers { Mowers, Stranded }
+import ./season { Jobs, SeasonTotal }
+import ./settings { Settings }
+
+table Topic | label: Str {
+  labor     | "Labor"
+  mowers    | "Mowers"
+  settings  | "Settings"
+}
+
+var topic = Topic.labor
+
+pub view Sidebar() {
+  <aside class="sidebar">
+    <SeasonTotal labor={session.shown.labor}/>
+    <Stranded/>
+    if not session.selected.is_empty() { <Inspector items={session.selected}/> }
+    <tabs.Tabs
+      id="topics"
+      aria-label="Details"
+      items={Topic.all}
+      selected={@topic}
+      on.select={@topic = value}
+    >
+      view label(tab) { {tab.label} }
+    </tabs.Tabs>
+    <tabs.Panel id="topics" class="stack">
+      match @topic {
+        :labor => <Jobs estimate={session.shown} mowers={document.plan.mowers}/>
+        :mowers => <Mowers/>
+        :settings => <Settings/>
+      }
+    </tabs.Panel>
+  </aside>
+}

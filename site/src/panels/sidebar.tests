@@ -1,0 +1,58 @@
+import test_tabs { css }
+import ../plan/plan { Rates }
+import ../plan/sketches { box, disc, open_lawn }
+import ../visits { enter, open_with, saved_plan, text_of }
+
+with test_tabs
+
+test "the labor follows the mowers" {
+  var plan = open_lawn()
+  plan.add(:bank, box(40, 35, 60, 40))
+  tab = open_with(plan)
+  tab.click("Mowers")
+  for (field, entry, total) in [
+    ("slope", "20", "41 min"), ("speed", "2.5", "1 h 21 min"), ("width", "30", "2 h 43 min"),
+    ("width", "0", "2 h 43 min"),
+  ] {
+    enter(tab, css(".mower-0 [name={field}]"), entry)
+    expect text_of(tab, "#total") == total
+  }
+
+  tab.click("Remove Rider")
+  tab.click("Remove Push")
+  expect text_of(tab, "#by-hand") == "18 h 40 min"
+  for _ in 0..6 { tab.click("Add a mower") }
+  expect tab.is_disabled("Add a mower") and text_of(tab, "#total") == "57 min"
+}
+
+test "the page says when a mower can't start" {
+  var plan = open_lawn()
+  plan.add(:post, disc(12, 30, 3))
+  expect text_of(open_with(plan), ".alert").starts_with("There's no room to unload Rider. ")
+  expect text_of(open_with(plan.without([2])), ".alert").starts_with("The mowers have nowhere")
+}
+
+test "each rate is saved, and the site can't shrink past its lawn" {
+  tab = open_with(open_lawn())
+  tab.click("Settings")
+  enter(tab, "Cuts a season", "33")
+  for at in 1..=7 {
+    enter(tab, css(".rates label:nth-child({at}) input"), "{49 + at}")
+  }
+
+  expect saved_plan(tab).rates == Rates {
+    visits: 33,
+    efficiency: 50,
+    hand_square_feet_a_minute: 51,
+    trimmed_feet_a_minute: 52,
+    edged_feet_a_minute: 53,
+    seconds_a_stop: 54,
+    seconds_a_scrap: 55,
+    bed_care_minutes: 56,
+  }
+
+  expect text_of(tab, "#total") == "1 h 12 min"
+  enter(tab, "Across (ft)", "90")
+  enter(tab, "Across (ft)", "89")
+  expect saved_plan(tab).width == 90 and tab.value("Across (ft)") == "90"
+}
