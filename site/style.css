@@ -32,6 +32,7 @@
 .app aside { overflow-y: auto; border-inline-start: 1px solid var(--border) }
 
 .top-bar { display: flex; align-items: center; gap: 0.25rem; padding: 0.5rem 1rem; border-bottom: 1px solid var(--border) }
+#site-name { flex: 1; margin: 0 0.75rem; overflow: hidden; text-overflow: ellipsis; white-space: nowrap }
 .top-bar h1 { display: flex; align-items: center; gap: 0.5rem; margin: 0; color: var(--primary-text); font-size: 1.05rem; white-space: nowrap }
 
 .inspector { --gap: 0.6rem; margin: 0.5rem 1rem; padding: 0.75rem; border-color: #1552d6 }
@@ -54,6 +55,8 @@ input:user-invalid { border-color: var(--destructive) }
 .rates input { width: 100%; min-width: 0 }
 
 @media (max-width: 860px) {
+  .top-bar { flex-wrap: wrap; gap: 0; padding-inline: 0.5rem }
+  #site-name { flex-basis: 35% }
   .app { height: auto }
   .app > main { grid-template: auto min(70dvh, 100vw + 2rem) auto / minmax(0, 1fr) }
   .app aside { border-top: 1px solid var(--border); border-inline-start: 0 }

@@ -1,19 +1,28 @@
-import icons { Icon }
+import widgets/shortcuts
 import widgets/toasts
+import widgets/tooltips
+import ./commands
 import ./map/map { SiteMap }
 import ./map/tools { ToolRail }
 import ./panels/sidebar { Sidebar }
+import ./panels/top_bar { TopBar }
 
 view Page() {
-  <div class="app">
-    <header class="top-bar">
-      <h1><Icon name={icons.tractor}/>"Mower Reach Planner"</h1>
-    </header>
+  var listener = shortcuts.Listener()
+
+  <div
+    class="app"
+    on.keydown={
+      if @listener.press(event, commands.available()) is some(order) { commands.run(order) }
+    }
+  >
+    <TopBar/>
     <main>
       <ToolRail/>
       <SiteMap/>
       <Sidebar/>
     </main>
     <toasts.ToastList/>
+    <tooltips.Tooltips/>
   </div>
 }

@@ -55,6 +55,7 @@ pub view ToolRail() {
     for tool in all key label(tool) {
       <button
         class="plain"
+        data-tip="Shortcut: {keys(tool).upper_ascii()}"
         aria-pressed={session.editor.tool == tool}
         on.click={session.choose_tool(tool)}
       >

@@ -1,0 +1,55 @@
+// What the keys do.
+import widgets/shortcuts { Command }
+import ./editing/editor { Tool }
+import ./editing/edits { snap_inches }
+import ./map/tools
+import ./state/document
+import ./state/session
+
+pub type Order = undo | redo | delete | join | finish | back_out | nudge(Int, Int) | use(Tool)
+
+const always: List<Command<Order>> = [
+  Command { id: Order.undo, label: "Undo", keys: "mod+z" },
+  Command { id: Order.redo, label: "Redo", keys: "mod+shift+z" },
+  Command { id: Order.back_out, label: "Cancel", keys: "escape" },
+]
+
+const for_tools: List<Command<Order>> = tools.all.map(tool => Command {
+  id: Order.use(tool),
+  label: tools.label(tool),
+  keys: tools.keys(tool),
+})
+
+const for_selection: List<Command<Order>> = [
+  Command { id: Order.delete, label: "Delete", keys: "delete" },
+  Command { id: Order.delete, label: "Delete", keys: "backspace" },
+  Command { id: Order.join, label: "Join into one bed", keys: "j" },
+  Command { id: Order.nudge(-1, 0), label: "Move left", keys: "left" },
+  Command { id: Order.nudge(1, 0), label: "Move right", keys: "right" },
+  Command { id: Order.nudge(0, -1), label: "Move up", keys: "up" },
+  Command { id: Order.nudge(0, 1), label: "Move down", keys: "down" },
+]
+
+pub fn available() -> List<Command<Order>> {
+  var commands = always + for_tools
+  if not session.selected.is_empty() { commands.extend(for_selection) }
+  if session.editor.gesture is :outlining(_) {
+    commands.push(Command { id: Order.finish, label: "Finish", keys: "enter" })
+  }
+
+  commands
+}
+
+pub fn run(order: Order) {
+  if order is :undo | :redo { session.cancel() }
+  match order {
+    :undo => document.undo()
+    :redo => document.redo()
+    :delete => session.delete_selected()
+    :join => session.join(session.selected.map(item => item.id))
+    :finish => session.finish_outline()
+    :back_out => if session.editor.gesture is :idle { session.select([]) } else { session.cancel() }
+    :nudge(right, down) => session.nudge(right * snap_inches, down * snap_inches)
+    :use(tool) => session.choose_tool(tool)
+  }
+}

@@ -1,0 +1,28 @@
+// Taking a plan to and from a file, and starting another.
+import browser
+import json
+import widgets/toasts
+import ../map/pointing
+import ../plan/plan as plans { Plan }
+import ./document
+import ./session
+
+pub fn download() {
+  Files.download(File([json.encode(document.plan)], "{document.plan.name}.json"))
+}
+
+pub action open(file: File) {
+  queue if running
+
+  text = await Files.read_text(file)
+  if text is some(contents) and plans.from_json(contents) is some(plan) { return start_from(plan) }
+  toasts.show("That file isn't a plan from this page.", kind: :error)
+}
+
+pub fn start_from(plan: Plan) {
+  session.select([])
+  pointing.zoom_by(0.0)
+  if plan == document.plan { return }
+  document.commit(plan)
+  toasts.show("Opened {plan.name}. Undo brings back the plan that you had.")
+}
