@@ -4,11 +4,13 @@ import ../state/document
 import ../state/session
 import ./inspector { Inspector }
 import ./mowers { Mowers, Stranded }
+import ./obstacles { Obstacles }
 import ./season { Jobs, SeasonTotal }
 import ./settings { Settings }
 
 table Topic | label: Str {
   labor     | "Labor"
+  costs     | "Costs"
   mowers    | "Mowers"
   settings  | "Settings"
 }
@@ -32,6 +34,7 @@ pub view Sidebar() {
     <tabs.Panel id="topics" class="stack">
       match @topic {
         :labor => <Jobs estimate={session.shown} mowers={document.plan.mowers}/>
+        :costs => <Obstacles/>
         :mowers => <Mowers/>
         :settings => <Settings/>
       }
