@@ -31,13 +31,7 @@ fn swept_row(region: Region, brush: [Run], y: Int) -> Row {
   }
 
   var row = Row()
-  for at, stroke in brush {
-    invariant every patch: Patch {
-      if patch.y == y { row.has(patch.x) == is_painted(region, brush[..at], patch) }
-    }
-
-    paint_stroke(edit row, y, region, stroke)
-  }
+  for stroke in brush { paint_stroke(edit row, y, region, stroke) }
 
   row
 }

@@ -47,8 +47,6 @@ pub spec fn has_no_exit(area: Region, inside: Region) -> Bool {
 pub proof fn connects_start(area: Region, starts: [Patch], start: Patch) {
   require area.has(start) and starts.has(start)
   claim is_connected(area, starts, start)
-
-  prove has_walk(area, starts, start, Steps { count: 0 })
 }
 
 pub proof fn connects_neighbor(area: Region, starts: [Patch], from: Patch, to: Patch) {

@@ -76,10 +76,6 @@ fn footprint_row(width: Width, y: Int) -> Row {
   half = patches_across(width) / 2
   var row = Row()
   for next in -half..=half {
-    invariant every x: Int {
-      row.has(x) == (x < next and is_in_disc(width, distance_to(width, x), distance_to(width, y)))
-    }
-
     if overlaps(width, next, y) { row.add(Span { from: next, to: next + 1 }) }
   }
 

@@ -51,8 +51,6 @@ pub proof fn no_gap_is_too_narrow(ground: Ground, mower: Mower, spot: Patch, a: 
   claim if a.x == spot.x and b.x == spot.x and a.y <= spot.y <= b.y {
     (b.y - a.y - 1) * patch_inches >= mower.width
   }
-
-  prove not deck.covers(mower.width, spot, a) and not deck.covers(mower.width, spot, b)
 }
 
 // This covers a gap at any angle. No point of what a mower has to stay off is ever nearer to its

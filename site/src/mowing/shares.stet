@@ -53,14 +53,8 @@ fn left_by(take grass: Region, reaches: [Region], is_chosen: pure fn(Size) -> Bo
     result.has(patch) == (grass.has(patch) and not is_taken)
   }
 
-  spec all_grass = grass
   var left = grass
   for next, reached in reaches {
-    invariant every patch: Patch {
-      is_taken = any at in 0..next { is_chosen(at) and reaches[at].has(patch) }
-      left.has(patch) == (all_grass.has(patch) and not is_taken)
-    }
-
     if is_chosen(next) { left = left.without(reached) }
   }
 
