@@ -113,9 +113,12 @@ fn Editor.add_corner(edit self, plan: Plan, corners: [Point], at: Point, slack: 
 }
 
 // Does nothing until the corners make a shape.
-pub fn Editor.finish_outline(edit self, plan: Plan) -> Plan? {
-  (:draw(kind), :outlining(corners)) = (@tool, copy @gesture) else return none
-  @keep(with_outline(plan, kind, corners))
+pub fn Editor.finish_outline(edit self, plan: Plan) -> Plan? { @keep(@outlined(plan)) }
+
+// The plan with the outline as it stands, if that can be drawn.
+pub fn Editor.outlined(self, plan: Plan) -> Plan? {
+  (:draw(kind), :outlining(corners)) = (@tool, @gesture) else return none
+  with_outline(plan, kind, corners)
 }
 
 // A new area is selected, so that it can be adjusted. Smaller things tend to come in numbers, so

@@ -31,12 +31,13 @@ pub fn moved(plan: Plan, ids: [Int], right: Int, down: Int) -> Plan {
   next
 }
 
-// Gives none for a shape with no area, and for an exact copy, as a double click would make.
-pub fn with_new(plan: Plan, kind: Kind, shape: Shape) -> Plan? {
-  if not shape.has_area() or plan.items.any(item => item.kind == kind and item.shape == shape) {
-    return none
-  }
+// The site may have shrunk since the shape's first corners were placed.
+fn can_draw(plan: Plan, shape: Shape) -> Bool { shape.has_area() and plan.holds(shape) }
 
+// Gives none for a shape that can't be drawn, and for an exact copy, as a double click would make.
+pub fn with_new(plan: Plan, kind: Kind, shape: Shape) -> Plan? {
+  is_copy = plan.items.any(item => item.kind == kind and item.shape == shape)
+  if is_copy or not can_draw(plan, shape) { return none }
   var next = plan
   next.add(kind, shape)
   next
@@ -52,10 +53,10 @@ pub fn stamp(plan: Plan, kind: Kind, at: Point) -> Shape {
   }
 }
 
-// Gives none if the item has gone, or would be left with no area.
+// Gives none if the item has gone, or the shape can't be drawn.
 pub fn with_shape(plan: Plan, id: Int, shape: Shape) -> Plan? {
   at = try plan.items.find_where(item => item.id == id)
-  if not shape.has_area() { return none }
+  if not can_draw(plan, shape) { return none }
   var next = plan
   next.items[at].shape = shape
   next

@@ -15,6 +15,12 @@ test "a sign by the edge keeps its length" {
   expect stamp(open_lawn(), :sign, feet(99, 5)).corners == [feet(94, 5), feet(100, 5)]
 }
 
+test "a shape that's off the site is refused, and one on its edge isn't" {
+  expect with_new(open_lawn(), :bed, box(90, 50, 100, 60)) is not none
+  expect with_new(open_lawn(), :bed, each(box(90, 50, 101, 60), box(90, 50, 100, 61))) is none
+  expect with_shape(open_lawn(), 1, box(90, 50, 101, 60)) is none
+}
+
 test "a shape with no area is refused, and so is a second copy" {
   expect with_new(open_lawn(), :bed, box(5, 5, 5, 20)) is none
   expect with_new(open_lawn(), :lawn, box(30, 10, 90, 50)) is none

@@ -68,8 +68,12 @@ view Guidance() {
     } else {
       <Price change={session.shown.labor.change_from(document.estimate.labor)}/>
     }
-    if session.editor.gesture is :outlining(corners) {
-      <button class="small" disabled={corners.size < 3} on.click={session.finish_outline()}>
+    if session.editor.gesture is :outlining(_) {
+      <button
+        class="small"
+        disabled={session.editor.outlined(document.plan) is none}
+        on.click={session.finish_outline()}
+      >
         "Finish"
       </button>
       <button class="small ghost" on.click={session.cancel()}>"Cancel"</button>

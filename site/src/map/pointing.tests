@@ -1,7 +1,7 @@
 import test_tabs { css }
 import ../plan/plan { Plan }
 import ../plan/sketches { box, disc, feet, open_lawn }
-import ../visits { begin_drag, click_at, open_with, point_at, saved_plan, text_of }
+import ../visits { begin_drag, click_at, enter, open_with, point_at, saved_plan, text_of }
 
 with test_tabs
 
@@ -61,6 +61,20 @@ test "an outline can be canceled, finished, or left for another tool" {
   tab.click("Finish")
   expect saved_plan(tab).items[2..].map(item => item.shape.corners)
     == [[feet(40, 20), feet(60, 20), feet(60, 40)]]
+}
+
+test "an outline can't be finished off a site that has shrunk, in this tab or another" {
+  tab = open_with(open_lawn())
+  tab.click("Pond")
+  for (x, y) in [(80.0, 20.0), (98.0, 20.0), (98.0, 40.0)] { click_at(tab, x, y) }
+  expect not tab.is_disabled("Finish")
+  shrinker = if each(true, false) { tab } else { test_tabs.open_tab("/") }
+  shrinker.click("Settings")
+  enter(shrinker, "Across (ft)", "90")
+  expect test_tabs.becomes_true(5s, () => tab.is_disabled("Finish"))
+  click_at(tab, 80.0, 20.0)
+  tab.reload()
+  expect saved_plan(tab) == Plan { ..open_lawn(), width: 90 }
 }
 
 test "a finger's drag comes to nothing if it's canceled, or turns into a pinch" {

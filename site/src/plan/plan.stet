@@ -53,11 +53,11 @@ pub fn from_json(text: Str) -> Plan? {
 
 fn are_distinct(ids: [Int]) -> Bool { Set.of(ids).size == ids.size }
 
-pub fn Plan.holds_its_items(self) -> Bool {
-  @items.all(
-    item => item.shape.corners.all(corner => corner.x <= @width * 12 and corner.y <= @depth * 12)
-  )
+pub fn Plan.holds(self, shape: Shape) -> Bool {
+  shape.corners.all(corner => corner.x <= @width * 12 and corner.y <= @depth * 12)
 }
+
+pub fn Plan.holds_its_items(self) -> Bool { @items.all(item => @holds(item.shape)) }
 
 pub fn Plan.item(self, id: Int) -> Item? { @items.first_where(item => item.id == id) }
 
