@@ -67,6 +67,8 @@ pub fn Editor.drag_to(edit self, at: Point) {
 
 // Returns the new plan, if the gesture has made one.
 pub fn Editor.release(edit self, plan: Plan, slack: F64) -> Plan? {
+  claim if plan.is_sound() and result is some(next) { next.is_sound() }
+
   previewed = @preview(plan)
   (gesture, is_click) = (copy @gesture, not @is_dragging)
   @cancel()
@@ -113,7 +115,11 @@ fn Editor.add_corner(edit self, plan: Plan, corners: [Point], at: Point, slack: 
 }
 
 // Does nothing until the corners make a shape.
-pub fn Editor.finish_outline(edit self, plan: Plan) -> Plan? { @keep(@outlined(plan)) }
+pub fn Editor.finish_outline(edit self, plan: Plan) -> Plan? {
+  claim if plan.is_sound() and result is some(next) { next.is_sound() }
+
+  @keep(@outlined(plan))
+}
 
 // The plan with the outline as it stands, if that can be drawn.
 pub fn Editor.outlined(self, plan: Plan) -> Plan? {

@@ -1,5 +1,5 @@
 // Changes to a plan's items. Each gives a new plan, so that it can be tried before it's kept.
-import ../plan/item { Kind }
+import ../plan/item { Item, Kind }
 import ../plan/plan { Plan }
 import ../plan/shape { Point, Shape }
 
@@ -16,19 +16,35 @@ pub fn snapped_point(point: Point) -> Point { Point { x: snapped(point.x), y: sn
 
 // Moves the items together, as far as they can go with every corner still on the site.
 pub fn moved(plan: Plan, ids: [Int], right: Int, down: Int) -> Plan {
+  claim if plan.is_sound() { result.is_sound() }
+  claim every at, item in plan.items { ids.has(item.id) or result.items.get(at) == item }
+
   corners = plan.items.filter(item => ids.has(item.id)).flat_map(item => item.shape.corners)
   if corners.is_empty() { return plan }
-  bounds = Shape { corners }.bounds()
+  together = Shape { corners }
+  bounds = together.bounds()
   x = right.clamp(-bounds.left, plan.width * 12 - bounds.right)
   y = down.clamp(-bounds.top, plan.depth * 12 - bounds.bottom)
-  var next = plan
-  for edit item in next.items {
-    if not ids.has(item.id) { continue }
-    item.shape.corners =
-      item.shape.corners.map(corner => Point { x: corner.x + x, y: corner.y + y })
+  prove every item in plan.items {
+    if ids.has(item.id) {
+      every corner in item.shape.corners { together.corners.has(corner) }
+    }
   }
 
-  next
+  items = plan.items.map(item => if ids.has(item.id) { shifted(item, x, y) } else { item })
+
+  Plan { ..plan, items }
+}
+
+fn shifted(item: Item, x: Int, y: Int) -> Item {
+  claim result == Item { ..item, shape: result.shape } and result.shape.radius == item.shape.radius
+  claim result.shape.corners.size == item.shape.corners.size
+  claim every at, corner in result.shape.corners {
+    corner.x == item.shape.corners[at].x + x and corner.y == item.shape.corners[at].y + y
+  }
+
+  corners = item.shape.corners.map(corner => Point { x: corner.x + x, y: corner.y + y })
+  Item { ..item, shape: Shape { ..item.shape, corners } }
 }
 
 // The site may have shrunk since the shape's first corners were placed.
@@ -36,6 +52,8 @@ fn can_draw(plan: Plan, shape: Shape) -> Bool { shape.has_area() and plan.holds(
 
 // Gives none for a shape that can't be drawn, and for an exact copy, as a double click would make.
 pub fn with_new(plan: Plan, kind: Kind, shape: Shape) -> Plan? {
+  claim if plan.is_sound() and result is some(next) { next.is_sound() }
+
   is_copy = plan.items.any(item => item.kind == kind and item.shape == shape)
   if is_copy or not can_draw(plan, shape) { return none }
   var next = plan
@@ -55,6 +73,8 @@ pub fn stamp(plan: Plan, kind: Kind, at: Point) -> Shape {
 
 // Gives none if the item has gone, or the shape can't be drawn.
 pub fn with_shape(plan: Plan, id: Int, shape: Shape) -> Plan? {
+  claim if plan.is_sound() and result is some(next) { next.is_sound() }
+
   at = try plan.items.find_where(item => item.id == id)
   if not can_draw(plan, shape) { return none }
   var next = plan

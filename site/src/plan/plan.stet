@@ -41,17 +41,48 @@ pub Plan is Json
 
 // Reads a plan that was saved or sent, or gives none if the text isn't one.
 pub fn from_json(text: Str) -> Plan? {
+  claim if result is some(plan) { plan.is_sound() }
+
   plan = try json.try_decode<Plan>(text)
-  has_good_ids = are_distinct(plan.items.map(item => item.id))
-    and are_distinct(plan.mowers.map(mower => mower.id))
-  if has_good_ids and plan.mowers.size <= most_mowers and plan.holds_its_items() {
-    plan
-  } else {
-    none
-  }
+  if plan.can_be_saved() { plan } else { none }
 }
 
-fn are_distinct(ids: [Int]) -> Bool { Set.of(ids).size == ids.size }
+// Only a sound plan is read back, so no edit may make any other.
+pub spec fn Plan.is_sound(self) -> Bool {
+  (every a, item in @items {
+    every b, other in @items { a == b or item.id != other.id }
+  })
+    and (every a, mower in @mowers {
+      every b, other in @mowers { a == b or mower.id != other.id }
+    })
+    and @mowers.size <= most_mowers
+    and every item in @items { @holds(item.shape) }
+}
+
+pub fn Plan.can_be_saved(self) -> Bool {
+  claim result == @is_sound()
+
+  are_distinct(@items.map(item => item.id))
+    and are_distinct(@mowers.map(mower => mower.id))
+    and @mowers.size <= most_mowers
+    and @holds_its_items()
+}
+
+fn are_distinct(ids: [Int]) -> Bool {
+  claim result == every later in 0..ids.size {
+    every earlier in 0..later { ids[earlier] != ids[later] }
+  }
+
+  var seen = Set<Int>()
+  for at, id in ids {
+    invariant every other: Int { seen.has(other) == ids[..at].has(other) }
+
+    if seen.has(id) { return false }
+    seen.add(id)
+  }
+
+  true
+}
 
 pub fn Plan.holds(self, shape: Shape) -> Bool {
   shape.corners.all(corner => corner.x <= @width * 12 and corner.y <= @depth * 12)
@@ -63,6 +94,14 @@ pub fn Plan.item(self, id: Int) -> Item? { @items.first_where(item => item.id ==
 
 // Adds an item with a name such as "Tree 4", and returns its id.
 pub fn Plan.add(edit self, kind: Kind, shape: Shape) -> ignorable Int {
+  claim self == Plan { ..old self, items: @items }
+  claim @items.last() is some(added)
+    and @items == old @items + [added]
+    and added.id == result
+    and added.kind == kind
+    and added.shape == shape
+  claim if old @is_sound() and @holds(shape) { @is_sound() }
+
   id = first_free(number => @items.any(item => item.id == number))
   ordinal = first_free(number => @items.any(item => item.name == "{kind.label} {number}"))
   slope = if kind is :bank { usual_bank_slope } else { 0 }
@@ -71,12 +110,21 @@ pub fn Plan.add(edit self, kind: Kind, shape: Shape) -> ignorable Int {
 }
 
 pub fn Plan.add_mower(edit self) {
+  claim if old @is_sound() { @is_sound() }
+
   if @mowers.size >= most_mowers { return }
   id = first_free(number => @mowers.any(mower => mower.id == number))
   @mowers.push(Mower { id, name: "Mower {id}", width: 48, speed: 4.5, slope_limit: 20 })
 }
 
 pub fn Plan.without(self, ids: [Int]) -> Plan {
+  claim result == Plan { ..self, items: result.items }
+  claim every item: Item {
+    result.items.has(item) == (@items.has(item) and not ids.has(item.id))
+  }
+
+  claim if @is_sound() { result.is_sound() }
+
   Plan { ..self, items: @items.filter(item => not ids.has(item.id)) }
 }
 

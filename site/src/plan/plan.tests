@@ -18,3 +18,13 @@ test "a plan reads back, unless it's been damaged" {
   expect from_json(text.replace(`"width":100`, `"width":89`)) is none
   expect from_json("\{}") is none
 }
+
+test "a plan reads back with six mowers, but not with seven, or with two that share an id" {
+  var plan = open_lawn()
+  for _ in 0..9 { plan.add_mower() }
+  expect plan.mowers.size == 6 and from_json(json.encode(plan)) == plan
+  plan.mowers.push(Mower { ..plan.mowers[0], id: 7 })
+  expect from_json(json.encode(plan)) is none
+  plan.mowers = [plan.mowers[0], plan.mowers[0]]
+  expect from_json(json.encode(plan)) is none
+}

@@ -29,6 +29,13 @@ pub fn Shape.edges(self) -> List<(Point, Point)> {
 }
 
 pub fn Shape.bounds(self) -> Bounds {
+  claim every corner in @corners {
+    result.left <= corner.x <= result.right and result.top <= corner.y <= result.bottom
+  }
+
+  claim @corners.any(corner => corner.x == result.right)
+  claim @corners.any(corner => corner.y == result.bottom)
+
   first = @corners[0]
   var bounds = Bounds { left: first.x, top: first.y, right: first.x, bottom: first.y }
   for corner in @corners {
@@ -74,6 +81,8 @@ fn distance_to_edge(point: Point, a: Point, b: Point) -> F64 {
 
 // The corners that a rope would touch if it were pulled tight round these points.
 pub fn hull(points: [Point]) -> List<Point> {
+  claim every corner in result { points.has(corner) }
+
   sorted = Set.of(points).keys().sorted_by(point => (point.x, point.y))
   if sorted.size <= 2 { return sorted }
   half_hull(sorted) + half_hull(sorted.reversed())
@@ -81,6 +90,8 @@ pub fn hull(points: [Point]) -> List<Point> {
 
 // One side of the hull. It leaves out the last point, where the other side begins.
 fn half_hull(sorted: [Point]) -> List<Point> {
+  claim every corner in result { sorted.has(corner) }
+
   var side = List<Point>()
   for point in sorted {
     while side.size >= 2 and turn(side[side.size - 2], side[side.size - 1], point) <= 0 {

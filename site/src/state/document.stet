@@ -23,6 +23,8 @@ pub live is_unreadable = @saved.is_unreadable
 
 // Saves the plan as one step that can be undone.
 pub fn commit(next: Plan) {
+  require next.can_be_saved()
+
   if next == @plan { return }
   @history.record(@plan)
   @saved.set(next)
