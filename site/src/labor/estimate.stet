@@ -1,6 +1,7 @@
 // All that follows from a plan: who cuts what, and how long it takes.
 import ../mowing/ground { Ground }
 import ../mowing/shares { Shares, share_out }
+import ../plan/meaning { is_ground_of }
 import ../plan/plan { Plan }
 import ../plan/survey { place, survey }
 import ./labor { Labor, season_of }
@@ -9,6 +10,7 @@ import ./work { Work, measure_work }
 pub data Estimate { ground: Ground, shares: Shares, work: Work, labor: Labor }
 
 pub fn estimate(plan: Plan) -> Estimate {
+  claim is_ground_of(plan, result.ground)
   claim result.ground == survey(plan, place(plan))
   claim result.shares == share_out(result.ground, plan.mowers)
 

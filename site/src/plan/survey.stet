@@ -2,6 +2,7 @@
 import ../grid/region { Patch, Region, Run, patch_inches, patches_per_foot }
 import ../mowing/ground { Bank, Degrees, Ground }
 import ./item { Item }
+import ./meaning { is_ground_of, takes_up }
 import ./plan { Plan }
 import ./raster
 import ./shape { Point }
@@ -10,6 +11,8 @@ import ./shape { Point }
 pub data Placed { item: Item, runs: List<Run> }
 
 pub fn place(plan: Plan) -> List<Placed> {
+  claim are_placed(plan.items, result)
+
   plan.items.map(item => Placed { item, runs: raster.patches_under(item.shape) })
 }
 
@@ -19,7 +22,17 @@ pub fn patch_at(point: Point) -> Patch {
 
 spec fn Placed.has(self, patch: Patch) -> Bool { @runs.any(run => run.has(patch)) }
 
+// Whether each item is there, in order, with its own patches.
+pub spec fn are_placed(items: [Item], things: [Placed]) -> Bool {
+  things.size == items.size and every at, thing in things {
+    thing.item == items[at]
+      and every patch: Patch { thing.has(patch) == takes_up(items[at], patch) }
+  }
+}
+
 pub fn survey(plan: Plan, things: [Placed]) -> Ground {
+  claim if are_placed(plan.items, things) { is_ground_of(plan, result) }
+
   // Nothing that's drawn over an obstacle or a steep bank can open it to a mower.
   claim every thing in things {
     every patch: Patch {
@@ -39,15 +52,17 @@ pub fn survey(plan: Plan, things: [Placed]) -> Ground {
     grass: turf(things, rows).without(obstacles),
     obstacles,
     banks: banks(things, rows),
-    trailers: things.filter_map(thing => if thing.item.kind is :trailer {
-      patch_at(thing.item.shape.corners[0])
-    } else {
-      none
-    }),
+    trailers: trailers(plan),
   }
 
   ground.grass = ground.grass.within(ground.whole())
   ground
+}
+
+fn trailers(plan: Plan) -> List<Patch> {
+  claim every patch: Patch { result.has(patch) == meaning.has_trailer(plan, patch) }
+
+  plan.items.filter(item => item.kind is :trailer).map(item => patch_at(item.shape.corners[0]))
 }
 
 pub fn covered_by(things: [Placed], rows: Size, is_chosen: pure fn(Item) -> Bool) -> Region {
@@ -67,8 +82,14 @@ pub fn covered_by(things: [Placed], rows: Size, is_chosen: pure fn(Item) -> Bool
 
 // Where grass and paving overlap, the one that was drawn later shows.
 fn turf(things: [Placed], rows: Size) -> Region {
+  claim every patch: Patch {
+    result.has(patch) == (0 <= patch.y < rows and shows_grass(things, things.size, patch))
+  }
+
   var grass = Region(rows)
   for thing in things {
+    invariant grass.rows.size == rows
+
     match thing.item.kind.role {
       :grass => grass.add_all(thing.runs)
       :pavement => grass = grass.without(thing.region(rows))
@@ -79,7 +100,28 @@ fn turf(things: [Placed], rows: Size) -> Region {
   grass
 }
 
+// Whether the patch is grass once the first `count` things have been laid.
+spec fn shows_grass(things: [Placed], count: Int, patch: Patch) -> Bool {
+  any at in 0..min(count, things.size) {
+    things[at].item.kind is :lawn | :bank
+      and things[at].has(patch)
+      and every later in at + 1..min(count, things.size) {
+        not (things[later].item.kind is :paving and things[later].has(patch))
+      }
+  }
+}
+
 fn banks(things: [Placed], rows: Size) -> List<Bank> {
+  claim every bank in result {
+    every patch: Patch {
+      if bank.region.has(patch) {
+        any thing in things {
+          thing.item.kind is :bank and thing.item.slope == bank.slope and thing.has(patch)
+        }
+      }
+    }
+  }
+
   claim every thing in things {
     every patch: Patch {
       if thing.item.kind is :bank and thing.has(patch) and 0 <= patch.y < rows {
