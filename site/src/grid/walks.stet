@@ -35,6 +35,16 @@ pub spec fn share_span(area: Region, a: Patch, b: Patch) -> Bool {
     and any span in area.rows[a.y].spans { span.has(a.x) and span.has(b.x) }
 }
 
+pub spec fn leads_into(yard: Region, from: Patch, to: Patch) -> Bool {
+  are_neighbors(from, to) and not yard.has(from) and yard.has(to)
+}
+
+pub spec fn has_no_entrance(area: Region, yard: Region) -> Bool {
+  every a: Patch {
+    every b: Patch { not (area.has(a) and area.has(b) and leads_into(yard, a, b)) }
+  }
+}
+
 // Whether every step from `inside` that stays in the area also stays inside.
 pub spec fn has_no_exit(area: Region, inside: Region) -> Bool {
   every a: Patch {
@@ -107,6 +117,33 @@ proof fn walk_stays_inside(
       if has_walk(area, starts, before, fewer) { inside.has(before) }
     } by {
       walk_stays_inside(area, starts, inside, before, fewer)
+    }
+  }
+}
+
+// No walk gets into a yard that has no start in it, and no entrance.
+pub proof fn stays_outside(area: Region, starts: [Patch], yard: Region, end: Patch) {
+  require every start in starts { not yard.has(start) }
+  require has_no_entrance(area, yard)
+  claim not (is_connected(area, starts, end) and yard.has(end))
+
+  prove every steps: Steps { not (has_walk(area, starts, end, steps) and yard.has(end)) } by {
+    walk_stays_outside(area, starts, yard, end, steps)
+  }
+}
+
+proof fn walk_stays_outside(area: Region, starts: [Patch], yard: Region, end: Patch, steps: Steps) {
+  require every start in starts { not yard.has(start) }
+  require has_no_entrance(area, yard)
+  decreases steps.count
+  claim not (has_walk(area, starts, end, steps) and yard.has(end))
+
+  if steps.count > 0 {
+    fewer = Steps { count: steps.count - 1 }
+    prove every before: Patch {
+      not (has_walk(area, starts, before, fewer) and yard.has(before))
+    } by {
+      walk_stays_outside(area, starts, yard, before, fewer)
     }
   }
 }

@@ -1,3 +1,4 @@
+import ../plan/item { Kind }
 import ../plan/shape { Point, Shape }
 import ../plan/sketches { box, disc, feet, open_lawn }
 import ../plan/survey { patch_at }
@@ -38,6 +39,32 @@ test "a tree in a bed or on the pavement needs no trimming" {
 
 test "an empty plan takes no time" {
   expect estimate(Plan { name: "", width: 20, depth: 20 }).labor.total() == 0
+}
+
+// A fence shuts off the right half of the lawn. Its gate is 54 inches wide, and the rider is 60.
+fn lawn_with_gate() -> Plan {
+  var plan = open_lawn()
+  plan.add(:fence, Shape { corners: [feet(60, 0), feet(60, 28)], radius: 3 })
+  plan.add(:fence, Shape { corners: [feet(60, 33), feet(60, 60)], radius: 3 })
+  plan
+}
+
+// How many inches past the middle of that fence each mower's grass goes.
+fn inches_past_fence(plan: Plan) -> List<Int> {
+  estimate(plan).shares.by_mower.map(share => {
+    (share.rows.flat_map(row => row.spans).map(span => span.to * 3).max() else 0) - 60 * 12
+  })
+}
+
+test "a mower that's too wide for a gate cuts only what the front of its deck reaches through it" {
+  expect inches_past_fence(lawn_with_gate()) == [12, 360]
+}
+
+test "only a trailer starts a mower behind a gate that's too narrow for it" {
+  kind = each(Kind.all)
+  var plan = lawn_with_gate()
+  plan.add(kind, disc(75, 30, 6))
+  expect inches_past_fence(plan)[0] == if kind is :trailer { 360 } else { 12 }
 }
 
 type Offset = Int where 0 <= it <= 70

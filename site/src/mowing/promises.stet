@@ -28,6 +28,16 @@ pub proof fn no_wider_mower_could_do_it(ground: Ground, mowers: [Mower], at: Siz
   }
 }
 
+// This doesn't use `outranks`, so it checks that too.
+pub proof fn a_tie_goes_to_the_faster(ground: Ground, mowers: [Mower], at: Size, patch: Patch) {
+  require at < mowers.size and share_out(ground, mowers).by_mower[at].has(patch)
+  claim every place, other in mowers {
+    if can_cut(ground, other, patch) and other.width == mowers[at].width {
+      other.speed < mowers[at].speed or (other.speed == mowers[at].speed and place >= at)
+    }
+  }
+}
+
 // Where banks overlap, the mower is within its limit on every one of them.
 pub proof fn no_share_is_too_steep(ground: Ground, mowers: [Mower], at: Size, patch: Patch) {
   require at < mowers.size and share_out(ground, mowers).by_mower[at].has(patch)

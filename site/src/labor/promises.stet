@@ -1,0 +1,126 @@
+// The brief's rules, from the plan that was drawn to the estimate that the page shows. They rest on
+// mowing/promises.stet, which has them for any ground. None of this runs.
+import ../grid/region { Patch, Region, patch_inches }
+import ../grid/walks
+import ../mowing/deck
+import ../mowing/ground { Ground }
+import ../mowing/mower { Mower }
+import ../mowing/promises as mowing
+import ../mowing/reach { can_get_to, room }
+import ../plan/meaning { has_trailer, is_grass, is_open, stops_mowers, takes_up }
+import ../plan/plan { Plan }
+import ./estimate { Estimate, estimate }
+
+pub proof fn all_the_grass_has_one_owner(plan: Plan, shown: Estimate, patch: Patch) {
+  require shown == estimate(plan)
+
+  spec shared = shown.shares
+  spec is_mown = any at in 0..plan.mowers.size { shared.by_mower[at].has(patch) }
+  claim is_grass(plan, patch) == (is_mown or shared.by_hand.has(patch))
+  claim not (is_mown and shared.by_hand.has(patch))
+  claim every a in 0..plan.mowers.size {
+    every b in 0..a {
+      not (shared.by_mower[a].has(patch) and shared.by_mower[b].has(patch))
+    }
+  }
+
+  mowing.each_patch_has_one_owner(shown.ground, plan.mowers, patch)
+}
+
+// No mower is sent into a pond, through a sign or up a bank that's too steep for it.
+pub proof fn no_mower_is_given_what_it_must_stay_off(
+  plan: Plan,
+  shown: Estimate,
+  at: Size,
+  patch: Patch,
+) {
+  require shown == estimate(plan)
+  require at < plan.mowers.size and shown.shares.by_mower[at].has(patch)
+  claim every item in plan.items {
+    is_too_steep = item.kind is :bank and item.slope > plan.mowers[at].slope_limit
+    if is_too_steep or stops_mowers(item.kind) { not takes_up(item, patch) }
+  }
+
+  prove shown.ground.is_passable(patch, plan.mowers[at].slope_limit)
+
+  prove is_open(plan, patch, plan.mowers[at].slope_limit)
+}
+
+// Nor does it cross one on its way, or leave the site.
+pub proof fn no_mower_crosses_what_it_must_stay_off(
+  plan: Plan,
+  shown: Estimate,
+  mower: Mower,
+  spot: Patch,
+) {
+  require shown == estimate(plan) and can_get_to(shown.ground, mower, spot)
+  claim every patch: Patch {
+    if deck.covers(mower.width, spot, patch) { is_open(plan, patch, mower.slope_limit) }
+  }
+}
+
+// Whether the patch is closed to the mower, or in a gap that's narrower than it, across or down.
+spec fn is_pinched(plan: Plan, mower: Mower, patch: Patch) -> Bool {
+  any a: Patch {
+    any b: Patch {
+      is_across = a.y == patch.y and b.y == patch.y and a.x <= patch.x <= b.x
+      is_down = a.x == patch.x and b.x == patch.x and a.y <= patch.y <= b.y
+      not is_open(plan, a, mower.slope_limit)
+        and not is_open(plan, b, mower.slope_limit)
+        and (is_across or is_down)
+        and (b.x - a.x + b.y - a.y - 1) * patch_inches < mower.width
+    }
+  }
+}
+
+// Whether each step into the yard begins or ends at a pinch.
+spec fn is_shut(plan: Plan, mower: Mower, yard: Region) -> Bool {
+  every a: Patch {
+    every b: Patch {
+      if walks.leads_into(yard, a, b) { is_pinched(plan, mower, a) or is_pinched(plan, mower, b) }
+    }
+  }
+}
+
+// Take a yard of any shape, with no trailer in it, and no gate as wide as a mower. That mower is
+// given only what its deck reaches from outside, which is less than half its width and a patch in.
+pub proof fn no_mower_is_given_a_shut_yard(
+  plan: Plan,
+  shown: Estimate,
+  at: Size,
+  yard: Region,
+  patch: Patch,
+) {
+  require shown == estimate(plan)
+  require at < plan.mowers.size and shown.shares.by_mower[at].has(patch)
+  require every spot: Patch { not (yard.has(spot) and has_trailer(plan, spot)) }
+  require is_shut(plan, plan.mowers[at], yard)
+
+  claim any outside: Patch {
+    patches_apart = max((patch.x - outside.x).abs(), (patch.y - outside.y).abs())
+    not yard.has(outside) and 2 * (patches_apart - 1) * patch_inches < plan.mowers[at].width
+  }
+
+  spec ground = shown.ground
+  spec mower = plan.mowers[at]
+  prove every spot: Patch {
+    if reach.fits(ground, mower, spot) { not is_pinched(plan, mower, spot) }
+  } by {
+    fits_no_pinch(plan, ground, mower, spot)
+  }
+
+  prove every start in ground.trailers { has_trailer(plan, start) }
+  prove walks.has_no_entrance(room(ground, mower), yard)
+  prove every spot: Patch {
+    if can_get_to(ground, mower, spot) { not yard.has(spot) }
+  } by {
+    walks.stays_outside(room(ground, mower), ground.trailers, yard, spot)
+  }
+
+  prove reach.can_cut(ground, mower, patch)
+}
+
+proof fn fits_no_pinch(plan: Plan, ground: Ground, mower: Mower, spot: Patch) {
+  require meaning.is_ground_of(plan, ground) and reach.fits(ground, mower, spot)
+  claim not is_pinched(plan, mower, spot)
+}
