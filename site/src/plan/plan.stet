@@ -44,7 +44,9 @@ pub fn from_json(text: Str) -> Plan? {
   claim if result is some(plan) { plan.is_sound() }
 
   plan = try json.try_decode<Plan>(text)
-  if plan.can_be_saved() { plan } else { none }
+
+  // A fence with no thickness could lie between two rows of patches, and stop nothing.
+  if plan.can_be_saved() and plan.items.all(item => item.shape.has_area()) { plan } else { none }
 }
 
 // Only a sound plan is read back, so no edit may make any other.

@@ -1,4 +1,4 @@
-import ./sketches { disc, open_lawn }
+import ./sketches { disc, feet, open_lawn }
 
 test "a new item takes the first name and id that are free" {
   var plan = open_lawn()
@@ -26,5 +26,14 @@ test "a plan reads back with six mowers, but not with seven, or with two that sh
   plan.mowers.push(Mower { ..plan.mowers[0], id: 7 })
   expect from_json(json.encode(plan)) is none
   plan.mowers = [plan.mowers[0], plan.mowers[0]]
+  expect from_json(json.encode(plan)) is none
+}
+
+test "a file is refused if something in it has no area, which the page would never draw" {
+  var plan = open_lawn()
+  plan.add(:fence, Shape { corners: [feet(60, 0), feet(60, 60)], radius: 1 })
+  plan.add(:tree, disc(40, 20, 1))
+  expect from_json(json.encode(plan)) == plan
+  plan.items[each(2, 3)].shape.radius = 0
   expect from_json(json.encode(plan)) is none
 }
