@@ -42,8 +42,6 @@ pub proof fn no_mower_is_given_what_it_must_stay_off(
   }
 
   prove shown.ground.is_passable(patch, plan.mowers[at].slope_limit)
-
-  prove is_open(plan, patch, plan.mowers[at].slope_limit)
 }
 
 // Nor does it cross one on its way, or leave the site.

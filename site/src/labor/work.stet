@@ -1,6 +1,6 @@
 // Measures the work that one visit to the site takes.
 import ../grid/measure { border, piece_sizes, runs_of }
-import ../grid/region { patches_per_foot }
+import ../grid/region { Patch, Region, patches_per_foot }
 import ../mowing/ground { Ground }
 import ../mowing/mower { Mower }
 import ../mowing/shares { Shares, outranks }
@@ -45,16 +45,29 @@ pub fn touches_grass(thing: Placed, ground: Ground) -> Bool {
 
 // A scrap is a piece of grass that the widest mower leaves, so that someone has to go back for it.
 fn count_scraps(ground: Ground, mowers: [Mower], shared: Shares) -> Int {
+  piece_sizes(left_by_widest(ground, mowers, shared))
+    .count(size => size >= smallest_scrap_square_feet * patches_per_square_foot)
+}
+
+fn left_by_widest(ground: Ground, mowers: [Mower], shared: Shares) -> Region {
+  require shared.by_mower.size == mowers.size
+  claim if mowers.is_empty() { result == ground.grass }
+  claim every at in 0..mowers.size {
+    picks_first = every other in 0..mowers.size { not outranks(mowers, other, at) }
+    if picks_first {
+      every patch: Patch {
+        result.has(patch) == (ground.grass.has(patch) and not shared.by_mower[at].has(patch))
+      }
+    }
+  }
+
+  if mowers.is_empty() { return ground.grass }
   var widest: Size = 0
   for at in 1..mowers.size {
+    invariant widest < at and every other in 0..at { not outranks(mowers, other, widest) }
+
     if outranks(mowers, at, widest) { widest = at }
   }
 
-  left = if shared.by_mower.get(widest) is some(share) {
-    ground.grass.without(share)
-  } else {
-    ground.grass
-  }
-
-  piece_sizes(left).count(size => size >= smallest_scrap_square_feet * patches_per_square_foot)
+  ground.grass.without(shared.by_mower[widest])
 }
