@@ -13,6 +13,8 @@ pub fn estimate(plan: Plan) -> Estimate {
   claim is_ground_of(plan, result.ground)
   claim result.ground == survey(plan, place(plan))
   claim result.shares == share_out(result.ground, plan.mowers)
+  claim result.work == measure_work(place(plan), result.ground, plan.mowers, result.shares)
+  claim result.labor == season_of(result.work, plan.mowers, plan.rates)
 
   things = place(plan)
   ground = survey(plan, things)

@@ -1,4 +1,5 @@
 import ../plan/item { Kind }
+import ../plan/plan { Rates }
 import ../plan/shape { Point, Shape }
 import ../plan/sketches { box, disc, feet, open_lawn }
 import ../plan/survey { patch_at }
@@ -35,6 +36,19 @@ test "a tree in a bed or on the pavement needs no trimming" {
   plan.add(:tree, disc(65, 25, 9))
   plan.add(:tree, disc(20, 5, 9))
   expect estimate(plan).labor.by_hand() == before
+}
+
+test "the largest site is estimated at the slowest rates" {
+  set_time_limit(120s)
+  var plan = Plan { name: "", width: 1000, depth: 1000, mowers: open_lawn().mowers[..1] }
+  plan.mowers[0].speed = 0.5
+  plan.rates = Rates { visits: 365, efficiency: 10, hand_square_feet_a_minute: 1 }
+  plan.add(:lawn, box(10, 10, 990, 990))
+
+  // That's 960,400 square feet, which takes a minute each by hand. The rider cuts 22 a minute.
+  expect estimate(plan).labor.hand_cutting == 365 * 960_400
+  plan.add(:trailer, disc(5, 5, 48))
+  expect estimate(plan).labor.total() == 15_933_909
 }
 
 test "an empty plan takes no time" {

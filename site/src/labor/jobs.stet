@@ -16,6 +16,13 @@ pub data Job {
 pub Job is fields.Fields
 
 pub fn jobs_of(estimate: Estimate, mowers: [Mower]) -> List<Job> {
+  // The rows add up to the two figures above them.
+  claim if estimate.labor.mowing.size == mowers.size and estimate.labor.total() returns total {
+    result.sum(job => job.minutes) == total
+  }
+
+  claim result.sum(job => if job.is_by_hand { job.minutes } else { 0 }) == estimate.labor.by_hand()
+
   Estimate { work, labor, .. } = estimate
   mowing = List.filled_by(mowers.size, at => Job {
     name: mowers[at].title(),

@@ -27,7 +27,33 @@ pub fn Labor.change_from(self, before: Labor) -> Change {
   Change { total: @total() - before.total(), by_hand: @by_hand() - before.by_hand() }
 }
 
+// Whether `whole` is the nearest whole number to `amount` ÷ `divisor`. A half goes up.
+spec fn is_nearest(whole: Int, amount: Int, divisor: Int) -> Bool {
+  -divisor < 2 * (whole * divisor - amount) <= divisor
+}
+
 pub fn season_of(visit: Work, mowers: [Mower], rates: Rates) -> Labor {
+  // A patch is 9 of a square foot's 144 square inches, and its side is 3 of a foot's 12 inches.
+  spec cuts = rates.visits
+  claim is_nearest(
+    result.hand_cutting,
+    cuts * visit.hand_area * 9,
+    144 * rates.hand_square_feet_a_minute,
+  )
+  claim is_nearest(
+    result.trimming,
+    cuts * visit.trimmed_length * 3,
+    12 * rates.trimmed_feet_a_minute,
+  )
+  claim is_nearest(result.edging, cuts * visit.edged_length * 3, 12 * rates.edged_feet_a_minute)
+  claim is_nearest(result.stops, cuts * visit.stops * rates.seconds_a_stop, 60)
+  claim is_nearest(result.scraps, cuts * visit.scraps * rates.seconds_a_scrap, 60)
+  claim is_nearest(result.bed_care, visit.bed_area * 9 * rates.bed_care_minutes, 144 * 100)
+  claim result.mowing.size == mowers.size and every at, mower in mowers {
+    at < visit.mown_areas.size
+      and is_mowing_time(result.mowing[at], visit.mown_areas[at], mower, rates)
+  }
+
   visits = rates.visits
   Labor {
     mowing: List.filled_by(
@@ -49,7 +75,15 @@ pub fn season_of(visit: Work, mowers: [Mower], rates: Rates) -> Labor {
   }
 }
 
+// A mile is 63,360 inches. The speed is in tenths, and the efficiency is a percentage.
+spec fn is_mowing_time(minutes: Int, area: Int, mower: Mower, rates: Rates) -> Bool {
+  square_inches_in_1000_hours = mower.width * mower.speed.units * 63_360 * rates.efficiency
+  is_nearest(minutes, rates.visits * area * 9 * 60 * 1000, square_inches_in_1000_hours)
+}
+
 fn mowing_minutes(area: Int, mower: Mower, rates: Rates) -> Int {
+  claim is_mowing_time(result, area, mower, rates)
+
   // One mile an hour is 88 feet a minute. The scale undoes the inches, the tenths and the percent.
   scaled_square_feet_a_minute = mower.width * mower.speed.units * 88 * rates.efficiency
   scale = 12 * 10 * 100
@@ -59,6 +93,7 @@ fn mowing_minutes(area: Int, mower: Mower, rates: Rates) -> Int {
 // Divides to the nearest whole number.
 pub fn rounded(amount: Int, divisor: Int) -> Int {
   require amount >= 0 and divisor > 0
+  claim is_nearest(result, amount, divisor)
 
   (2 * amount + divisor) / (2 * divisor)
 }
