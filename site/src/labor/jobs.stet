@@ -21,7 +21,9 @@ pub fn jobs_of(estimate: Estimate, mowers: [Mower]) -> List<Job> {
     result.sum(job => job.minutes) == total
   }
 
-  claim result.sum(job => if job.is_by_hand { job.minutes } else { 0 }) == estimate.labor.by_hand()
+  claim if estimate.labor.by_hand() returns by_hand {
+    result.sum(job => if job.is_by_hand { job.minutes } else { 0 }) == by_hand
+  }
 
   Estimate { work, labor, .. } = estimate
   mowing = List.filled_by(mowers.size, at => Job {
