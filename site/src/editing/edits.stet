@@ -81,3 +81,13 @@ pub fn with_shape(plan: Plan, id: Int, shape: Shape) -> Plan? {
   next.items[at].shape = shape
   next
 }
+
+// Puts the item on top of all the others, which keep their order.
+pub fn brought_to_front(plan: Plan, id: Int) -> Plan {
+  claim result == Plan { ..plan, items: result.items } and is_permutation(result.items, plan.items)
+  claim if plan.items.any(item => item.id == id) { result.items.last()?.id == id }
+  claim result.items.filter(item => item.id != id) == plan.items.filter(item => item.id != id)
+
+  others = plan.items.filter(item => item.id != id)
+  Plan { ..plan, items: others + plan.items.filter(item => item.id == id) }
+}

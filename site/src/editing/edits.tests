@@ -27,3 +27,10 @@ test "a shape with no area is refused, and so is a second copy" {
   expect with_new(open_lawn(), :bank, box(30, 10, 90, 50)) is not none
   expect with_shape(open_lawn(), 1, box(5, 5, 5, 20)) is none
 }
+
+test "a thing that's brought to the front comes last, and the rest keep their order" {
+  var plan = open_lawn()
+  for x in [40, 50] { plan.add(:paving, box(x, 0, x + 5, 60)) }
+  orders = [1, 3, 4, 9].map(id => brought_to_front(plan, id).items.map(item => item.id))
+  expect orders == [[2, 3, 4, 1], [1, 2, 4, 3], [1, 2, 3, 4], [1, 2, 3, 4]]
+}

@@ -114,6 +114,4 @@ fn set_radius(id: Int, radius: Int) {
   if edits.with_shape(document.plan, id, shape) is some(next) { document.commit(next) }
 }
 
-fn bring_to_front(id: Int) {
-  document.change(plan => plan.items.sort_by(item => item.id == id))
-}
+fn bring_to_front(id: Int) { document.commit(edits.brought_to_front(document.plan, id)) }

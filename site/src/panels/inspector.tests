@@ -1,6 +1,6 @@
 import test_tabs
 import ../plan/sketches { box, disc, open_lawn }
-import ../visits { begin_drag, click_at, open_with, saved_plan, text_of }
+import ../visits { begin_drag, click_at, enter, open_with, saved_plan, text_of }
 
 with test_tabs
 
@@ -44,4 +44,50 @@ test "a half-finished entry goes to the thing that it was typed for" {
   click_at(tab, 60.0, 30.0)
   expect tab.value("Thickness (in)") == "18"
   expect saved_plan(tab).items[2..].map(item => item.shape.radius) == [15, 9]
+}
+
+// The paving takes half of the lawn, and 28 × 1,200 ÷ 1,650 is 20.4.
+test "a lawn that's brought to the front covers the paving that was over it" {
+  var plan = open_lawn()
+  plan.add(:paving, box(60, 0, 95, 60))
+  tab = open_with(plan)
+  click_at(tab, 45.0, 30.0)
+  expect text_of(tab, "#total") == "20 min"
+  tab.click("Bring to front")
+  expect text_of(tab, "#total") == "41 min" and not tab.is_visible("Bring to front")
+  expect saved_plan(tab).items.map(item => item.name) == ["Trailer 1", "Paving 1", "Lawn 1"]
+}
+
+test "a thing can be renamed and given a margin, but not left without a name" {
+  var plan = open_lawn()
+  plan.add(:bed, box(50, 20, 70, 30))
+  tab = open_with(plan)
+  click_at(tab, 60.0, 25.0)
+  enter(tab, "Name", " Roses ")
+  enter(tab, "Name", " ")
+  enter(tab, "Margin (in)", "12")
+  enter(tab, "Margin (in)", "601")
+  plan.items[2].name = "Roses"
+  plan.items[2].shape.radius = 12
+  expect saved_plan(tab) == plan
+}
+
+// A bed 5.5 feet across takes 8 minutes to edge where the trunk took 3 to trim, and 3 to weed.
+test "the offer says so when mulch would add labor" {
+  var plan = open_lawn()
+  plan.add(:tree, disc(50, 30, 9))
+  tab = open_with(plan)
+  click_at(tab, 50.0, 30.0)
+  expect text_of(tab, "#total, #saving") == "58 min | Adds 6 min a season"
+  tab.click("Mulch round it")
+  expect text_of(tab, "#total") == "1 h 04 min"
+}
+
+// The figures are worked out in map/pointing.tests.
+test "a selection's cost has its hand trimming first, and then its total" {
+  var plan = open_lawn()
+  plan.add(:bed, box(50, 20, 70, 30))
+  tab = open_with(plan)
+  click_at(tab, 60.0, 25.0)
+  expect text_of(tab, "#cost b") == "+35 min | +51 min"
 }
