@@ -39,8 +39,15 @@ pub fn Region.has(self, patch: Patch) -> Bool {
 }
 
 pub fn Region.meets(self, run: Run) -> Bool {
-  @rows.get(run.y) is some(row)
-    and row.spans.any(span => span.from < run.span.to and run.span.from < span.to)
+  proved require run.span.from < run.span.to
+  claim result == any patch: Patch { run.has(patch) and @has(patch) }
+
+  row = @rows.get(run.y) else return false
+  met = row.spans.first_where(span => span.from < run.span.to and run.span.from < span.to)
+    else return false
+  spec shared = Patch { x: max(met.from, run.span.from), y: run.y }
+  prove run.has(shared) and @has(shared)
+  true
 }
 
 pub fn Region.count(self) -> Int { @rows.sum(row => row.count()) }

@@ -46,6 +46,7 @@ pub spec fn covers(width: Width, spot: Patch, patch: Patch) -> Bool {
 
 // The deck as a brush, which paints what the mower covers.
 pub fn footprint(width: Width) -> List<Run> {
+  claim every stroke in result { stroke.span.from < stroke.span.to }
   claim every spot: Patch {
     every patch: Patch {
       covers(width, spot, patch) == any stroke in result { paints(stroke, spot, patch) }
