@@ -1,10 +1,15 @@
 import json
-import test_tabs { css }
+import test_tabs { BrowserTab, css }
 import ./plan/plan { Plan }
-import ./plan/sketches { disc, open_lawn }
+import ./plan/shape { Shape }
+import ./plan/sketches { disc, feet, open_lawn }
+import ./plan/starters
 import ./visits { begin_drag, click_at, open_with, saved_plan, text_of }
 
 with test_tabs
+
+// The saved shapes, apart from the lawn and the trailer.
+fn shapes(tab: BrowserTab) -> List<Shape> { saved_plan(tab).items[2..].map(item => item.shape) }
 
 test "the keys plant, move and delete a tree, and each step can be undone" {
   tab = open_with(open_lawn())
@@ -20,6 +25,64 @@ test "the keys plant, move and delete a tree, and each step can be undone" {
   expect tab.is_disabled("Undo") and text_of(tab, "#total") == "41 min"
   tab.click("Redo")
   expect text_of(tab, "#total") == "58 min"
+}
+
+test "each tool has its key" {
+  tab = open_with(open_lawn())
+  var chosen = List<Text>()
+  for key in "h l k a b u o f s t p r v".words() {
+    tab.press(key)
+    chosen.push(text_of(tab, ".tools [aria-pressed=true]"))
+  }
+
+  expect chosen.join(" ")
+    == "Pan Lawn Bank Paving Bed Building Pond Fence Sign Tree Post Trailer Select"
+}
+
+test "the keys move, join and delete what's selected with Shift, and undo and redo that" {
+  var plan = open_lawn()
+  for x in [40, 50, 60] { plan.add(:tree, disc(x, 30, 9)) }
+  tab = open_with(plan)
+  click_at(tab, 40.0, 30.0)
+  tab.key_down("shift")
+  click_at(tab, 50.0, 30.0)
+  tab.key_up("shift")
+  for key in ["left", "left", "down", "down", "j"] { tab.press(key) }
+  bed = Shape { corners: [feet(39, 31), feet(49, 31)], radius: 33 }
+  expect shapes(tab) == [disc(39, 31, 9), disc(49, 31, 9), disc(60, 30, 9), bed]
+  tab.press("backspace")
+  expect shapes(tab).size == 3
+  tab.press("ctrl+z")
+  expect shapes(tab).last() == bed
+  tab.press("ctrl+shift+z")
+  expect shapes(tab).size == 3
+}
+
+test "Enter finishes an outline" {
+  tab = open_with(open_lawn())
+  tab.press("b")
+  for (x, y) in [(40.0, 20.0), (60.0, 20.0), (60.0, 40.0)] { click_at(tab, x, y) }
+  tab.press("enter")
+  expect shapes(tab) == [Shape { corners: [feet(40, 20), feet(60, 20), feet(60, 40)] }]
+}
+
+test "a saved plan that can't be read is reported, and isn't overwritten by a visit" {
+  tab = open_with(open_lawn())
+  expect tab.count(css("[role=alert].warning")) == 0
+  tab.store(:local, "plan", "\{}")
+  tab.reload()
+  expect tab.is_visible("The plan that this browser saved can't be read, so this is the sample.")
+  expect tab.stored(:local, "plan") == "\{}"
+}
+
+test "each starting plan is saved so that it reads back, and can be undone" {
+  tab = open_with(open_lawn())
+  (choice, plan) = each(("Blank site", starters.blank()), ("Sample site", starters.sample()))
+  tab.click("New")
+  tab.click(choice)
+  expect saved_plan(tab) == plan and tab.count(css(".sidebar .alert")) == 0
+  tab.click("Undo")
+  expect saved_plan(tab) == open_lawn()
 }
 
 test "Escape puts back what's being dragged" {

@@ -1,7 +1,7 @@
 import test_tabs { css }
 import ../plan/shape { Shape }
-import ../plan/sketches { box, feet, open_lawn }
-import ../visits { open_with, point_at, text_of }
+import ../plan/sketches { box, disc, feet, open_lawn }
+import ../visits { begin_drag, click_at, open_with, point_at, saved_plan, text_of }
 
 with test_tabs
 
@@ -33,4 +33,31 @@ test "the map zooms in and back out" {
   expect tab.attribute(css("#map"), "viewBox") == "270.0 162.0 660.0 396.0"
   tab.click("Zoom out")
   expect tab.attribute(css("#map"), "viewBox") == "-60.0 -36.0 1320.0 792.0"
+}
+
+test "the map, the jobs and the readout all follow a bank while it's drawn" {
+  tab = open_with(open_lawn())
+  tab.click("Bank")
+  begin_drag(tab, (60.0, 40.0), (40.0, 35.0))
+  expect tab.attribute(css(".mower-1 .share"), "d") == "M480 420H720V480H480Z"
+  expect text_of(tab, "tbody tr:nth-child(2) > *") == "Push (24 in) | 100 sq ft | 8 min"
+  expect text_of(tab, "#readout li") == "Push (24 in) | Rider (60 in): too steep"
+}
+
+test "a drag with the pan tool moves the map, and not what's under it" {
+  tab = open_with(open_lawn())
+  tab.click("Zoom in")
+  tab.click("Pan")
+  begin_drag(tab, (50.0, 30.0), (60.0, 25.0))
+  tab.pointer_up()
+  corner = (tab.attribute(css("#map"), "viewBox") else "").words()
+    .list()
+    .filter_map(word => word.to_float())
+  expect (corner[0] - 150.0).abs() < 2.0 and (corner[1] - 222.0).abs() < 2.0
+
+  // What's drawn afterward still lands under the pointer.
+  tab.click("Tree")
+  click_at(tab, 40.0, 35.0)
+  expect saved_plan(tab).items.map(item => item.shape)
+    == [box(30, 10, 90, 50), disc(10, 30, 48), disc(40, 35, 9)]
 }

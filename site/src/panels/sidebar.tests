@@ -1,5 +1,5 @@
 import test_tabs { css }
-import ../plan/plan { Rates }
+import ../plan/plan { Plan, Rates }
 import ../plan/sketches { box, disc, open_lawn }
 import ../visits { enter, open_with, saved_plan, text_of }
 
@@ -55,4 +55,28 @@ test "each rate is saved, and the site can't shrink past its lawn" {
   enter(tab, "Across (ft)", "90")
   enter(tab, "Across (ft)", "89")
   expect saved_plan(tab).width == 90 and tab.value("Across (ft)") == "90"
+}
+
+test "the site's name and depth are saved, and it can't shrink past its lawn that way either" {
+  tab = open_with(open_lawn())
+  tab.click("Settings")
+  for name in [" North lot ", " "] { enter(tab, "Site name", name) }
+  for depth in ["50", "49"] { enter(tab, "Down (ft)", depth) }
+  expect tab.is_visible("That would leave something off the site. Move it first.")
+  expect saved_plan(tab) == Plan { ..open_lawn(), name: "North lot", depth: 50 }
+}
+
+test "a change to the second mower leaves the first alone, and can give it the lawn" {
+  var plan = open_lawn()
+  tab = open_with(plan)
+  tab.click("Mowers")
+  enter(tab, "Name of Push", "Gang")
+  enter(tab, css(".mower-1 [name=width]"), "120")
+  plan.mowers[1].name = "Gang"
+  plan.mowers[1].width = 120
+  expect saved_plan(tab) == plan
+  expect tab.attribute(css(".mower-1 .share"), "d") == "M360 120H1080V600H360Z"
+  expect tab.attribute(css(".mower-0 .share"), "d") == ""
+  tab.click("Remove Gang")
+  expect saved_plan(tab).mowers == plan.mowers[..1]
 }
