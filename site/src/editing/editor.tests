@@ -20,8 +20,8 @@ fn Desk.click(edit self, at: Point, adds: Bool = false) {
   @release()
 }
 
-fn Desk.drag(edit self, from: Point, to: Point) {
-  @editor.press(@plan, from, 6.0)
+fn Desk.drag(edit self, from: Point, to: Point, adds: Bool = false) {
+  @editor.press(@plan, from, 6.0, adds: adds)
   @editor.drag_to(to)
   @release()
 }
@@ -46,6 +46,63 @@ test "clicks select, add, take away and let go" {
   expect desk.editor.selection == []
   desk.click(feet(70, 30))
   expect desk.editor.selection == [1]
+}
+
+test "a box replaces the selection or adds to it, and a click picks one thing out of it" {
+  var desk = desk_with(:select)
+  desk.click(feet(40, 20))
+  desk.drag(feet(45, 15), feet(55, 25))
+  expect desk.editor.selection == [4]
+  desk.drag(feet(35, 15), feet(45, 25), adds: true)
+  expect desk.editor.selection == [4, 3]
+  desk.click(feet(40, 20))
+  expect desk.editor.selection == [3]
+}
+
+test "a lawn moves once it's been clicked, and leaves its trees behind" {
+  var desk = desk_with(:select)
+  desk.click(feet(70, 30))
+  desk.drag(feet(70, 30), feet(72, 33))
+  expect desk.shapes() == [box(32, 13, 92, 53), disc(10, 30, 48), disc(40, 20, 9), disc(50, 20, 9)]
+}
+
+test "a fence keeps its thickness when an end is moved, and its ends can't meet" {
+  var desk = desk_with(:select)
+  desk.plan.add(:fence, Shape { corners: [feet(60, 20), feet(70, 20)], radius: 5 })
+  desk.click(feet(65, 20))
+  desk.drag(feet(70, 20), feet(70, 30))
+  desk.drag(feet(70, 30), feet(60, 20))
+  expect desk.shapes()[4] == Shape { corners: [feet(60, 20), feet(70, 30)], radius: 5 }
+}
+
+test "a corner's drag comes to nothing if another tab has reshaped the thing" {
+  var desk = desk_with(:select)
+  desk.click(feet(70, 30))
+  desk.editor.press(desk.plan, feet(90, 50), 6.0)
+  desk.editor.drag_to(feet(95, 55))
+  desk.plan.items[0].shape = box(30, 10, 80, 40)
+  desk.release()
+  expect desk.shapes()[0] == box(30, 10, 80, 40)
+}
+
+test "each tool draws a thing of its own form and size" {
+  var desk = desk_with(:select)
+  desk.plan.items = []
+  for kind in Kind.all {
+    desk.editor = Editor { tool: :draw(kind) }
+    desk.drag(feet(60, 20), feet(70, 30))
+  }
+
+  area = box(60, 20, 70, 30)
+  expect desk.plan.items.map(item => item.kind) == Kind.all
+  expect desk.shapes()
+    == List.filled(6, area) + [
+      Shape { corners: [feet(60, 20), feet(70, 30)], radius: 3 },
+      Shape { corners: [feet(67, 30), feet(73, 30)], radius: 6 },
+      disc(70, 30, 9),
+      disc(70, 30, 3),
+      disc(70, 30, 48),
+    ]
 }
 
 test "a corner can be moved, inserted and removed" {

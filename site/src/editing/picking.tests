@@ -9,3 +9,17 @@ test "the pointer picks what shows on top, and may just miss a small thing" {
   expect names == ["Post 1", "Bed 1", "Paving 1", "Lawn 1", ""]
   expect items_inside(plan, box(38, 10, 60, 40).bounds()) == [3, 4]
 }
+
+test "of two small things or two handles in reach, the pointer picks the nearer" {
+  var plan = open_lawn()
+  for x in [40, 43] { plan.add(:post, disc(x, 25, 3)) }
+  expect [41, 42].map(x => item_at(plan, feet(x, 25), 36.0)?.name else "") == ["Post 1", "Post 2"]
+  expect handle_at(plan.items[0], feet(40, 10), 300.0)?.at == feet(30, 10)
+}
+
+test "between a lawn and paving, the pointer picks the later" {
+  var plan = open_lawn()
+  plan.add(:paving, box(35, 15, 55, 35))
+  plan.add(:lawn, box(40, 20, 50, 30))
+  expect [37, 45].map(x => item_at(plan, feet(x, 25), 1.0)?.name else "") == ["Paving 1", "Lawn 2"]
+}

@@ -94,7 +94,7 @@ test "so has a shape of any size, in the rows where it turns and some of the res
   extent = [240, 2400, 12_000][dice.below(3)]
   step = [1, 6][dice.below(2)]
   radius: Inches = [0, 3, margin][dice.below(3)]
-  corners = List.filled_by(1 + dice.below(9), _ => Point {
+  corners = List.filled_by(1 + dice.below([4, 9, 40][dice.below(3)]), _ => Point {
     x: dice.below(extent / step + 1) * step,
     y: dice.below(extent / step + 1) * step,
   })
