@@ -1,5 +1,6 @@
 import test_tabs { css, open_tab }
-import ./plan/sketches { box, open_lawn }
+import ./plan/item { Kind }
+import ./plan/sketches { box, disc, open_lawn }
 import ./visits { open_with, text_of }
 
 with test_tabs
@@ -34,4 +35,26 @@ test "each job is listed, and they add up to the total" {
   // The push mower has the first bank, and the steeper one is left to hand trimming.
   expect tab.attribute(css(".mower-1 .share"), "d") == "M480 420H720V480H480Z"
   expect tab.attribute(css(".share.by-hand"), "d") == "M840 456H984V516H840Z"
+}
+
+test "each job's row has its own amount and color" {
+  var plan = open_lawn()
+  plan.add(:bed, box(60, 20, 70, 28))
+  for x in [40, 50] { plan.add(:tree, disc(x, 20, 9)) }
+  plan.add(:bank, box(40, 35, 60, 40))
+  tab = open_with(plan)
+  expect text_of(tab, "tbody tr:nth-child(n + 2) > :nth-child(2)")
+    == "100 sq ft | 0 sq ft | 12 ft | 36 ft | 3 | 1 | 80 sq ft"
+  expect text_of(tab, "tbody :is(td, th):has(.mower-1)") == "Push (24 in)"
+  expect text_of(tab, "#readout li:has(.mower-1)") == "Push (24 in)"
+}
+
+test "each obstacle is drawn where it is, and as thick as it is" {
+  kind = each(Kind.all.filter(it => it.is_obstacle()))
+  var plan = open_lawn()
+  plan.add(kind, disc(50, 30, 3))
+  tab = open_with(plan)
+  body = css(".thing.{kind.name} path:not(.halo)")
+  expect tab.attribute(body, "d") == "M600 360Z" and tab.attribute(body, "stroke-width") == "6"
+  expect tab.attribute(css(".taken"), "d") == "M597 357H603V363H597Z"
 }

@@ -4,7 +4,7 @@ import ./plan/plan { Plan }
 import ./plan/shape { Shape }
 import ./plan/sketches { disc, feet, open_lawn }
 import ./plan/starters
-import ./visits { begin_drag, click_at, open_with, saved_plan, text_of }
+import ./visits { begin_drag, click_at, open_with, point_at, saved_plan, text_of }
 
 with test_tabs
 
@@ -104,6 +104,48 @@ test "a downloaded plan can be opened again, and any other file is refused" {
   expect tab.is_visible("That file isn't a plan from this page.")
     and text_of(tab, "#total") == "0 min"
   tab.type(css("[type=file]"), "plan.json")
+  expect saved_plan(tab) == open_lawn()
+}
+
+test "a plan with something off its site is refused, from storage or from a file" {
+  broken = Plan { ..open_lawn(), width: 80 }
+  tab = open_with(broken)
+  expect text_of(tab, "#site-name").starts_with("Alder Court")
+  tab.add_file("broken.json", "application/json", json.encode(broken).bytes)
+  tab.type(css("[type=file]"), "broken.json")
+  expect tab.is_visible("That file isn't a plan from this page.")
+}
+
+test "starting another plan lets go of the selection" {
+  tab = open_with(open_lawn())
+  click_at(tab, 50.0, 30.0)
+  expect tab.count(css(".inspector")) == 1
+  tab.click("New")
+  tab.click("Sample site")
+  expect tab.count(css(".inspector")) == 0
+}
+
+test "Delete removes all that's selected, and Undo skips a drag that went nowhere" {
+  var plan = open_lawn()
+  for x in [40, 50] { plan.add(:tree, disc(x, 30, 9)) }
+  tab = open_with(plan)
+  begin_drag(tab, (40.0, 30.0), (45.0, 35.0))
+  point_at(tab, 40.0, 30.0)
+  tab.pointer_up()
+  expect tab.is_disabled("Undo")
+  begin_drag(tab, (35.0, 25.0), (55.0, 35.0))
+  tab.pointer_up()
+  tab.press("delete")
+  expect saved_plan(tab) == open_lawn()
+}
+
+test "Undo in the middle of a drag ends the drag" {
+  tab = open_with(open_lawn())
+  click_at(tab, 10.0, 30.0)
+  tab.press("right")
+  begin_drag(tab, (10.0, 30.0), (20.0, 10.0))
+  tab.press("ctrl+z")
+  tab.pointer_up()
   expect saved_plan(tab) == open_lawn()
 }
 

@@ -1,9 +1,14 @@
-import test_tabs { css }
+import test_tabs { BrowserTab, css }
 import ../plan/shape { Shape }
 import ../plan/sketches { box, disc, feet, open_lawn }
 import ../visits { begin_drag, click_at, open_with, point_at, saved_plan, text_of }
 
 with test_tabs
+
+fn view_box(tab: BrowserTab) -> List<F64> {
+  text = tab.attribute(css("#map"), "viewBox") else panic("the map has a viewBox")
+  text.words().list().filter_map(word => word.to_float())
+}
 
 test "pointing at grass says who cuts it, and why no wider mower does" {
   var plan = open_lawn()
@@ -35,6 +40,12 @@ test "the map zooms in and back out" {
   expect tab.attribute(css("#map"), "viewBox") == "-60.0 -36.0 1320.0 792.0"
 }
 
+test "the wheel zooms the map" {
+  tab = open_with(open_lawn())
+  tab.scroll_by(css("#map"), 0.0, -200.0)
+  expect view_box(tab)[2] < 1320.0
+}
+
 test "the map, the jobs and the readout all follow a bank while it's drawn" {
   tab = open_with(open_lawn())
   tab.click("Bank")
@@ -50,9 +61,7 @@ test "a drag with the pan tool moves the map, and not what's under it" {
   tab.click("Pan")
   begin_drag(tab, (50.0, 30.0), (60.0, 25.0))
   tab.pointer_up()
-  corner = (tab.attribute(css("#map"), "viewBox") else "").words()
-    .list()
-    .filter_map(word => word.to_float())
+  corner = view_box(tab)
   expect (corner[0] - 150.0).abs() < 2.0 and (corner[1] - 222.0).abs() < 2.0
 
   // What's drawn afterward still lands under the pointer.

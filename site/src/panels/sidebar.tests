@@ -29,6 +29,8 @@ test "the page says when a mower can't start" {
   var plan = open_lawn()
   plan.add(:post, disc(12, 30, 3))
   expect text_of(open_with(plan), ".alert").starts_with("There's no room to unload Rider. ")
+  plan.add(:post, disc(10, 30, 3))
+  expect text_of(open_with(plan), ".alert").starts_with("There's no room to unload Rider or Push. ")
   expect text_of(open_with(plan.without([2])), ".alert").starts_with("The mowers have nowhere")
 }
 
