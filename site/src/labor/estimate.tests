@@ -1,6 +1,6 @@
 import ../plan/item { Kind }
 import ../plan/plan { Rates }
-import ../plan/shape { Point, Shape }
+import ../plan/shape { Point, Shape, rectangle }
 import ../plan/sketches { box, disc, feet, open_lawn }
 import ../plan/survey { patch_at }
 
@@ -72,6 +72,16 @@ fn inches_past_fence(plan: Plan) -> List<Int> {
 
 test "a mower that's too wide for a gate cuts only what the front of its deck reaches through it" {
   expect inches_past_fence(lawn_with_gate()) == [12, 360]
+}
+
+// The gate is 66 inches wide, and the rider is 72.
+test "a small lawn behind a gate goes to the mower that fits through it" {
+  var plan = open_lawn().without([1])
+  plan.mowers[0].width = 72
+  plan.add(:fence, Shape { corners: [feet(60, 0), feet(60, 27)], radius: 3 })
+  plan.add(:fence, Shape { corners: [feet(60, 33), feet(60, 60)], radius: 3 })
+  plan.add(:lawn, rectangle(Point { x: 726, y: 345 }, Point { x: 738, y: 375 }))
+  expect estimate(plan).work.mown_areas == [0, 40]
 }
 
 test "only a trailer starts a mower behind a gate that's too narrow for it" {
