@@ -70,8 +70,8 @@ fn inches_past_fence(plan: Plan) -> List<Int> {
   })
 }
 
-test "a mower that's too wide for a gate cuts only what the front of its deck reaches through it" {
-  expect inches_past_fence(lawn_with_gate()) == [12, 360]
+test "a mower that's too wide for a gate cuts up to the middle of it" {
+  expect inches_past_fence(lawn_with_gate()) == [0, 360]
 }
 
 // The gate is 66 inches wide, and the rider is 72.
@@ -88,7 +88,7 @@ test "only a trailer starts a mower behind a gate that's too narrow for it" {
   kind = each(Kind.all)
   var plan = lawn_with_gate()
   plan.add(kind, disc(75, 30, 6))
-  expect inches_past_fence(plan)[0] == if kind is :trailer { 360 } else { 12 }
+  expect inches_past_fence(plan)[0] == if kind is :trailer { 360 } else { 0 }
 }
 
 type Offset = Int where 0 <= it <= 70

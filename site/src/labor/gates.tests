@@ -21,10 +21,13 @@ fn field(width: Width) -> Plan {
   plan
 }
 
+fn spots_driven(plan: Plan, found: Estimate) -> Region {
+  flood(room(found.ground, plan.mowers[0]), found.ground.trailers)
+}
+
 // The grass that the mower's deck can be over, and that it isn't given.
 fn withheld(plan: Plan, found: Estimate) -> Region {
-  spots = flood(room(found.ground, plan.mowers[0]), found.ground.trailers)
-  sweep(spots, footprint(plan.mowers[0].width))
+  sweep(spots_driven(plan, found), footprint(plan.mowers[0].width))
     .within(found.ground.grass)
     .without(found.shares.by_mower[0])
 }
@@ -84,4 +87,73 @@ test "a mower's grass goes up to a line of narrow gaps, and never past it" (seed
   expect ends_of(withheld(plan, found))
       .filter(patch => margin < patch.y < 160 - margin and line.inches_past(patch) < -3.0)
     == []
+}
+
+test "no gap takes from a mower the ground that it drives on" (seed: u32) {
+  set_time_limit(120s)
+  var dice = random.new(seed)
+  var plan = field(12 + dice.below(85))
+  for _ in 0..dice.below(25) {
+    (x, y) = (dice.below(501), dice.below(381))
+    corners = List.filled_by(1 + dice.below(5), _ => (x + dice.below(100), y + dice.below(100)))
+    shape = outline(corners, radius: dice.below(10))
+
+    // The page won't draw or open a thing that has no area.
+    if not shape.has_area() { continue }
+    plan.add(Kind.all[dice.below(Kind.all.size)], shape)
+    plan.items[plan.items.size - 1].slope = 15 + dice.below(2)
+  }
+
+  found = estimate(plan)
+  expect ends_of(withheld(plan, found).within(spots_driven(plan, found))) == []
+}
+
+fn outline(inches: [(Int, Int)], radius: Int = 0) -> Shape {
+  Shape { corners: inches.map(((x, y)) => Point { x, y }), radius }
+}
+
+// The furthest that the mower's grass goes to the right, between two heights, in inches.
+fn extent(plan: Plan, top: Int, bottom: Int) -> Int? {
+  rows = estimate(plan).shares.by_mower[0].rows[top / 3..bottom / 3]
+  rows.flat_map(row => row.spans).map(span => span.to * 3).max()
+}
+
+test "an alley is a mower's only if it's as wide as the mower, whatever its sides are" {
+  (inches, expected) = each((59, 300), (60, 600))
+  var plan = field(60)
+  top = each(0, 210)
+  bottom = top + inches
+  below = [(600, bottom), (300, bottom), (300, 480), (600, 480)]
+  if top > 0 {
+    plan.add(:building, outline([(300, 0), (600, 0), (600, top), (300, top)]))
+  }
+
+  plan.add(each(Kind.building, Kind.bank), outline(below))
+  expect extent(plan, top, bottom) == expected
+}
+
+test "a notch in one building is a gap too" {
+  var plan = field(60)
+  plan.add(:building, outline([
+    (300, 0), (600, 0), (600, 480), (300, 480), (300, 267), (500, 260), (500, 217), (300, 210),
+  ]))
+  expect extent(plan, 210, 267) == 300
+}
+
+test "a bank makes no gap for a mower that can climb it" {
+  var plan = field(60)
+  plan.add(:building, box(25, 0, 50, 18))
+  plan.add(:bank, box(25, 22, 50, 40))
+  plan.mowers[0].slope_limit = 20
+  expect withheld(plan, estimate(plan)).count() == 0
+}
+
+test "an inside corner or curve isn't a gap, and nor is one that's open from both sides" {
+  var plan = field(72)
+  plan.add(:building, outline([
+    (400, 0), (600, 0), (600, 480), (400, 480), (520, 360), (400, 240), (430, 232), (452, 210),
+    (460, 180), (452, 150), (430, 128), (400, 120),
+  ]))
+  for (x, y) in [(15, 10), (20, 10), (15, 25), (18, 29)] { plan.add(:tree, disc(x, y, 9)) }
+  expect withheld(plan, estimate(plan)).count() == 0
 }

@@ -1,10 +1,17 @@
 // The site as a mower sees it.
-import ../grid/region { Patch, Region }
+import ../grid/region { Patch, Region, Run }
 import ../grid/row { Span }
 
 pub type Degrees = Int where 0 <= it <= 60, "A slope is from 0 to 60 degrees."
 
 pub data Bank { slope: Degrees, region: Region }
+
+// The slope of a wall, which is beyond any mower's limit.
+pub const sheer = 90
+
+// A way between two things. Its width is rounded down, `slope` is that of its gentler side, and
+// `line` has the patches that lie across it.
+pub data Gap { inches: Int, slope: Int, line: List<Run> }
 
 pub data Ground {
   columns: Size,
@@ -13,6 +20,7 @@ pub data Ground {
   obstacles: Region,
   banks: List<Bank> = [],      // They may overlap, and the rest of the ground is level.
   trailers: List<Patch> = [],  // The spots where mowers are unloaded.
+  gaps: List<Gap> = [],
 }
 
 pub fn Ground.is_on_site(self, patch: Patch) -> Bool {

@@ -1,9 +1,10 @@
 // What the foreman is promised, in terms of the harm that must never happen. None of this runs.
-import ../grid/region { Patch, patch_inches }
+import ../grid/region { Patch, Region, patch_inches }
+import ../grid/walks
 import ./deck
 import ./ground { Ground }
 import ./mower { Mower }
-import ./reach { can_cut, can_get_to }
+import ./reach { can_cut, can_get_to, is_in_narrow_gap }
 import ./shares { outranks, share_out }
 
 // No grass is missed or cut twice, and nobody is sent to cut what isn't grass.
@@ -81,6 +82,43 @@ pub proof fn keeps_its_distance(
   claim across * across + down * down >= mower.width * mower.width
 
   deck.covers_its_disc(mower.width, spot, patch, x, y)
+}
+
+spec fn is_shut_to(ground: Ground, mower: Mower, patch: Patch) -> Bool {
+  not ground.is_passable(patch, mower.slope_limit) or is_in_narrow_gap(ground, mower, patch)
+}
+
+// Take a yard of any shape, with no trailer in it, where each way in crosses a gap that's narrower
+// than a mower. However far its deck could poke in, it's given none of the yard but its very rim.
+pub proof fn nothing_is_given_through_a_gap(
+  ground: Ground,
+  mowers: [Mower],
+  at: Size,
+  yard: Region,
+  patch: Patch,
+) {
+  require at < mowers.size and share_out(ground, mowers).by_mower[at].has(patch)
+  require every start in ground.trailers { not yard.has(start) }
+  require every a: Patch {
+    every b: Patch {
+      if walks.leads_into(yard, a, b) {
+        is_shut_to(ground, mowers[at], a) or is_shut_to(ground, mowers[at], b)
+      }
+    }
+  }
+
+  claim any outside: Patch {
+    not yard.has(outside) and (patch.x - outside.x).abs() <= 1 and (patch.y - outside.y).abs() <= 1
+  }
+
+  spec open = reach.with_gaps_shut(ground, mowers[at])
+  prove every end: Patch {
+    not (walks.is_connected(open, ground.trailers, end) and yard.has(end))
+  } by {
+    walks.stays_outside(open, ground.trailers, yard, end)
+  }
+
+  prove can_cut(ground, mowers[at], patch)
 }
 
 // Among the first `count` mowers, if any can cut a patch, one of those is outranked by no other.

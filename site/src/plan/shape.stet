@@ -79,6 +79,36 @@ fn distance_to_edge(point: Point, a: Point, b: Point) -> F64 {
   (x - along * edge_x).hypot(y - along * edge_y)
 }
 
+// Each place where the polygon's outline stops nearing a point and begins to draw away, to the
+// nearest inch, with its exact distance. Seen from the same outline, an inside corner has none.
+pub fn Shape.approaches_to(self, point: Point) -> List<(Point, F64)> {
+  var found = List<(Point, F64)>()
+  for at, (a, b) in @edges() {
+    before = @corners[(at + @corners.size - 1) % @corners.size]
+    ahead = dot(a, b, point)
+    if ahead <= 0 and dot(a, before, point) <= 0 { found.push((a, a.distance_to(point))) }
+    if 0 < ahead < dot(a, b, b) {
+      foot = a.toward(b, F64(ahead) / F64(dot(a, b, b)))
+      found.push((foot, F64(turn(a, b, point).abs()) / F64(dot(a, b, b)).sqrt()))
+    }
+  }
+
+  found
+}
+
+fn Point.toward(self, other: Point, part: F64) -> Point {
+  Point { x: between(@x, other.x, part), y: between(@y, other.y, part) }
+}
+
+fn between(from: Inches, to: Inches, part: F64) -> Inches {
+  (F64(from) + part * F64(to - from)).round().to_int() else panic("it's between two places")
+}
+
+// This is positive if the way from `a` to `b` begins by nearing `c`.
+fn dot(a: Point, b: Point, c: Point) -> Int {
+  (b.x - a.x) * (c.x - a.x) + (b.y - a.y) * (c.y - a.y)
+}
+
 // The corners that a rope would touch if it were pulled tight round these points.
 pub fn hull(points: [Point]) -> List<Point> {
   claim every corner in result { points.has(corner) }

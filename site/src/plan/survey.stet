@@ -1,6 +1,7 @@
 // Turns a plan into the ground that mowers see.
 import ../grid/region { Patch, Region, Run, patch_inches, patches_per_foot }
 import ../mowing/ground { Bank, Degrees, Ground }
+import ./gaps { gaps_of }
 import ./item { Item }
 import ./meaning { is_ground_of, takes_up }
 import ./plan { Plan }
@@ -32,6 +33,7 @@ pub spec fn are_placed(items: [Item], things: [Placed]) -> Bool {
 
 pub fn survey(plan: Plan, things: [Placed]) -> Ground {
   claim if are_placed(plan.items, things) { is_ground_of(plan, result) }
+  claim result.gaps == gaps_of(plan)
 
   // Nothing that's drawn over an obstacle or a steep bank can open it to a mower.
   claim every thing in things {
@@ -53,6 +55,7 @@ pub fn survey(plan: Plan, things: [Placed]) -> Ground {
     obstacles,
     banks: banks(things, rows),
     trailers: trailers(plan),
+    gaps: gaps_of(plan),
   }
 
   ground.grass = ground.grass.within(ground.whole())
