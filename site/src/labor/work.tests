@@ -27,6 +27,15 @@ test "scraps are what the widest mower leaves, wherever it's listed" {
   expect estimate(plan).work.scraps == 2
 }
 
+test "a mower that can't be unloaded doesn't make the scraps into one" {
+  var plan = open_lawn()
+  for x in [40, 55, 70] { plan.add(:bank, box(x, 20, x + 10, 30)) }
+  plan.add(:post, disc(15, 30, 3))
+  plan.mowers.push(Mower { ..plan.mowers[0], id: 3, name: "Gang", width: 144 })
+  work = estimate(plan).work
+  expect work.mown_areas[2] == 0 and work.scraps == 3
+}
+
 test "with no mowers, each lawn is a scrap" {
   var plan = Plan { ..open_lawn(), mowers: [] }
   plan.add(:paving, box(40, 0, 42, 60))
