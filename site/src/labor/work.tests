@@ -141,3 +141,16 @@ test "the work is what's counted a patch at a time" (seed: u32) {
   found = estimate(plan)
   expect found.work == work_by_patches(plan, found.shares)
 }
+
+test "a mower that's given no grass makes no difference to the labor" (seed: u32) {
+  set_time_limit(120s)
+  plan = cluttered_site(seed)
+  found = estimate(plan)
+  for at, area in found.work.mown_areas {
+    if area > 0 { continue }
+    var fewer = copy plan, expected = copy found.labor
+    _ = fewer.mowers.remove(at)
+    _ = expected.mowing.remove(at)
+    expect estimate(fewer).labor == expected
+  }
+}
