@@ -50,6 +50,15 @@ pub fn Region.meets(self, run: Run) -> Bool {
   true
 }
 
+pub fn Region.is_empty(self) -> Bool {
+  claim result == not any patch: Patch { @has(patch) }
+
+  y = @rows.find_where(row => not row.spans.is_empty()) else return true
+  spec first = Patch { x: @rows[y].spans[0].from, y }
+  prove @rows[y].spans[0].has(first.x) and @has(first)
+  false
+}
+
 pub fn Region.count(self) -> Int { @rows.sum(row => row.count()) }
 
 // Adds a run, unless it's above the first row or below the last.

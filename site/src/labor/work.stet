@@ -43,7 +43,8 @@ pub fn touches_grass(thing: Placed, ground: Ground) -> Bool {
   thing.item.kind.is_obstacle() and border(thing.runs, ground.grass) > 0
 }
 
-// A scrap is a piece of grass that the widest mower leaves, so that someone has to go back for it.
+// A scrap is a piece of grass that the widest mower at work leaves, so that someone has to go back
+// for it.
 fn count_scraps(ground: Ground, mowers: [Mower], shared: Shares) -> Int {
   piece_sizes(left_by_widest(ground, mowers, shared))
     .count(size => size >= smallest_scrap_square_feet * patches_per_square_foot)
@@ -51,22 +52,27 @@ fn count_scraps(ground: Ground, mowers: [Mower], shared: Shares) -> Int {
 
 fn left_by_widest(ground: Ground, mowers: [Mower], shared: Shares) -> Region {
   require shared.by_mower.size == mowers.size
-  claim if mowers.is_empty() { result == ground.grass }
+  claim if shared.by_mower.all(share => share.is_empty()) { result == ground.grass }
   claim every at in 0..mowers.size {
-    picks_first = every other in 0..mowers.size { not outranks(mowers, other, at) }
-    if picks_first {
+    picks_first = every other in 0..mowers.size {
+      shared.by_mower[other].is_empty() or not outranks(mowers, other, at)
+    }
+
+    if picks_first and not shared.by_mower[at].is_empty() {
       every patch: Patch {
         result.has(patch) == (ground.grass.has(patch) and not shared.by_mower[at].has(patch))
       }
     }
   }
 
-  if mowers.is_empty() { return ground.grass }
-  var widest: Size = 0
-  for at in 1..mowers.size {
-    invariant widest < at and every other in 0..at { not outranks(mowers, other, widest) }
+  var widest = shared.by_mower.find_where(share => not share.is_empty()) else return ground.grass
+  for at in 0..mowers.size {
+    invariant widest < mowers.size and not shared.by_mower[widest].is_empty()
+    invariant every other in 0..at {
+      shared.by_mower[other].is_empty() or not outranks(mowers, other, widest)
+    }
 
-    if outranks(mowers, at, widest) { widest = at }
+    if not shared.by_mower[at].is_empty() and outranks(mowers, at, widest) { widest = at }
   }
 
   ground.grass.without(shared.by_mower[widest])

@@ -118,6 +118,7 @@ fn work_by_patches(plan: Plan, shared: Shares) -> Work {
   beside_grass = grass.flat_map(neighbors).filter(patch => covers.get(patch) != Cover.grass)
   widest = List
     .filled_by(plan.mowers.size, at => at)
+    .filter(at => grass.any(patch => shared.by_mower[at].has(patch)))
     .min_by(at => (-plan.mowers[at].width, -plan.mowers[at].speed.units, at))
   Work {
     mown_areas: shared.by_mower.map(share => grass.count(patch => share.has(patch))),

@@ -31,7 +31,7 @@ test "every kind of obstacle is listed, and no other thing is" with test_tabs {
 }
 
 // The post shuts the rider out of a 6-foot way between two buildings. The push mower then takes 203
-// minutes where the rider took 41, and the lawn is a scrap, which takes 28 more.
+// minutes where the rider took 41.
 test "a post that shuts out the rider ranks by all that it adds" with test_tabs {
   var plan = open_lawn()
   plan.add(:tree, disc(40, 40, 9))
@@ -43,9 +43,9 @@ test "a post that shuts out the rider ranks by all that it adds" with test_tabs 
   wait(1s)
   rows = tab.texts(css("tr:has(.link) > *")).chunks(3).map(cells => cells.join(", "))
   expect rows == [
-    "Building 1, 0 min, +3 h 10 min",
-    "Building 2, 0 min, +3 h 10 min",
-    "Post 1, 0 min, +3 h 10 min",
+    "Building 1, 0 min, +2 h 42 min",
+    "Building 2, 0 min, +2 h 42 min",
+    "Post 1, 0 min, +2 h 42 min",
     "Tree 1, +17 min, +16 min",
   ]
 }

@@ -48,7 +48,7 @@ pub view Jobs(estimate: Estimate, mowers: List<Mower>) {
     }
   </data_table.Table>
   <p class="note">
-    "A scrap is a piece of grass, of {smallest_scrap_square_feet} sq ft or more, that the widest mower has to leave. "
+    "A scrap is a piece of grass, of {smallest_scrap_square_feet} sq ft or more, that the widest mower at work has to leave. "
     "The trimmer stops at each thing that touches grass."
   </p>
 }
