@@ -66,6 +66,22 @@ test "Enter finishes an outline" {
   expect shapes(tab) == [Shape { corners: [feet(40, 20), feet(60, 20), feet(60, 40)] }]
 }
 
+test "Enter on Cancel cancels an outline" {
+  tab = open_with(open_lawn())
+  tab.press("b")
+  for (x, y) in [(40.0, 20.0), (60.0, 20.0), (60.0, 40.0)] { click_at(tab, x, y) }
+  tab.press_in("Cancel", "enter")
+  expect shapes(tab) == [] and not tab.is_visible("Finish")
+}
+
+test "Backspace in an open menu doesn't delete what's selected" {
+  tab = open_with(open_lawn())
+  click_at(tab, 50.0, 30.0)
+  tab.click("New")
+  tab.press("backspace")
+  expect saved_plan(tab) == open_lawn()
+}
+
 test "a saved plan that can't be read is reported, and isn't overwritten by a visit" {
   tab = open_with(open_lawn())
   expect tab.count(css("[role=alert].warning")) == 0
