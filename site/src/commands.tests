@@ -82,6 +82,38 @@ test "Backspace in an open menu doesn't delete what's selected" {
   expect saved_plan(tab) == open_lawn()
 }
 
+test "halfway through an outline, Enter on a button does what a click on it does" {
+  set_time_limit(120s)
+  label = each("Finish", "Cancel", "Pond", "Zoom in", "Mowers", "Download")
+  screens = [true, false].map(uses_key => {
+    tab = open_with(open_lawn())
+    tab.press("b")
+    for (x, y) in [(40.0, 20.0), (60.0, 20.0), (60.0, 40.0)] { click_at(tab, x, y) }
+    tab.hover(label)
+    if uses_key { tab.press_in(label, "enter") } else { tab.click(label) }
+    seen = (tab.screen(), saved_plan(tab), tab.downloads().size)
+    tab.close()
+    seen
+  })
+
+  expect screens[0] == screens[1]
+}
+
+test "no shortcut acts on the page behind an open menu" {
+  tab = open_with(open_lawn())
+  click_at(tab, 50.0, 30.0)
+  tab.press("right")
+  before = (saved_plan(tab), text_of(tab, ".inspector h2, .tools [aria-pressed=true]"))
+  tab.click("New")
+  for command in for_selection + for_tools + always {
+    if command.id is not :back_out { tab.press(command.keys.replace("mod", "ctrl")) }
+    expect (saved_plan(tab), text_of(tab, ".inspector h2, .tools [aria-pressed=true]")) == before
+  }
+
+  tab.press("escape")
+  expect tab.count(css(".inspector")) == 1 and not tab.is_visible("Blank site")
+}
+
 test "a saved plan that can't be read is reported, and isn't overwritten by a visit" {
   tab = open_with(open_lawn())
   expect tab.count(css("[role=alert].warning")) == 0
