@@ -30,10 +30,14 @@ const for_selection: List<Command<Order>> = [
   Command { id: Order.nudge(0, 1), label: "Move down", keys: "down" },
 ]
 
+fn has_focus(selector: Str) -> Bool { not Window.find("{selector}:focus-within", "id").is_empty() }
+
+// A menu has all the keys while it's open, and Enter belongs to whatever has the focus.
 pub fn available() -> List<Command<Order>> {
+  if has_focus("[role=menu]") { return [] }
   var commands = always + for_tools
   if not session.selected.is_empty() { commands.extend(for_selection) }
-  if session.editor.gesture is :outlining(_) {
+  if session.editor.gesture is :outlining(_) and has_focus("#map") {
     commands.push(Command { id: Order.finish, label: "Finish", keys: "enter" })
   }
 

@@ -89,11 +89,12 @@ test "halfway through an outline, Enter on a button does what a click on it does
     tab = open_with(open_lawn())
     tab.press("b")
     for (x, y) in [(40.0, 20.0), (60.0, 20.0), (60.0, 40.0)] { click_at(tab, x, y) }
-    tab.hover(label)
+    earlier_downloads = tab.downloads().size
     if uses_key { tab.press_in(label, "enter") } else { tab.click(label) }
-    seen = (tab.screen(), saved_plan(tab), tab.downloads().size)
-    tab.close()
-    seen
+
+    // A button's tip shows while it has the keyboard's focus.
+    tab.click(css("h1"))
+    (tab.screen(), saved_plan(tab), tab.downloads().size - earlier_downloads)
   })
 
   expect screens[0] == screens[1]
