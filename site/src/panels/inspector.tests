@@ -1,4 +1,4 @@
-import test_tabs
+import test_tabs { css }
 import ../plan/sketches { box, disc, open_lawn }
 import ../visits { begin_drag, click_at, enter, open_with, saved_plan, text_of }
 
@@ -44,6 +44,18 @@ test "a half-finished entry goes to the thing that it was typed for" {
   click_at(tab, 60.0, 30.0)
   expect tab.value("Thickness (in)") == "18"
   expect saved_plan(tab).items[2..].map(item => item.shape.radius) == [15, 9]
+}
+
+test "a name that's been typed is kept when a finger picks another tree" {
+  var plan = open_lawn()
+  for x in [40, 60] { plan.add(:tree, disc(x, 30, 9)) }
+  tab = open_with(plan)
+  click_at(tab, 40.0, 30.0)
+  tab.type("Name", "Oak")
+  tab.finger_down(css("#map"), 720.0, 360.0)
+  tab.finger_up()
+  expect text_of(tab, ".inspector h2") == "Tree 2"
+  expect saved_plan(tab).items[2..].map(item => item.name) == ["Oak", "Tree 2"]
 }
 
 // The paving takes half of the lawn, and 28 × 1,200 ÷ 1,650 is 20.4.
