@@ -1,4 +1,6 @@
 import test_tabs { css }
+import ../plan/item { Kind }
+import ../plan/shape { Shape }
 import ../plan/sketches { box, disc, open_lawn }
 import ../visits { begin_drag, click_at, enter, open_with, saved_plan, text_of }
 
@@ -56,6 +58,32 @@ test "a name that's been typed is kept when a finger picks another tree" {
   tab.finger_up()
   expect text_of(tab, ".inspector h2") == "Tree 2"
   expect saved_plan(tab).items[2..].map(item => item.name) == ["Oak", "Tree 2"]
+}
+
+test "an entry in any field is kept, whatever a finger then does on the map" {
+  set_time_limit(120s)
+  (kind, field) = each(
+    (Kind.bank, "Name"),
+    (Kind.bank, "Slope (°)"),
+    (Kind.bank, "Margin (in)"),
+    (Kind.sign, "Thickness (in)"),
+  )
+  var plan = open_lawn()
+  plan.add(kind, Shape { ..box(40, 20, 50, 30), radius: 3 })
+  plan.add(:tree, disc(60, 30, 9))
+  tab = open_with(plan)
+  click_at(tab, 45.0, 25.0)
+
+  // It taps the tree, drags the tree, and taps the pavement.
+  for (entry, from, to) in [("30", 720.0, 720.0), ("32", 720.0, 800.0), ("34", 1150.0, 1150.0)] {
+    tab.type(field, entry)
+    tab.finger_down(css("#map"), from, 360.0)
+    if to != from { tab.finger_move(css("#map"), to, 360.0) }
+    tab.finger_up()
+    tab.press("escape")
+    click_at(tab, 45.0, 25.0)
+    expect tab.value(field) == entry
+  }
 }
 
 // The paving takes half of the lawn, and 28 × 1,200 ÷ 1,650 is 20.4.
