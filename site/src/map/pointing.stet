@@ -1,4 +1,5 @@
 // Sorts the map's pointer events into those that move the camera and those that edit the plan.
+import browser
 import extra/gestures { Pointers }
 import ../plan/shape { Point }
 import ../state/document
@@ -16,10 +17,20 @@ pub fn turn_wheel(event: PointerEvent) {
 }
 
 // A second finger, or any button but the main one, moves the map with every tool.
-pub fn press(event: PointerEvent) {
+pub action press(event: PointerEvent) {
+  overlap if running
+
   @pointers.press(event)
   @is_panning = session.editor.tool is :pan or event.button != 0 or @pointers.count() > 1
   if @is_panning { return session.interrupt() }
+
+  // A finger doesn't take the focus until it lifts, and by then a field that's been typed in may
+  // have gone with the selection. No other event can come during this wait.
+  if browser.document.active_element?.as<HTMLInputElement>() is some(field) {
+    field.blur()
+    await next_draw()
+  }
+
   session.press(point_of(event), slack_of(event), event.shift)
 }
 
