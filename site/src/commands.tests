@@ -165,6 +165,14 @@ test "a plan with something off its site is refused, from storage or from a file
   expect tab.is_visible("That file isn't a plan from this page.")
 }
 
+// The page's first version could save such a plan.
+test "a saved plan with an outline that's off its site opens, on a site that's grown to hold it" {
+  var plan = Plan { ..open_lawn(), width: 90 }
+  plan.add(:pond, Shape { corners: [feet(80, 20), feet(98, 20), feet(98, 40)] })
+  tab = open_with(plan)
+  expect text_of(tab, "#site-name") == "Test · 98 by 60 ft" and tab.count(css(".thing.pond")) == 1
+}
+
 test "starting another plan lets go of the selection" {
   tab = open_with(open_lawn())
   click_at(tab, 50.0, 30.0)
