@@ -1,3 +1,4 @@
+import ./shape { Point }
 import ./sketches { disc, feet, open_lawn }
 
 test "a new item takes the first name and id that are free" {
@@ -36,4 +37,21 @@ test "a file is refused if something in it has no area, which the page would nev
   expect from_json(json.encode(plan)) == plan
   plan.items[each(2, 3)].shape.radius = 0
   expect from_json(json.encode(plan)) is none
+}
+
+test "a plan of any size reads back whole, and its site grows only as far as it must" (
+  width: Side,
+  depth: Side,
+  trunks: List<Point>,
+) {
+  var plan = Plan { ..open_lawn(), width, depth }
+  for trunk in trunks { plan.add(:tree, Shape { corners: [trunk], radius: 9 }) }
+  read = from_json(json.encode(plan))
+  expect read is not none
+  found = read else return
+  expect Plan { ..found, width, depth } == plan and found.holds_its_items()
+  expect found.width == width
+    or (found.width > width and not Plan { ..found, width: found.width - 1 }.holds_its_items())
+  expect found.depth == depth
+    or (found.depth > depth and not Plan { ..found, depth: found.depth - 1 }.holds_its_items())
 }
