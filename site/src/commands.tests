@@ -156,8 +156,8 @@ test "a downloaded plan can be opened again, and any other file is refused" {
   expect saved_plan(tab) == open_lawn()
 }
 
-test "a plan with something off its site is refused, from storage or from a file" {
-  broken = Plan { ..open_lawn(), width: 80 }
+test "a plan in which two things share an id is refused, from storage or from a file" {
+  broken = Plan { ..open_lawn(), items: open_lawn().items + open_lawn().items }
   tab = open_with(broken)
   expect text_of(tab, "#site-name").starts_with("Alder Court")
   tab.add_file("broken.json", "application/json", json.encode(broken).bytes)

@@ -43,7 +43,13 @@ pub Plan is Json
 pub fn from_json(text: Str) -> Plan? {
   claim if result is some(plan) { plan.is_sound() }
 
-  plan = try json.try_decode<Plan>(text)
+  var plan = try json.try_decode<Plan>(text)
+
+  // The page's first version could save a plan with a corner that's off its site.
+  for corner in plan.items.flat_map(item => item.shape.corners) {
+    plan.width = max(plan.width, corner.x.ceil_div(12))
+    plan.depth = max(plan.depth, corner.y.ceil_div(12))
+  }
 
   // A fence with no thickness could lie between two rows of patches, and stop nothing.
   if plan.can_be_saved() and plan.items.all(item => item.shape.has_area()) { plan } else { none }

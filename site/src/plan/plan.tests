@@ -16,7 +16,7 @@ test "a plan reads back, unless it's been damaged" {
   expect from_json(text) == open_lawn()
   expect from_json(text.replace(`"id":2`, `"id":1`)) is none
   expect from_json(text.replace(`"width":60`, `"width":0`)) is none
-  expect from_json(text.replace(`"width":100`, `"width":89`)) is none
+  expect from_json(text.replace(`"width":100`, `"width":19`)) is none
   expect from_json("\{}") is none
 }
 
