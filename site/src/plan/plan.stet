@@ -51,8 +51,7 @@ pub fn from_json(text: Str) -> Plan? {
     plan.depth = max(plan.depth, corner.y.ceil_div(12))
   }
 
-  // A fence with no thickness could lie between two rows of patches, and stop nothing.
-  if plan.can_be_saved() and plan.items.all(item => item.shape.has_area()) { plan } else { none }
+  if plan.can_be_saved() { plan } else { none }
 }
 
 // Only a sound plan is read back, so no edit may make any other.
@@ -67,13 +66,16 @@ pub spec fn Plan.is_sound(self) -> Bool {
     and every item in @items { @holds(item.shape) }
 }
 
+// Saving and reading both ask this, so that nothing is saved which wouldn't be read. A fence with
+// no area could lie between two rows of patches, and stop nothing.
 pub fn Plan.can_be_saved(self) -> Bool {
-  claim result == @is_sound()
+  claim result == (@is_sound() and @items.all(item => item.shape.has_area()))
 
   are_distinct(@items.map(item => item.id))
     and are_distinct(@mowers.map(mower => mower.id))
     and @mowers.size <= most_mowers
     and @holds_its_items()
+    and @items.all(item => item.shape.has_area())
 }
 
 fn are_distinct(ids: [Int]) -> Bool {

@@ -36,7 +36,7 @@ test "a file is refused if something in it has no area, which the page would nev
   plan.add(:tree, disc(40, 20, 1))
   expect from_json(json.encode(plan)) == plan
   plan.items[each(2, 3)].shape.radius = 0
-  expect from_json(json.encode(plan)) is none
+  expect from_json(json.encode(plan)) is none and not plan.can_be_saved()
 }
 
 test "a plan of any size reads back whole, and its site grows only as far as it must" (
