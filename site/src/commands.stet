@@ -2,11 +2,22 @@
 import widgets/shortcuts { Command }
 import ./editing/editor { Tool }
 import ./editing/edits { snap_inches }
+import ./map/steering
 import ./map/tools
 import ./state/document
 import ./state/session
 
-pub type Order = undo | redo | delete | join | finish | back_out | nudge(Int, Int) | use(Tool)
+pub type Order =
+  | undo
+  | redo
+  | delete
+  | join
+  | finish
+  | back_out
+  | nudge(Int, Int)
+  | use(Tool)
+  | steer(Int, Int)
+  | press(adds: Bool)
 
 const always: List<Command<Order>> = [
   Command { id: Order.undo, label: "Undo", keys: "mod+z" },
@@ -30,17 +41,38 @@ const for_selection: List<Command<Order>> = [
   Command { id: Order.nudge(0, 1), label: "Move down", keys: "down" },
 ]
 
+const for_map: List<Command<Order>> = [
+  Command { id: Order.press(false), label: "Click", keys: "space" },
+  Command { id: Order.press(true), label: "Select more", keys: "shift+space" },
+  Command { id: Order.steer(-1, 0), label: "Point left", keys: "shift+left" },
+  Command { id: Order.steer(1, 0), label: "Point right", keys: "shift+right" },
+  Command { id: Order.steer(0, -1), label: "Point up", keys: "shift+up" },
+  Command { id: Order.steer(0, 1), label: "Point down", keys: "shift+down" },
+]
+
+// The arrows need no Shift to steer the pointer, unless there's a selection for them to move.
+const for_pointer: List<Command<Order>> = [
+  Command { id: Order.steer(-1, 0), label: "Point left", keys: "left" },
+  Command { id: Order.steer(1, 0), label: "Point right", keys: "right" },
+  Command { id: Order.steer(0, -1), label: "Point up", keys: "up" },
+  Command { id: Order.steer(0, 1), label: "Point down", keys: "down" },
+]
+
 fn has_focus(selector: Str) -> Bool { not Window.find("{selector}:focus-within", "id").is_empty() }
 
 // A menu has all the keys while it's open, and Enter belongs to whatever has the focus.
 pub fn available() -> List<Command<Order>> {
   if has_focus("[role=menu]") { return [] }
   var commands = always + for_tools
-  if not session.selected.is_empty() { commands.extend(for_selection) }
-  if session.editor.gesture is :outlining(_) and has_focus("#map") {
-    commands.push(Command { id: Order.finish, label: "Finish", keys: "enter" })
+  if has_focus("#map") {
+    commands.extend(for_map)
+    if session.selected.is_empty() or steering.is_holding_corner { commands.extend(for_pointer) }
+    if session.editor.gesture is :outlining(_) {
+      commands.push(Command { id: Order.finish, label: "Finish", keys: "enter" })
+    }
   }
 
+  if not session.selected.is_empty() { commands.extend(for_selection) }
   commands
 }
 
@@ -55,5 +87,7 @@ pub fn run(order: Order) {
     :back_out => if session.editor.gesture is :idle { session.select([]) } else { session.cancel() }
     :nudge(right, down) => session.nudge(right * snap_inches, down * snap_inches)
     :use(tool) => session.choose_tool(tool)
+    :steer(right, down) => steering.step(right, down)
+    :press(adds) => steering.press(adds)
   }
 }

@@ -1,7 +1,9 @@
 // Which part of the plan is in the frame. It's kept as a viewBox, so the browser does the fitting,
 // and the frame is only measured when there's an event.
 import extra/gestures { Motion }
+import ../editing/edits { snap_inches }
 import ../plan/plan { Plan }
+import ../plan/shape { Point }
 
 pub const most_zoom = 32.0
 
@@ -55,6 +57,27 @@ pub fn Camera.follow(edit self, plan: Plan, frame: Frame, motion: Motion) {
   (now_x, now_y) = @place_at(plan, frame, motion.x, motion.y)
   @x = (@x + (held_x - now_x) / width(plan)).clamp(0.0, 1.0)
   @y = (@y + (held_y - now_y) / depth(plan)).clamp(0.0, 1.0)
+}
+
+pub fn Camera.middle(self, plan: Plan) -> Point {
+  Point {
+    x: (@x * width(plan)).round().to_int_clamped(0, plan.width * 12),
+    y: (@y * depth(plan)).round().to_int_clamped(0, plan.depth * 12),
+  }
+}
+
+// How many inches an arrow key moves the pointer: a round number that crosses the frame in 120
+// steps or fewer.
+pub fn Camera.stride(self, plan: Plan) -> Int {
+  (across, down) = @extent(plan)
+  [snap_inches, 12, 24, 60].first_where(inches => F64(inches * 120) >= max(across, down)) else 120
+}
+
+// Moves no further than it has to.
+pub fn Camera.bring_into_view(edit self, plan: Plan, point: Point) {
+  (x, y, half) = (F64(point.x) / width(plan), F64(point.y) / depth(plan), 0.5 / @zoom)
+  @x = @x.clamp(x - half, x + half)
+  @y = @y.clamp(y - half, y + half)
 }
 
 pub fn Camera.zoomed(self, factor: F64) -> Camera {

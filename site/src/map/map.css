@@ -1,11 +1,16 @@
 .map { display: flex; flex-direction: column; min-width: 0; min-height: 0; background: var(--muted) }
 .frame { position: relative; flex: 1 }
 #map { position: absolute; width: 100%; height: 100%; outline: none; touch-action: none; user-select: none }
+#map:focus-visible { outline: 2px solid #1552d6; outline-offset: -2px }
 #map.drawing { cursor: crosshair }
 #map.panning { cursor: grab }
 
 /* The map works out for itself what's under the pointer, and its shapes come and go during a drag. */
 #map :global(*) { pointer-events: none }
+
+/* It lies over the map, and only while the keyboard is in use there. */
+#map-keys { display: none; position: absolute; inset: auto 8rem 0.4rem 0.75rem; margin: 0; color: var(--muted-foreground); font-size: 0.8rem; pointer-events: none }
+#map:focus-visible + #map-keys { display: block }
 
 /* Its height is fixed, or the map would shift under the pointer as the words change. */
 .guidance { display: flex; align-items: center; justify-content: center; gap: 0.5rem; height: 3rem; padding: 0.4rem 0.5rem 0; line-height: 1.2; text-align: center }

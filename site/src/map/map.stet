@@ -6,9 +6,10 @@ import ../state/session
 import ../words
 import ./camera { Camera, most_zoom }
 import ./drawing { Drawing }
-import ./overlay { Overlay }
+import ./overlay { Crosshair, Overlay }
 import ./pointing
 import ./readout { Readout }
+import ./steering
 import ./tools
 
 pub view SiteMap() {
@@ -16,6 +17,10 @@ pub view SiteMap() {
     <Guidance/>
     <div class="frame">
       <Picture/>
+      <p id="map-keys">
+        "Arrows move the selection, or the pointer if there's none. With Shift they move the pointer. "
+        "Space clicks, or picks up a corner."
+      </p>
       <buttons.Buttons
         can_zoom_in={pointing.camera.zoom < most_zoom}
         can_zoom_out={pointing.camera != Camera {}}
@@ -35,9 +40,10 @@ view Picture() {
 
   <svg
     id="map"
-    role="img"
+    role="application"
     aria-label="Site plan"
-    tabindex="-1"
+    aria-describedby="map-keys"
+    tabindex="0"
     class.drawing={session.editor.tool is :draw(_)}
     class.panning={session.editor.tool is :pan}
     viewBox={pointing.camera.view_box(document.plan)}
@@ -47,6 +53,7 @@ view Picture() {
     on.pointerup={pointing.lift(event)}
     on.pointercancel={pointing.cancel(event)}
     on.pointerleave={session.hover(none)}
+    on.blur={steering.leave()}
     on.wheel.prevent={pointing.turn_wheel(event)}
     on.contextmenu={event.prevent_default()}
   >
@@ -57,6 +64,7 @@ view Picture() {
       is_previewing={session.preview is not none}
       letter={@letter}
     />
+    if steering.crosshair is some(at) { <Crosshair at={at} letter={@letter}/> }
   </svg>
 }
 

@@ -1,4 +1,4 @@
-.marked, .dot path { fill: none; stroke: #1552d6; vector-effect: non-scaling-stroke }
+.marked, .dot path, .crosshair path { fill: none; stroke: #1552d6; vector-effect: non-scaling-stroke }
 .marked { stroke-width: 2px; stroke-linejoin: round }
 .box { fill: #1552d61c; stroke-width: 1px }
 
@@ -6,6 +6,9 @@
 .dot.faint { --size: 8px }
 .dot path:first-child { stroke-width: var(--size) }
 .dot path:last-child { stroke: #fff; stroke-width: calc(var(--size) - 4px) }
+
+.crosshair path { stroke-width: 2px }
+.crosshair path:first-child { stroke: #fff; stroke-width: 5px }
 
 .length {
   fill: #0f3c9e;

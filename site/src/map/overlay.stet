@@ -35,6 +35,15 @@ pub view Overlay(plan: Plan, editor: Editor, is_previewing: Bool, letter: F64) {
   }
 }
 
+pub view Crosshair(at: Point, letter: F64) {
+  live arms = "M{-letter} 0H{letter}M0 {-letter}V{letter}"
+
+  <g class="crosshair" transform="translate({at.x} {at.y})">
+    <path d={@arms}/>
+    <path d={@arms}/>
+  </g>
+}
+
 view Selected(shape: Shape, letter: F64) {
   if shape.corners is [center] {
     <circle class="marked" cx={center.x} cy={center.y} r={F64(shape.radius) + letter * 0.7}/>

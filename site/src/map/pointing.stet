@@ -12,6 +12,8 @@ var is_panning = false
 
 pub fn zoom_by(factor: F64) { @camera = @camera.zoomed(factor) }
 
+pub fn bring_into_view(point: Point) { @camera.bring_into_view(document.plan, point) }
+
 pub fn turn_wheel(event: PointerEvent) {
   @camera.follow(document.plan, frame_of(event), gestures.wheel(event, always_zooms: true))
 }

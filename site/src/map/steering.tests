@@ -1,10 +1,11 @@
 // The map, with only a keyboard.
 import test_tabs { BrowserTab, css }
+import ../editing/editor { Editor }
 import ../plan/item { Kind }
 import ../plan/plan { Plan }
 import ../plan/shape { Shape }
 import ../plan/sketches { box, disc, feet, open_lawn }
-import ../visits { click_at, open_with, saved_plan, text_of }
+import ../visits { open_with, saved_plan, text_of }
 import ./tools
 
 with test_tabs
@@ -36,30 +37,23 @@ test "the keyboard reaches the map, and prices and plants a tree there" {
   expect saved_plan(tab).items[2].shape == disc(51, 31, 9)
 }
 
-test "each tool draws with the keys what it draws with the mouse" {
-  set_time_limit(120s)
-  drawn = [true, false].map(uses_keys => {
-    tab = at_map(open_lawn())
-    var x = 50, y = 30
-    for kind in Kind.all {
-      tab.press(tools.keys(:draw(kind)))
-      for (across, down) in [(3, 0), (0, 3), (-2, -3), (0, 0)] {
-        x += across
-        y += down
-        if uses_keys {
-          walk(tab, across, down)
-          tab.press("space")
-        } else {
-          click_at(tab, F64(x), F64(y))
-        }
-      }
+test "each tool draws with the keys what it draws with clicks" {
+  tab = at_map(open_lawn())
+  var clicked = open_lawn(), x = 50, y = 30
+  for kind in Kind.all {
+    var clicker = Editor { tool: :draw(kind) }
+    tab.press(tools.keys(clicker.tool))
+    for (across, down) in [(3, 0), (0, 3), (-2, -3), (0, 0)] {
+      walk(tab, across, down)
+      tab.press("space")
+      x += across
+      y += down
+      clicker.press(clicked, feet(x, y), 6.0)
+      if clicker.release(clicked, 6.0) is some(next) { clicked = next }
     }
 
-    saved_plan(tab)
-  })
-
-  expect drawn[0] == drawn[1]
-    and Kind.all.all(kind => drawn[0].items[2..].any(it => it.kind == kind))
+    expect saved_plan(tab) == clicked and clicked.items.last()?.kind == kind
+  }
 }
 
 test "the keys select a thing of any kind, and move it" {
