@@ -134,6 +134,14 @@ test "each starting plan is saved so that it reads back, and can be undone" {
   expect saved_plan(tab) == open_lawn()
 }
 
+test "a look at the sample, and a reload, don't lose the plan" {
+  tab = open_with(open_lawn())
+  tab.click("New")
+  tab.click("Sample site")
+  tab.reload()
+  expect saved_plan(tab) == open_lawn()
+}
+
 test "Escape puts back what's being dragged" {
   tab = open_with(open_lawn())
   begin_drag(tab, (10.0, 30.0), (20.0, 10.0))
