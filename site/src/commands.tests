@@ -142,6 +142,24 @@ test "a look at the sample, and a reload, don't lose the plan" {
   expect saved_plan(tab) == open_lawn()
 }
 
+test "each way to start another plan asks first, and a no leaves the plan as it was" {
+  tab = open_with(open_lawn())
+  tab.add_file("plan.json", "application/json", json.encode(starters.sample()).bytes)
+  way = each("Blank site", "Sample site", "Open")
+  for answer in ["Cancel", "Replace"] {
+    if way == "Open" {
+      tab.type(css("[type=file]"), "plan.json")
+    } else {
+      tab.click("New")
+      tab.click(way)
+    }
+
+    expect tab.is_visible("Replace Test?")
+    tab.click(answer)
+    expect (saved_plan(tab) == open_lawn()) == (answer == "Cancel")
+  }
+}
+
 test "Escape puts back what's being dragged" {
   tab = open_with(open_lawn())
   begin_drag(tab, (10.0, 30.0), (20.0, 10.0))
