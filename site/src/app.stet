@@ -1,3 +1,4 @@
+import widgets/dialog
 import widgets/shortcuts
 import widgets/toasts
 import widgets/tooltips
@@ -22,6 +23,7 @@ view Page() {
       <SiteMap/>
       <Sidebar/>
     </main>
+    <dialog.ConfirmDialog/>
     <toasts.ToastList/>
     <tooltips.Tooltips/>
   </div>

@@ -129,6 +129,7 @@ test "each starting plan is saved so that it reads back, and can be undone" {
   (choice, plan) = each(("Blank site", starters.blank()), ("Sample site", starters.sample()))
   tab.click("New")
   tab.click(choice)
+  tab.click("Replace")
   expect saved_plan(tab) == plan and tab.count(css(".sidebar .alert")) == 0
   tab.click("Undo")
   expect saved_plan(tab) == open_lawn()
@@ -175,6 +176,7 @@ test "a downloaded plan can be opened again, and any other file is refused" {
   tab.add_file("other.json", "application/json", "[]".bytes)
   tab.click("New")
   tab.click("Blank site")
+  tab.click("Replace")
   tab.type(css("[type=file]"), "other.json")
   expect tab.is_visible("That file isn't a plan from this page.")
     and text_of(tab, "#total") == "0 min"
@@ -205,6 +207,7 @@ test "starting another plan lets go of the selection" {
   expect tab.count(css(".inspector")) == 1
   tab.click("New")
   tab.click("Sample site")
+  tab.click("Replace")
   expect tab.count(css(".inspector")) == 0
 }
 

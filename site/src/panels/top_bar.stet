@@ -32,8 +32,12 @@ pub view TopBar() {
     </button>
     <menus.Menu class="ghost">
       view label() { <Icon name={icons.file_plus}/> "New" }
-      <menus.MenuItem on.click={files.start_from(starters.blank())}>"Blank site"</menus.MenuItem>
-      <menus.MenuItem on.click={files.start_from(starters.sample())}>"Sample site"</menus.MenuItem>
+      <menus.MenuItem on.click={await files.start_from(starters.blank())}>
+        "Blank site"
+      </menus.MenuItem>
+      <menus.MenuItem on.click={await files.start_from(starters.sample())}>
+        "Sample site"
+      </menus.MenuItem>
     </menus.Menu>
     <uploads.FileButton
       class="ghost"

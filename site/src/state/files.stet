@@ -17,13 +17,15 @@ pub action open(file: File) {
   queue if running
 
   text = await Files.read_text(file)
-  if text is some(contents) and plans.from_json(contents) is some(plan) { return start_from(plan) }
+  if text is some(contents) and plans.from_json(contents) is some(plan) {
+    return await start_from(plan)
+  }
+
   toasts.show("That file isn't a plan from this page.", kind: :error)
 }
 
 pub fn start_from(plan: Plan) {
-  claim before document.commit(_) { may_replace returned true }
-
+  if plan != document.plan and not (await may_replace()) { return }
   session.select([])
   pointing.zoom_by(0.0)
   if plan == document.plan { return }
