@@ -235,6 +235,17 @@ test "Undo in the middle of a drag ends the drag" {
   expect saved_plan(tab) == open_lawn()
 }
 
+test "Undo in the middle of an outline takes back its last corner, and nothing else" {
+  tab = open_with(open_lawn())
+  tab.press("t")
+  click_at(tab, 50.0, 45.0)
+  tab.press("b")
+  for (x, y) in [(40.0, 20.0), (60.0, 20.0), (60.0, 40.0), (90.0, 5.0)] { click_at(tab, x, y) }
+  for key in ["ctrl+z", "enter"] { tab.press(key) }
+  expect shapes(tab)
+    == [disc(50, 45, 9), Shape { corners: [feet(40, 20), feet(60, 20), feet(60, 40)] }]
+}
+
 test "Undo can't erase what another tab has saved" {
   tab = open_with(open_lawn())
   tab.click("Mowers")
