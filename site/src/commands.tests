@@ -246,6 +246,25 @@ test "Undo in the middle of an outline takes back its last corner, and nothing e
     == [disc(50, 45, 9), Shape { corners: [feet(40, 20), feet(60, 20), feet(60, 40)] }]
 }
 
+test "each Undo takes back just the latest click, and Redo costs an outline nothing" {
+  tab = open_with(open_lawn())
+  tab.focus("Site plan")
+  var states = List<(Plan, Int)>()
+  for tool in each(["b", "b", "b"], ["t", "t", "b", "b", "b", "b"]) {
+    if not tab.is_visible("Finish") { tab.press(tool) }
+    states.push((saved_plan(tab), tab.count(css(".dot"))))
+    for key in ["right", "down", "space", "ctrl+shift+z"] { tab.press(key) }
+    expect (saved_plan(tab), tab.count(css(".dot"))) != states.last()
+  }
+
+  for state in reverse states {
+    tab.click("Undo")
+    expect (saved_plan(tab), tab.count(css(".dot"))) == state
+  }
+
+  expect tab.is_disabled("Undo")
+}
+
 test "Undo can't erase what another tab has saved" {
   tab = open_with(open_lawn())
   tab.click("Mowers")
