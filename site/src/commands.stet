@@ -4,7 +4,6 @@ import ./editing/editor { Tool }
 import ./editing/edits { snap_inches }
 import ./map/steering
 import ./map/tools
-import ./state/document
 import ./state/session
 
 pub type Order =
@@ -67,7 +66,7 @@ pub fn available() -> List<Command<Order>> {
   if has_focus("#map") {
     commands.extend(for_map)
     if session.selected.is_empty() or steering.is_holding_corner { commands.extend(for_pointer) }
-    if session.editor.gesture is :outlining(_) {
+    if session.is_outlining {
       commands.push(Command { id: Order.finish, label: "Finish", keys: "enter" })
     }
   }
@@ -77,10 +76,9 @@ pub fn available() -> List<Command<Order>> {
 }
 
 pub fn run(order: Order) {
-  if order is :undo | :redo { session.cancel() }
   match order {
-    :undo => document.undo()
-    :redo => document.redo()
+    :undo => session.undo()
+    :redo => session.redo()
     :delete => session.delete_selected()
     :join => session.join(session.selected.map(item => item.id))
     :finish => session.finish_outline()

@@ -114,6 +114,11 @@ fn Editor.add_corner(edit self, plan: Plan, corners: [Point], at: Point, slack: 
   if is_repeat or is_line { @finish_outline(plan) } else { none }
 }
 
+pub fn Editor.take_back_corner(edit self) {
+  :outlining(corners) = @gesture else return
+  @gesture = if corners.size > 1 { :outlining(corners[..corners.size - 1]) } else { :idle }
+}
+
 // Does nothing until the corners make a shape.
 pub fn Editor.finish_outline(edit self, plan: Plan) -> Plan? {
   claim if plan.is_sound() and result is some(next) { next.is_sound() }

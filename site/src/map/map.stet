@@ -76,7 +76,7 @@ view Guidance() {
     } else {
       <Price change={session.shown.labor.change_from(document.estimate.labor)}/>
     }
-    if session.editor.gesture is :outlining(_) {
+    if session.is_outlining {
       <button
         class="small"
         disabled={session.editor.outlined(document.plan) is none}

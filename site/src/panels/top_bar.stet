@@ -5,6 +5,7 @@ import ../commands
 import ../plan/starters
 import ../state/document
 import ../state/files
+import ../state/session
 
 pub view TopBar() {
   <header class="top-bar">
@@ -16,7 +17,7 @@ pub view TopBar() {
       class="ghost icon"
       aria-label="Undo"
       data-tip="Undo"
-      disabled={not document.can_undo}
+      disabled={not session.can_undo}
       on.click={commands.run(:undo)}
     >
       <Icon name={icons.undo_2}/>

@@ -10,6 +10,8 @@ import ./document
 pub var editor = Editor {}
 
 pub live selected = @editor.selected(document.plan)
+pub live is_outlining = @editor.gesture is :outlining(_)
+pub live can_undo = @is_outlining or document.can_undo
 pub live preview: Plan? = @editor.preview(document.plan)
 
 // The map and the labor follow the preview, while there is one.
@@ -46,7 +48,19 @@ pub fn cancel() { @editor.cancel() }
 
 // The corners of an outline are kept, so that the map can be moved halfway through one.
 pub fn interrupt() {
-  if @editor.gesture is not :outlining(_) { @editor.cancel() }
+  if not @is_outlining { @editor.cancel() }
+}
+
+// An outline's corners are newer than anything in the plan's history, so they go first.
+pub fn undo() {
+  if @is_outlining { return @editor.take_back_corner() }
+  @editor.cancel()
+  document.undo()
+}
+
+pub fn redo() {
+  interrupt()
+  document.redo()
 }
 
 pub fn join(ids: [Int]) {
