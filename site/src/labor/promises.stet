@@ -82,6 +82,7 @@ spec fn is_shut(plan: Plan, mower: Mower, yard: Region) -> Bool {
 
 // Take a yard of any shape, with no trailer in it, and no gate as wide as a mower. That mower is
 // given only what its deck reaches from outside, which is less than half its width and a patch in.
+// That holds whatever gaps the survey finds. For those that it does, mowing/promises.stet has more.
 pub proof fn no_mower_is_given_a_shut_yard(
   plan: Plan,
   shown: Estimate,

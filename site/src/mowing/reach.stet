@@ -48,7 +48,7 @@ pub spec fn can_cut(ground: Ground, mower: Mower, patch: Patch) -> Bool {
   }
 }
 
-// All the ground that the mower can pass over, whether or not it's grass.
+// All the ground that the mower could cut, whether or not it's grass.
 pub fn reach(ground: Ground, mower: Mower) -> Region {
   claim every patch: Patch { result.has(patch) == can_cut(ground, mower, patch) }
 
