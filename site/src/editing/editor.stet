@@ -115,8 +115,11 @@ fn Editor.add_corner(edit self, plan: Plan, corners: [Point], at: Point, slack: 
 }
 
 pub fn Editor.take_back_corner(edit self) {
-  :outlining(corners) = @gesture else return
-  @gesture = if corners.size > 1 { :outlining(corners[..corners.size - 1]) } else { :idle }
+  if edit @gesture is :outlining(corners) and corners.size > 1 {
+    _ = corners.pop()
+  } else {
+    @cancel()
+  }
 }
 
 // Does nothing until the corners make a shape.
