@@ -3,7 +3,7 @@ import ../plan/geometry { overlaps }
 import ../plan/item { Kind }
 import ../plan/plan { Plan }
 import ../plan/shape { Point, Shape, rectangle }
-import ../plan/sketches { box, disc, open_lawn }
+import ../plan/sketches { box, disc, feet, fence, open_lawn, usual_lawn }
 import ./estimate { estimate }
 
 // A bank that's too steep for the rider, with its sides in inches.
@@ -40,6 +40,40 @@ test "with no mowers, each lawn is a scrap" {
   var plan = Plan { ..open_lawn(), mowers: [] }
   plan.add(:paving, box(40, 0, 42, 60))
   expect estimate(plan).work.scraps == 2
+}
+
+fn scraps_and_minutes(plan: Plan) -> (Int, Int) {
+  found = estimate(plan)
+  (found.work.scraps, found.labor.total())
+}
+
+test "a mower that gets only a corner of the site hides no trip" {
+  var plan = usual_lawn()
+  plan.add(:fence, fence(feet(25, 0), feet(25, 25)))
+  plan.add(:fence, fence(feet(25, 33), feet(25, 60)))
+  corner = plan.add(:lawn, box(7, 7, 17, 17))
+  for x in [36, 56, 76] {
+    plan.add(:bank, box(x, 10, x + 10, 20))
+    plan.items[plan.items.size - 1].slope = 18
+  }
+
+  expect scraps_and_minutes(plan) == (3, 122)
+  plan.mowers.push(Mower { id: 4, name: "Gang", width: 144, speed: 6.0, slope_limit: 15 })
+  expect estimate(plan).work.mown_areas[3] == 100 * 16
+  expect scraps_and_minutes(plan) == (4, 150)
+  expect scraps_and_minutes(plan.without([corner])) == (3, 121)
+}
+
+test "pieces that touch are counted apart if their owners differ" {
+  var plan = usual_lawn()
+  for (x, slope) in [(60, 18), (70, 24), (80, 30)] {
+    plan.add(:bank, box(x, 10, x + 10, 50))
+    plan.items[plan.items.size - 1].slope = slope
+  }
+
+  work = estimate(plan).work
+  expect work.mown_areas[1..] == [400 * 16, 400 * 16] and work.hand_area == 400 * 16
+  expect scraps_and_minutes(plan) == (3, 340)
 }
 
 // The generated sites are 20 feet square, which is this many patches.

@@ -2,6 +2,7 @@
 import ../mowing/mower { Mower }
 import ./plan { Plan }
 import ./shape { Inches, Point, Shape, rectangle }
+import ./starters
 
 pub fn feet(x: Int, y: Int) -> Point { Point { x: x * 12, y: y * 12 } }
 
@@ -27,3 +28,9 @@ pub fn open_lawn() -> Plan {
   plan.add(:trailer, disc(10, 30, 48))
   plan
 }
+
+// The same site, with the three mowers that a blank one has.
+pub fn usual_lawn() -> Plan { Plan { ..open_lawn(), mowers: starters.blank().mowers } }
+
+// A fence that's 6 inches thick.
+pub fn fence(from: Point, to: Point) -> Shape { Shape { corners: [from, to], radius: 3 } }
