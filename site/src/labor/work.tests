@@ -154,6 +154,9 @@ fn work_by_patches(plan: Plan, shared: Shares) -> Work {
     .filled_by(plan.mowers.size, at => at)
     .filter(at => grass.any(patch => shared.by_mower[at].has(patch)))
     .min_by(at => (-plan.mowers[at].width, -plan.mowers[at].speed.units, at))
+
+  // Hand trimming is the owner that's none.
+  owned = grass.group_by(patch => shared.by_mower.find_where(share => share.has(patch)))
   Work {
     mown_areas: shared.by_mower.map(share => grass.count(patch => share.has(patch))),
     hand_area: grass.count(patch => not shared.by_mower.any(share => share.has(patch))),
@@ -163,9 +166,9 @@ fn work_by_patches(plan: Plan, shared: Shares) -> Work {
       item.kind is not :lawn | :bank | :paving | :trailer
         and beside_grass.any(patch => overlaps(item.shape, patch))
     }),
-    scraps: count_big_pieces(
-      grass.filter(patch => not (widest is some(at) and shared.by_mower[at].has(patch)))
-    ),
+    scraps: owned.keys()
+      .filter(owner => owner is none or owner != widest)
+      .sum(owner => count_big_pieces(owned[owner])),
     bed_area: patches.count(patch => covers.get(patch) == Cover.bed),
   }
 }
@@ -188,4 +191,23 @@ test "a mower that's given no grass makes no difference to the labor" (seed: u32
     _ = expected.mowing.remove(at)
     expect estimate(fewer).labor == expected
   }
+}
+
+type Stripe = Int where 0 <= it <= 3
+
+// Stripes 10 feet wide lie side by side. Each is level, or else is a bank that goes to the
+// walk-behind, the push mower or hand trimming.
+test "each change of owner across a slope is a trip, unless it's to the widest at work" (
+  stripes: [Stripe; 6],
+) {
+  set_time_limit(120s)
+  var plan = usual_lawn(), trips = 0
+  for at, stripe in stripes {
+    plan.add(:bank, box(30 + 10 * at, 10, 40 + 10 * at, 50))
+    plan.items[plan.items.size - 1].slope = [0, 18, 24, 30][stripe]
+    is_widest = stripe < 3 and stripes.all(other => other >= stripe)
+    if not is_widest and (at == 0 or stripes[at - 1] != stripe) { trips += 1 }
+  }
+
+  expect estimate(plan).work.scraps == trips
 }
