@@ -49,6 +49,17 @@ test "each job's row has its own amount and color" {
   expect text_of(tab, "#readout li:has(.mower-1)") == "Push (24 in)"
 }
 
+test "two banks that touch are two trips if their owners differ, and the note says so" {
+  var plan = open_lawn()
+  for x in [40, 50] { plan.add(:bank, box(x, 35, x + 10, 40)) }
+  plan.items[3].slope = 26
+  tab = open_with(plan)
+  expect text_of(tab, "tbody tr:nth-child(7) > *") == "Trips to scraps | 2 | 56 min"
+  expect text_of(tab, ".note").contains(
+    "A scrap is a piece of grass, of 5 sq ft or more, that all belongs to hand trimming, or all to one mower other than the widest at work."
+  )
+}
+
 test "each obstacle is drawn where it is, and as thick as it is" {
   kind = each(Kind.all.filter(it => it.is_obstacle()))
   var plan = open_lawn()

@@ -33,7 +33,7 @@ pub fn measure_work(things: [Placed], ground: Ground, mowers: [Mower], shared: S
     trimmed_length: border(runs_of(uprights), ground.grass),
     edged_length: border(runs_of(beds), ground.grass),
     stops: things.count(thing => touches_grass(thing, ground)),
-    scraps: count_scraps(ground, mowers, shared),
+    scraps: count_scraps(mowers, shared),
     bed_area: beds.count(),
   }
 }
@@ -43,29 +43,30 @@ pub fn touches_grass(thing: Placed, ground: Ground) -> Bool {
   thing.item.kind.is_obstacle() and border(thing.runs, ground.grass) > 0
 }
 
-// A scrap is a piece of grass that the widest mower at work leaves, so that someone has to go back
-// for it.
-fn count_scraps(ground: Ground, mowers: [Mower], shared: Shares) -> Int {
-  piece_sizes(left_by_widest(ground, mowers, shared))
+// A scrap is a piece of grass that a smaller mower or the hand crew has to go back for. Each makes
+// its own trip, so pieces that touch are counted apart if their owners differ.
+fn count_scraps(mowers: [Mower], shared: Shares) -> Int {
+  shares_but_widest(mowers, shared)
+    .flat_map(share => piece_sizes(share))
     .count(size => size >= smallest_scrap_square_feet * patches_per_square_foot)
 }
 
-fn left_by_widest(ground: Ground, mowers: [Mower], shared: Shares) -> Region {
+// The grass of each mower but the widest that has any, and then that of hand trimming.
+fn shares_but_widest(mowers: [Mower], shared: Shares) -> List<Region> {
   require shared.by_mower.size == mowers.size
-  claim if shared.by_mower.all(share => share.is_empty()) { result == ground.grass }
+  claim if shared.by_mower.all(share => share.is_empty()) { result == [shared.by_hand] }
   claim every at in 0..mowers.size {
     picks_first = every other in 0..mowers.size {
       shared.by_mower[other].is_empty() or not outranks(mowers, other, at)
     }
 
     if picks_first and not shared.by_mower[at].is_empty() {
-      every patch: Patch {
-        result.has(patch) == (ground.grass.has(patch) and not shared.by_mower[at].has(patch))
-      }
+      result == shared.by_mower[..at] + shared.by_mower[at + 1..] + [shared.by_hand]
     }
   }
 
-  var widest = shared.by_mower.find_where(share => not share.is_empty()) else return ground.grass
+  var widest =
+    shared.by_mower.find_where(share => not share.is_empty()) else return [shared.by_hand]
   for at in 0..mowers.size {
     invariant widest < mowers.size and not shared.by_mower[widest].is_empty()
     invariant every other in 0..at {
@@ -75,5 +76,5 @@ fn left_by_widest(ground: Ground, mowers: [Mower], shared: Shares) -> Region {
     if not shared.by_mower[at].is_empty() and outranks(mowers, at, widest) { widest = at }
   }
 
-  ground.grass.without(shared.by_mower[widest])
+  shared.by_mower[..widest] + shared.by_mower[widest + 1..] + [shared.by_hand]
 }
