@@ -1,8 +1,10 @@
+import random
 import ../plan/item { Kind }
 import ../plan/plan { Plan }
 import ../plan/shape { Point, Shape }
-import ../plan/sketches { disc, feet, fence, usual_lawn }
+import ../plan/sketches { box, disc, feet, fence, usual_lawn }
 import ../plan/starters
+import ../plan/tape { Mark, inches_outside, jumble, marks_round }
 import ./estimate { estimate }
 
 // The inches of trimming and of edging. Mowers play no part in those, and take most of the time.
@@ -42,4 +44,103 @@ test "the sample has 575 feet of trimming and 31 of edging" {
   expect work.mown_areas == [237_557, 35_785, 5124]
   (trimmed, edged) = inches_of(starters.sample())
   expect (trimmed / 12.0).is_near(575.0, 15.0) and (edged / 12.0).is_near(31.0, 2.0)
+}
+
+const obstacles: List<Kind> = [:bed, :building, :pond, :fence, :sign, :tree, :post]
+
+fn has_drawn_length(kind: Kind, shape: Shape, drawn: F64) -> Bool {
+  (trimmed, edged) = inches_of(lawn_with([(kind, shape)]))
+  (own, other) = if kind is :bed { (edged, trimmed) } else { (trimmed, edged) }
+  own.is_near(drawn, drawn * 0.02) and other == 0.0
+}
+
+// A star has notches of every sharpness. Any shape with under four corners is convex, so a radius
+// adds just one circle to it.
+test "a thing that's clear in the grass has its drawn length, wherever and however turned" (
+  seed: u32,
+) {
+  set_time_limit(120s)
+  var dice = random.new(seed)
+  (x, y, size) = (600 + dice.below(240), 340 + dice.below(40), [3.0, 30.0, 170.0][dice.below(3)])
+  count = if size > 100.0 { 1 + dice.below(12) } else { 1 + dice.below(3) }
+  turn = dice.float() * 360.0
+  corners = List.filled_by(count, at => {
+    angle = (turn + 360.0 * F64(at) / F64(count)).to_radians()
+    reach = size * [0.15, 1.0, 0.15 + 0.85 * dice.float()][dice.below(3)]
+    Point {
+      x: x + (reach * angle.cos()).to_int_clamped(),
+      y: y + (reach * angle.sin()).to_int_clamped(),
+    }
+  })
+
+  var shape = Shape { corners, radius: if count < 4 { dice.below(30) } else { 0 } }
+  if not shape.has_area() { shape.radius = 1 }
+  drawn = shape.edges().sum(((a, b)) => a.distance_to(b)) + F64(360 * shape.radius).to_radians()
+  expect has_drawn_length(obstacles[dice.below(obstacles.size)], shape, drawn)
+}
+
+test "so has one that's hollow, or that crosses itself" (seed: u32) {
+  set_time_limit(120s)
+  var dice = random.new(seed)
+  for shape in jumble(edit dice, 1) {
+    corners = shape.corners.map(corner => Point { x: corner.x + 500, y: corner.y + 300 })
+    drawn = marks_round([shape]).sum(mark => mark.inches)
+    expect has_drawn_length(each(Kind.bed, Kind.pond), Shape { ..shape, corners }, drawn)
+  }
+}
+
+test "so has a tree with one patch of grass beside it, and a bed with a slit that holds none" {
+  expect has_drawn_length(:tree, disc(31, 11, 9), 56.5)
+  inches = [(600, 240), (660, 240), (660, 340), (661, 340), (661, 240), (720, 240), (720, 360)]
+  corners = inches.map(((x, y)) => Point { x, y }) + [Point { x: 600, y: 360 }]
+  expect has_drawn_length(:bed, Shape { corners }, 680.0)
+}
+
+// Patches may misjudge an edge that's within a foot of where the grass ends, and no other.
+test "an edge counts once if it's well into the grass, and not if it's well out of it" (seed: u32) {
+  set_time_limit(120s)
+  var dice = random.new(seed)
+  lawn = Shape { corners: [feet(dice.below(5), 0), feet(20, 0), feet(20, 20), feet(0, 20)] }
+  paving = Shape { corners: [feet(8, dice.below(20)), feet(dice.below(20), 8)], radius: 18 }
+  shapes = jumble(edit dice, 4)
+
+  // The beds come last in the model, so an edge that one shares with an upright is trimmed.
+  uprights = dice.below(shapes.size + 1)
+  var plan = Plan { name: "", width: 20, depth: 20 }
+  for (kind, shape) in [(Kind.lawn, lawn), (Kind.paving, paving)] { plan.add(kind, shape) }
+  for at, shape in reverse shapes {
+    plan.add(if at < uprights { :pond } else { :bed }, shape)
+  }
+
+  var least = [0.0, 0.0], most = [0.0, 0.0]
+  for mark in marks_round(shapes) {
+    Mark { x, y, inches, owner } = mark
+    job = if owner < uprights { 0 } else { 1 }
+    depth = min(-inches_outside(lawn, x, y), inches_outside(paving, x, y))
+    has_room = shapes.count(shape => inches_outside(shape, x, y) < 12.0) == 1
+    if x >= 0.0 and y >= 0.0 and depth > -12.0 { most[job] += inches }
+    if has_room and depth > 12.0 { least[job] += inches }
+  }
+
+  (trimmed, edged) = inches_of(plan)
+  expect least[0] * 0.98 <= trimmed <= most[0] * 1.02
+  expect least[1] * 0.98 <= edged <= most[1] * 1.02
+}
+
+test "a stretch that two things share counts once, and one between them doesn't count" {
+  (a, b, c, d) = (feet(40, 15), feet(56, 27), feet(64, 33), feet(80, 45))
+  expect feet_round([(:fence, fence(a, c)), (:fence, fence(d, b))]) == (101.6, 0.0)
+  expect feet_round([(:bed, disc(60, 30, 120)), (:pond, disc(60, 30, 120))]) == (62.8, 0.0)
+  expect feet_round([(:bed, box(50, 20, 60, 30)), (:pond, box(60, 20, 65, 30))]) == (20.0, 30.0)
+}
+
+// A slanted wall and the lawn's edge seldom have the same corners, so they're a little apart.
+test "a wall that's drawn a hair from the grass is trimmed, and one with a hair of it isn't" {
+  hair = each(-1, 0, 1)
+  wall = [Point { x: 480 + hair, y: 180 }, Point { x: 960 + hair, y: 540 }]
+  (third_corner, trimmed) = each((feet(80, 15), 50.0), (feet(30, 55), 0.0))
+  var plan = usual_lawn().without([1])
+  plan.add(:lawn, Shape { corners: [feet(40, 15), feet(80, 45), feet(40, 45)] })
+  plan.add(:building, Shape { corners: wall + [third_corner] })
+  expect (inches_of(plan).0 / 12.0).is_near(trimmed, 1.0)
 }
