@@ -53,10 +53,15 @@ pub fn Shape.has_area(self) -> Bool { @radius > 0 or hull(@corners).size >= 3 }
 
 // How far outside the shape a point is, which is 0 for one that's inside.
 pub fn Shape.distance_to(self, point: Point) -> F64 {
-  if @crossings(F64(point.y)).count(x => x < F64(point.x)) % 2 == 1 { return 0.0 }
+  if @encloses(F64(point.x), F64(point.y)) { return 0.0 }
   nearest =
     @edges().map(((a, b)) => distance_to_edge(point, a, b)).min() else panic("a shape has a corner")
   max(0.0, nearest - F64(@radius))
+}
+
+// Whether a place is inside the polygon, before that's grown by the radius.
+pub fn Shape.encloses(self, x: F64, y: F64) -> Bool {
+  @crossings(y).count(crossing => crossing < x) % 2 == 1
 }
 
 // Where the polygon's edges cross the level line at `y`, from left to right.

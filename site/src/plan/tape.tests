@@ -3,7 +3,8 @@
 import random { Rng }
 import ./shape { Point, Shape }
 
-// A short piece of the outline, with its middle, and the position of the first shape that has it.
+// A short piece of the outline, with a place just outside its middle, and the position of the first
+// shape that has it.
 pub data Mark { x: F64, y: F64, inches: F64, owner: Size }
 
 // One edge of a shape, grown by the shape's radius.
@@ -18,7 +19,8 @@ pub fn marks_round(shapes: [Shape]) -> List<Mark> {
       (beyond_x, beyond_y) = (x + angle.cos() * 0.0001, y + angle.sin() * 0.0001)
       if shapes.any(shape => inches_outside(shape, beyond_x, beyond_y) < 0.0) { continue }
       together = links.filter(other => other.inches_to(x, y).abs() < 0.00000001)
-      marks.push(Mark { x, y, inches: inches / F64(together.size), owner: together[0].owner })
+      share = inches / F64(together.size)
+      marks.push(Mark { x: beyond_x, y: beyond_y, inches: share, owner: together[0].owner })
     }
   }
 
