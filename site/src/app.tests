@@ -44,7 +44,7 @@ test "each job's row has its own amount and color" {
   plan.add(:bank, box(40, 35, 60, 40))
   tab = open_with(plan)
   expect text_of(tab, "tbody tr:nth-child(n + 2) > :nth-child(2)")
-    == "100 sq ft | 0 sq ft | 12 ft | 36 ft | 3 | 1 | 80 sq ft"
+    == "100 sq ft | 0 sq ft | 9 ft | 36 ft | 3 | 1 | 80 sq ft"
   expect text_of(tab, "tbody :is(td, th):has(.mower-1)") == "Push (24 in)"
   expect text_of(tab, "#readout li:has(.mower-1)") == "Push (24 in)"
 }

@@ -1,5 +1,5 @@
 // How the page writes its figures.
-import ./grid/region { patches_per_foot }
+import ./labor/edges { tenths_per_foot }
 import ./labor/labor { rounded }
 import ./labor/work { patches_per_square_foot }
 
@@ -22,9 +22,7 @@ pub fn area(patches: Int) -> Text {
   }
 }
 
-pub fn length(patch_sides: Int) -> Text {
-  "{rounded(patch_sides, patches_per_foot).with_commas()} ft"
-}
+pub fn length(tenths: Int) -> Text { "{rounded(tenths, tenths_per_foot).with_commas()} ft" }
 
 pub fn feet(inches: F64) -> Text {
   text = (inches / 12.0).to_fixed(1)
@@ -34,4 +32,5 @@ pub fn feet(inches: F64) -> Text {
 expect [0, 59, 60, 60_125].map(time) == ["0 min", "59 min", "1 h 00 min", "1,002 h 05 min"]
 expect [-61, 0, 5].map(time_change) == ["−1 h 01 min", "0 min", "+5 min"]
 expect [0, 7, 8, 16_000].map(area) == ["0 sq ft", "under 1 sq ft", "1 sq ft", "1,000 sq ft"]
+expect [59, 60, 120_000].map(length) == ["0 ft", "1 ft", "1,000 ft"]
 expect [120.0, 42.0].map(feet) == ["10 ft", "3.5 ft"]

@@ -2,15 +2,6 @@
 import ./region { Region, Run }
 import ./row { Span }
 
-pub fn runs_of(region: Region) -> List<Run> {
-  var runs = List<Run>()
-  for y, row in region.rows {
-    for span in row.spans { runs.push(Run { y, span }) }
-  }
-
-  runs
-}
-
 // The length of the border between some runs and a region that's outside them, in patch sides.
 pub fn border(runs: [Run], region: Region) -> Int {
   runs.sum(run => {

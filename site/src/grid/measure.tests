@@ -1,5 +1,5 @@
 import ./flood { flood }
-import ./pictures { region_of }
+import ./pictures { region_of, runs_of }
 import ./region { Patch }
 
 test "a border counts each side that the two share" {

@@ -1,5 +1,5 @@
 // Lets a test write a region as a picture, in which each # is a patch.
-import ./region { Patch, Region, Run }
+import ./region { Region, Run }
 import ./row { Span }
 
 pub fn region_of(picture: [Str], marks: Str = "#") -> Region {
@@ -11,4 +11,13 @@ pub fn region_of(picture: [Str], marks: Str = "#") -> Region {
   }
 
   region
+}
+
+pub fn runs_of(region: Region) -> List<Run> {
+  var runs = List<Run>()
+  for y, row in region.rows {
+    for span in row.spans { runs.push(Run { y, span }) }
+  }
+
+  runs
 }

@@ -10,7 +10,7 @@ import ./estimate { estimate }
 // The inches of trimming and of edging. Mowers play no part in those, and take most of the time.
 fn inches_of(plan: Plan) -> (F64, F64) {
   work = estimate(Plan { ..plan, mowers: [] }).work
-  (F64(work.trimmed_length) * 3.0, F64(work.edged_length) * 3.0)
+  (F64(work.trimmed_length) / 10.0, F64(work.edged_length) / 10.0)
 }
 
 fn lawn_with(things: [(Kind, Shape)]) -> Plan {
@@ -89,11 +89,16 @@ test "so has one that's hollow, or that crosses itself" (seed: u32) {
   }
 }
 
+// A bed 10 feet square, with a slit that's an inch wide and 100 inches deep.
+const slit = Shape {
+  corners: [
+    (600, 240), (660, 240), (660, 340), (661, 340), (661, 240), (720, 240), (720, 360), (600, 360),
+  ].map(((x, y)) => Point { x, y }),
+}
+
 test "so has a tree with one patch of grass beside it, and a bed with a slit that holds none" {
   expect has_drawn_length(:tree, disc(31, 11, 9), 56.5)
-  inches = [(600, 240), (660, 240), (660, 340), (661, 340), (661, 240), (720, 240), (720, 360)]
-  corners = inches.map(((x, y)) => Point { x, y }) + [Point { x: 600, y: 360 }]
-  expect has_drawn_length(:bed, Shape { corners }, 680.0)
+  expect has_drawn_length(:bed, slit, 680.0)
 }
 
 // Patches may misjudge an edge that's within a foot of where the grass ends, and no other.
@@ -135,12 +140,22 @@ test "a stretch that two things share counts once, and one between them doesn't 
 }
 
 // A slanted wall and the lawn's edge seldom have the same corners, so they're a little apart.
-test "a wall that's drawn a hair from the grass is trimmed, and one with a hair of it isn't" {
+test "a wall that's drawn an inch from the lawn's edge is trimmed where the map shows grass" {
   hair = each(-1, 0, 1)
   wall = [Point { x: 480 + hair, y: 180 }, Point { x: 960 + hair, y: 540 }]
-  (third_corner, trimmed) = each((feet(80, 15), 50.0), (feet(30, 55), 0.0))
   var plan = usual_lawn().without([1])
   plan.add(:lawn, Shape { corners: [feet(40, 15), feet(80, 45), feet(40, 45)] })
-  plan.add(:building, Shape { corners: wall + [third_corner] })
-  expect (inches_of(plan).0 / 12.0).is_near(trimmed, 1.0)
+  beside = plan.add(:building, Shape { corners: wall + [feet(80, 15)] })
+  expect (inches_of(plan).0 / 12.0).is_near(50.0, 1.0)
+
+  // This one covers the lawn, or else leaves a sliver that shows as a few single patches.
+  plan = plan.without([beside])
+  plan.add(:building, Shape { corners: wall + [feet(30, 55)] })
+  patches = estimate(plan).ground.grass.count()
+  expect patches == (if hair < 0 { 40 } else { 0 }) and inches_of(plan).0 == F64(3 * patches)
+}
+
+test "a notch that holds no patch counts only if there's lawn below it" {
+  expect feet_round([(:paving, box(45, 15, 65, 29)), (:bed, slit)]) == (0.0, 12.0)
+  expect feet_round([(:paving, box(45, 15, 65, 35)), (:lawn, slit), (:bed, slit)]) == (0.0, 0.0)
 }

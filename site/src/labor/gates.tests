@@ -1,7 +1,7 @@
 // Who gets the grass on each side of a gap that's too narrow.
 import random
 import ../grid/flood { flood }
-import ../grid/measure { runs_of }
+import ../grid/pictures { runs_of }
 import ../grid/region { Patch, Region }
 import ../grid/sweep { sweep }
 import ../mowing/deck { Width, footprint }

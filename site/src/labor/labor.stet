@@ -1,8 +1,8 @@
 // Turns the work of one visit into the season's labor. Each job is rounded to a whole minute before
 // any are added up, so that the figures on the page add up too.
-import ../grid/region { patches_per_foot }
 import ../mowing/mower { Mower }
 import ../plan/plan { Rates }
+import ./edges { tenths_per_foot }
 import ./work { Work, patches_per_square_foot }
 
 // Minutes over the whole season. `mowing` is in the same order as the list of mowers.
@@ -33,19 +33,15 @@ spec fn is_nearest(whole: Int, amount: Int, divisor: Int) -> Bool {
 }
 
 pub fn season_of(visit: Work, mowers: [Mower], rates: Rates) -> Labor {
-  // A patch is 9 of a square foot's 144 square inches, and its side is 3 of a foot's 12 inches.
+  // A patch is 9 of a square foot's 144 square inches, and a length is in tenths of an inch.
   spec cuts = rates.visits
   claim is_nearest(
     result.hand_cutting,
     cuts * visit.hand_area * 9,
     144 * rates.hand_square_feet_a_minute,
   )
-  claim is_nearest(
-    result.trimming,
-    cuts * visit.trimmed_length * 3,
-    12 * rates.trimmed_feet_a_minute,
-  )
-  claim is_nearest(result.edging, cuts * visit.edged_length * 3, 12 * rates.edged_feet_a_minute)
+  claim is_nearest(result.trimming, cuts * visit.trimmed_length, 120 * rates.trimmed_feet_a_minute)
+  claim is_nearest(result.edging, cuts * visit.edged_length, 120 * rates.edged_feet_a_minute)
   claim is_nearest(result.stops, cuts * visit.stops * rates.seconds_a_stop, 60)
   claim is_nearest(result.scraps, cuts * visit.scraps * rates.seconds_a_scrap, 60)
   claim is_nearest(result.bed_care, visit.bed_area * 9 * rates.bed_care_minutes, 144 * 100)
@@ -64,11 +60,8 @@ pub fn season_of(visit: Work, mowers: [Mower], rates: Rates) -> Labor {
       visits * visit.hand_area,
       patches_per_square_foot * rates.hand_square_feet_a_minute,
     ),
-    trimming: rounded(
-      visits * visit.trimmed_length,
-      patches_per_foot * rates.trimmed_feet_a_minute,
-    ),
-    edging: rounded(visits * visit.edged_length, patches_per_foot * rates.edged_feet_a_minute),
+    trimming: rounded(visits * visit.trimmed_length, tenths_per_foot * rates.trimmed_feet_a_minute),
+    edging: rounded(visits * visit.edged_length, tenths_per_foot * rates.edged_feet_a_minute),
     stops: rounded(visits * visit.stops * rates.seconds_a_stop, 60),
     scraps: rounded(visits * visit.scraps * rates.seconds_a_scrap, 60),
     bed_care: rounded(visit.bed_area * rates.bed_care_minutes, patches_per_square_foot * 100),

@@ -1,17 +1,18 @@
 // Measures the work that one visit to the site takes.
-import ../grid/measure { border, piece_sizes, runs_of }
+import ../grid/measure { piece_sizes }
 import ../grid/region { Patch, Region, patches_per_foot }
 import ../mowing/ground { Ground }
 import ../mowing/mower { Mower }
 import ../mowing/shares { Shares, outranks }
 import ../plan/survey { Placed, covered_by }
+import ./edges { edge_lengths, touches_grass }
 
 pub const patches_per_square_foot = patches_per_foot * patches_per_foot
 
 // A smaller piece, such as the corner that a round deck misses, is cut in passing.
 pub const smallest_scrap_square_feet = 5
 
-// Areas are in patches, and lengths are in patch sides.
+// Areas are in patches, and lengths are in tenths of an inch.
 pub data Work {
   mown_areas: List<Int>,
   hand_area: Int,
@@ -27,20 +28,16 @@ pub fn measure_work(things: [Placed], ground: Ground, mowers: [Mower], shared: S
   beds = covered_by(things, ground.rows, item => item.kind.role is :bed)
     .within(ground.whole())
     .without(uprights)
+  (trimmed_length, edged_length) = edge_lengths(things, ground)
   Work {
     mown_areas: shared.by_mower.map(share => share.count()),
     hand_area: shared.by_hand.count(),
-    trimmed_length: border(runs_of(uprights), ground.grass),
-    edged_length: border(runs_of(beds), ground.grass),
+    trimmed_length,
+    edged_length,
     stops: things.count(thing => touches_grass(thing, ground)),
     scraps: count_scraps(mowers, shared),
     bed_area: beds.count(),
   }
-}
-
-// The trimmer has to stop at each obstacle that touches grass.
-pub fn touches_grass(thing: Placed, ground: Ground) -> Bool {
-  thing.item.kind.is_obstacle() and border(thing.runs, ground.grass) > 0
 }
 
 // A scrap is a piece of grass that a smaller mower or the hand crew has to go back for. Each makes

@@ -2,7 +2,7 @@ import random
 import ../plan/geometry { overlaps }
 import ../plan/item { Kind }
 import ../plan/plan { Plan }
-import ../plan/shape { Point, Shape, rectangle }
+import ../plan/shape { Bounds, Point, Shape, rectangle }
 import ../plan/sketches { box, disc, feet, fence, open_lawn, usual_lawn }
 import ./estimate { estimate }
 
@@ -144,7 +144,8 @@ fn count_big_pieces(patches: [Patch]) -> Int {
   count
 }
 
-// The model takes the shares as given, since those are proved.
+// The model takes the shares as given, since those are proved. Its lengths are right only for edges
+// that run along the patches' sides, and edges.tests has the rest.
 fn work_by_patches(plan: Plan, shared: Shares) -> Work {
   patches = List.filled_by(side * side, at => Patch { x: at % side, y: at / side })
   covers = Map.of(patches, patch => (patch, cover_of(plan, patch)))
@@ -160,8 +161,8 @@ fn work_by_patches(plan: Plan, shared: Shares) -> Work {
   Work {
     mown_areas: shared.by_mower.map(share => grass.count(patch => share.has(patch))),
     hand_area: grass.count(patch => not shared.by_mower.any(share => share.has(patch))),
-    trimmed_length: beside_grass.count(patch => covers.get(patch) == Cover.upright),
-    edged_length: beside_grass.count(patch => covers.get(patch) == Cover.bed),
+    trimmed_length: beside_grass.count(patch => covers.get(patch) == Cover.upright) * 30,
+    edged_length: beside_grass.count(patch => covers.get(patch) == Cover.bed) * 30,
     stops: plan.items.count(item => {
       item.kind is not :lawn | :bank | :paving | :trailer
         and beside_grass.any(patch => overlaps(item.shape, patch))
@@ -176,6 +177,21 @@ fn work_by_patches(plan: Plan, shared: Shares) -> Work {
 test "the work is what's counted a patch at a time" (seed: u32) {
   set_time_limit(120s)
   plan = cluttered_site(seed)
+  found = estimate(plan)
+  Work { trimmed_length, edged_length, .. } = found.work
+  expect found.work == Work { ..work_by_patches(plan, found.shares), trimmed_length, edged_length }
+}
+
+test "so are the lengths of edges that run along the patches' sides" (seed: u32) {
+  set_time_limit(120s)
+  var plan = cluttered_site(seed)
+  for edit item in plan.items {
+    Bounds { left, top, right, bottom } = item.shape.bounds()
+    near = Point { x: min(left, 237) / 3 * 3, y: min(top, 237) / 3 * 3 }
+    far = Point { x: min(right, 237) / 3 * 3 + 3, y: min(bottom, 237) / 3 * 3 + 3 }
+    item.shape = rectangle(near, far)
+  }
+
   found = estimate(plan)
   expect found.work == work_by_patches(plan, found.shares)
 }

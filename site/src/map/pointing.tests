@@ -5,7 +5,7 @@ import ../visits { begin_drag, click_at, enter, open_with, point_at, saved_plan,
 
 with test_tabs
 
-// A tree takes 14 minutes of stops, and 3 to trim the 6 feet round it. The lawn alone takes 41.
+// A tree takes 14 minutes of stops, and 3 to trim the 4.7 feet round it. The lawn alone takes 41.
 fn lawn_with_tree() -> Plan {
   var plan = open_lawn()
   plan.add(:tree, disc(50, 30, 9))

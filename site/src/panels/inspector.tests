@@ -13,13 +13,13 @@ test "joining trees saves what its button said" {
   begin_drag(tab, (45.0, 25.0), (65.0, 35.0))
   tab.pointer_up()
 
-  // The trees take 42 minutes of stops, and 10 to trim 18 feet. The bed is 13.5 by 5.5 feet, so it
-  // takes 14 of stops, 13 to edge 38 feet and 6 to weed round the trunks, and there's a minute less
+  // The trees take 42 minutes of stops, and 8 to trim 14 feet. The bed is 13.5 by 5.5 feet, so it
+  // takes 14 of stops, 12 to edge 33 feet and 6 to weed round the trunks, and there's a minute less
   // of mowing.
   expect text_of(tab, "#total, #cost b, #saving")
-    == "1 h 33 min | +52 min | +52 min | Saves 20 min a season"
+    == "1 h 31 min | +50 min | +50 min | Saves 19 min a season"
   tab.click("Join into one bed")
-  expect text_of(tab, "#total, .inspector h2") == "1 h 13 min | Bed 1"
+  expect text_of(tab, "#total, .inspector h2") == "1 h 12 min | Bed 1"
   tab.click("Delete")
   expect saved_plan(tab) == plan
 }
@@ -112,15 +112,16 @@ test "a thing can be renamed and given a margin, but not left without a name" {
   expect saved_plan(tab) == plan
 }
 
-// A bed 5.5 feet across takes 8 minutes to edge where the trunk took 3 to trim, and 3 to weed.
+// A bed 5.5 feet across takes 6 minutes to edge where the trunk took 3 to trim, and 2 to weed.
+// There's a minute less of mowing.
 test "the offer says so when mulch would add labor" {
   var plan = open_lawn()
   plan.add(:tree, disc(50, 30, 9))
   tab = open_with(plan)
   click_at(tab, 50.0, 30.0)
-  expect text_of(tab, "#total, #saving") == "58 min | Adds 6 min a season"
+  expect text_of(tab, "#total, #saving") == "58 min | Adds 4 min a season"
   tab.click("Mulch round it")
-  expect text_of(tab, "#total") == "1 h 04 min"
+  expect text_of(tab, "#total") == "1 h 02 min"
 }
 
 // The figures are worked out in map/pointing.tests.

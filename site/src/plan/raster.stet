@@ -9,7 +9,8 @@ const side = F64(patch_inches)
 // A straight line between two places, which needn't be on whole inches.
 data Line { x1: F64, y1: F64, x2: F64, y2: F64 }
 
-// A patch is overlapped if the outline passes through it, or else if it's wholly inside.
+// A patch is overlapped if the outline passes through it, or else if it's wholly inside. The runs
+// are in the order of their rows.
 pub fn patches_under(shape: Shape) -> List<Run> {
   bounds = shape.bounds()
   first_row = (bounds.top - shape.radius).floor_div(patch_inches)
@@ -36,7 +37,7 @@ fn span_over(positions: [F64]) -> Span {
   Span { from: whole((left / side).floor()), to: whole((right / side).ceil()) }
 }
 
-fn whole(number: F64) -> Int { number.to_int() else panic("a shape is of a limited size") }
+pub fn whole(number: F64) -> Int { number.to_int() else panic("a shape is of a limited size") }
 
 // An edge that's grown by a radius is two circles and the two lines that join them. This gives how
 // far each of those goes, left and right, in the row of patches that begins at `top`.

@@ -1,0 +1,90 @@
+// Measures the edges that are trimmed or edged. Lengths follow the shapes as they were drawn, and
+// patches say whether there's grass beside them.
+import ../grid/measure { border }
+import ../grid/region { Patch, patch_inches }
+import ../mowing/ground { Ground }
+import ../plan/curves { Vector }
+import ../plan/outline { Stretch, outline_of }
+import ../plan/raster { whole }
+import ../plan/shape { Point }
+import ../plan/survey { Placed }
+
+// Lengths of edge are in tenths of an inch, which is within 2% of the smallest thing's.
+pub const tenths_per_foot = 120
+
+const side = F64(patch_inches)
+
+// How many inches out from an edge to look. The last is just beyond the diagonal of a patch.
+const looks = [0.01, 1.5, 3.0, 4.25]
+
+// The trimmer has to stop at each obstacle that touches grass.
+pub fn touches_grass(thing: Placed, ground: Ground) -> Bool {
+  thing.item.kind.is_obstacle() and border(thing.runs, ground.grass) > 0
+}
+
+// The length that's trimmed round upright things, and the length that's edged round beds.
+pub fn edge_lengths(things: [Placed], ground: Ground) -> (Int, Int) {
+  // The beds come last, so an edge that one shares with an upright thing is trimmed.
+  obstacles = List
+    .filled_by(things.size, at => at)
+    .filter(at => things[at].item.kind.is_obstacle())
+    .sorted_by(at => things[at].item.kind.role is :bed)
+  is_stop = obstacles.map(at => touches_grass(things[at], ground))
+  site = Point { x: ground.columns * patch_inches, y: ground.rows * patch_inches }
+  var trimmed = 0.0, edged = 0.0
+  for stretch in outline_of(obstacles.map(at => things[at].item.shape), site) {
+    if not is_stop[stretch.owner] { continue }
+    thing = things[obstacles[stretch.owner]]
+    inches = inches_where(stretch, (place, outward) => {
+      has_grass_beside(thing, place, outward, things, ground)
+    })
+
+    if thing.item.kind.role is :bed { edged += inches } else { trimmed += inches }
+  }
+
+  (whole((trimmed * 10.0).round()), whole((edged * 10.0).round()))
+}
+
+// It takes steps of about a patch, and asks at the middle of each.
+fn inches_where(stretch: Stretch, counts: fn(Vector, Vector) -> Bool) -> F64 {
+  steps = max(1, whole((stretch.length() / side).round()))
+  step = stretch.length() / F64(steps)
+  var inches = 0.0
+  for taken in 0..steps {
+    (place, outward) = stretch.curve.at(stretch.from + (F64(taken) + 0.5) * step)
+    if counts(place, outward) { inches += step }
+  }
+
+  inches
+}
+
+// It goes by the first patch, straight out from the edge, that the thing doesn't take up itself.
+fn has_grass_beside(
+  thing: Placed,
+  place: Vector,
+  outward: Vector,
+  things: [Placed],
+  ground: Ground,
+) -> Bool {
+  for inches in looks {
+    patch = patch_under(place.moved(outward, inches))
+    if ground.grass.has(patch) { return true }
+    if not takes_up(thing, patch) { return false }
+  }
+
+  // The edge is in a notch that's too narrow to hold a patch, so it goes by what's drawn below.
+  below = patch_under(place.moved(outward, looks[0]))
+  surface = things.find_last_where(other => other.item.kind.is_surface() and takes_up(other, below))
+  surface is some(at) and things[at].item.kind.role is :grass
+}
+
+// A thing's runs are in the order of their rows.
+fn takes_up(thing: Placed, patch: Patch) -> Bool {
+  from = thing.runs.partition_point(run => run.y < patch.y)
+  to = thing.runs.partition_point(run => run.y <= patch.y)
+  thing.runs[from..to].any(run => run.has(patch))
+}
+
+fn patch_under(place: Vector) -> Patch {
+  Patch { x: whole((place.x / side).floor()), y: whole((place.y / side).floor()) }
+}
