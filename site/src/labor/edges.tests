@@ -127,9 +127,10 @@ test "an edge counts once if it's well into the grass, and not if it's well out 
     if has_room and depth > 12.0 { least[job] += inches }
   }
 
+  // The inch allows for the tape's steps and for rounding, which show in a very short edge.
   (trimmed, edged) = inches_of(plan)
-  expect least[0] * 0.98 <= trimmed <= most[0] * 1.02
-  expect least[1] * 0.98 <= edged <= most[1] * 1.02
+  expect least[0] * 0.995 - 1.0 <= trimmed <= most[0] * 1.005 + 1.0
+  expect least[1] * 0.995 - 1.0 <= edged <= most[1] * 1.005 + 1.0
 }
 
 test "a stretch that two things share counts once, and one between them doesn't count" {
