@@ -1,7 +1,7 @@
 import random
 import ../labor/estimate { estimate }
 import ../plan/item { Kind }
-import ../plan/shape { Point }
+import ../plan/shape { Bounds, Point }
 import ../plan/sketches { box, disc, feet, open_lawn, usual_lawn }
 import ../plan/survey { patch_at }
 import ../plan/tape { inches_outside }
@@ -20,8 +20,8 @@ test "a bed that's joined with a tree is replaced, and one by itself is left alo
   var plan = open_lawn()
   (bed, tree) = (plan.add(:bed, box(40, 20, 50, 30)), plan.add(:tree, disc(60, 25, 9)))
   next = joined(plan, [bed, tree]) else panic("they can be joined")
-  expect next.items[2..].map(item => (item.name, item.shape.corners.size))
-    == [("Tree 1", 1), ("Bed 1", 5)]
+  expect next.items[2..].map(item => item.name) == ["Tree 1", "Bed 1"]
+  expect next.items[3].shape.bounds() == Bounds { left: 480, top: 240, right: 753, bottom: 360 }
   expect joined(plan, [bed]) is none and joined(plan, [1, 2]) is none
 }
 
@@ -58,7 +58,8 @@ test "a tree can be joined with a tree, a post, a sign or a bed, and with nothin
   joinable = Kind.all.filter(kind => {
     var plan = open_lawn()
     ids = [plan.add(:tree, disc(40, 20, 9)), plan.add(kind, disc(60, 20, 9))]
-    joined(plan, ids)?.items.last()?.shape.corners.size == 2
+    bed = joined(plan, ids)?.items.last() else panic("the tree can be mulched")
+    [40, 60].all(x => bed.shape.distance_to(feet(x, 20)) == 0.0)
   })
 
   expect joinable == [:bed, :sign, :tree, :post]
@@ -172,7 +173,7 @@ test "a joined bed has all that the rope encloses, and nothing over 3 inches bey
   expect inches_beyond(bed.shape, circles_of(plan.items)) is some(inches) and inches <= 3.0
 
   // A bed that's left as it was has only to hold each thing's mulch.
-  groups = if next == plan { plan.items.chunks(1).map(it => it.list()) } else { [plan.items] }
+  groups = if next == plan { plan.items[1..].chunks(1).map(it => it.list()) } else { [plan.items] }
   for group in groups {
     places = places_round(circles_of(group), plan)
     expect places.filter(((x, y)) => inches_outside(bed.shape, x, y) > 0.00001) == []

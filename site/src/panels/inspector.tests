@@ -1,8 +1,8 @@
 import test_tabs { css }
 import ../plan/item { Kind }
 import ../plan/shape { Shape }
-import ../plan/sketches { box, disc, open_lawn }
-import ../visits { begin_drag, click_at, enter, open_with, saved_plan, text_of }
+import ../plan/sketches { box, disc, open_lawn, usual_lawn }
+import ../visits { begin_drag, click_at, enter, open_with, point_at, saved_plan, text_of }
 
 with test_tabs
 
@@ -21,6 +21,31 @@ test "joining trees saves what its button said" {
   tab.click("Join into one bed")
   expect text_of(tab, "#total, .inspector h2") == "1 h 12 min | Bed 1"
   tab.click("Delete")
+  expect saved_plan(tab) == plan
+}
+
+test "a bed keeps its name when a tree is joined to it, and one Undo brings back its outline" {
+  var plan = usual_lawn()
+  plan.add(:bed, box(50, 20, 70, 40))
+  plan.items[2].name = "Rose bed"
+  plan.add(:tree, disc(76, 30, 9))
+  tab = open_with(plan)
+  begin_drag(tab, (45.0, 15.0), (85.0, 45.0))
+  tab.pointer_up()
+  tab.click("Join into one bed")
+  expect text_of(tab, ".inspector h2") == "Rose bed" and tab.count(css(".thing.bed")) == 1
+  area = text_of(tab, "tbody tr:last-child > :nth-child(2)")
+  expect area.strip_suffix(" sq ft")?.to_int() is some(495..=540)
+  point_at(tab, 49.0, 30.0)
+  expect text_of(tab, "#readout li") == "Zero-turn (72 in)"
+
+  joined = saved_plan(tab)
+  begin_drag(tab, (45.0, 15.0), (85.0, 45.0))
+  tab.pointer_up()
+  expect text_of(tab, ".inspector h2") == "2 things" and not tab.is_visible("Join into one bed")
+  tab.press("j")
+  expect saved_plan(tab) == joined
+  tab.click("Undo")
   expect saved_plan(tab) == plan
 }
 

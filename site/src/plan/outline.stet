@@ -45,6 +45,15 @@ pub fn outline_of(shapes: [Shape], site: Point) -> List<Stretch> {
   found
 }
 
+// Whether a shape has all of the site that the others have, so that adding them changes no outline.
+pub fn covers_all(shape: Shape, others: [Shape], site: Point) -> Bool {
+  alone = outline_of([shape], site).sum(stretch => stretch.length())
+  together = outline_of([shape] + others, site)
+  kept = together.filter(stretch => stretch.owner == 0).sum(stretch => stretch.length())
+  added = together.filter(stretch => stretch.owner > 0).sum(stretch => stretch.length())
+  alone - kept + added < 0.001
+}
+
 // The other parts that may hide some of one part's rim.
 fn parts_near(figures: [Figure], near: [Size], owner: Size, at: Size) -> List<Part> {
   var found = List<Part>()

@@ -2,7 +2,7 @@
 import json { Json }
 import ../mowing/mower { Mower }
 import ./item { Item, Kind }
-import ./shape { Shape, longest_side_feet }
+import ./shape { Point, Shape, longest_side_feet }
 
 // Each mower has a color of its own on the map.
 pub const most_mowers = 6
@@ -93,6 +93,8 @@ fn are_distinct(ids: [Int]) -> Bool {
 
   true
 }
+
+pub fn Plan.far_corner(self) -> Point { Point { x: @width * 12, y: @depth * 12 } }
 
 pub fn Plan.holds(self, shape: Shape) -> Bool {
   shape.corners.all(corner => corner.x <= @width * 12 and corner.y <= @depth * 12)

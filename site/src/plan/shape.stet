@@ -8,12 +8,17 @@ pub type Inches = Int where 0 <= it <= longest_side_feet * 12
 // A place on the site, measured from its top left corner.
 pub data Point { x: Inches, y: Inches }
 
+// A place that may be off the site.
+pub data Peg { x: Int, y: Int }
+
 pub data Shape { corners: List<Point>, radius: Inches = 0 } where corners.size >= 1
 
 // The smallest upright rectangle that holds a shape's corners.
 pub data Bounds { left: Int, top: Int, right: Int, bottom: Int }
 
 pub fn Point.distance_to(self, other: Point) -> F64 { F64(@x - other.x).hypot(F64(@y - other.y)) }
+
+fn Point.peg(self) -> Peg { Peg { x: @x, y: @y } }
 
 pub fn Point.halfway_to(self, other: Point) -> Point {
   Point { x: (@x + other.x) / 2, y: (@y + other.y) / 2 }
@@ -94,7 +99,8 @@ pub fn Shape.approaches_to(self, point: Point) -> List<(Point, F64)> {
     if ahead <= 0 and dot(a, before, point) <= 0 { found.push((a, a.distance_to(point))) }
     if 0 < ahead < dot(a, b, b) {
       foot = a.toward(b, F64(ahead) / F64(dot(a, b, b)))
-      found.push((foot, F64(turn(a, b, point).abs()) / F64(dot(a, b, b)).sqrt()))
+      aside = turn(a.peg(), b.peg(), point.peg())
+      found.push((foot, F64(aside.abs()) / F64(dot(a, b, b)).sqrt()))
     }
   }
 
@@ -118,16 +124,22 @@ fn dot(a: Point, b: Point, c: Point) -> Int {
 pub fn hull(points: [Point]) -> List<Point> {
   claim every corner in result { points.has(corner) }
 
-  sorted = Set.of(points).keys().sorted_by(point => (point.x, point.y))
+  hull_of_pegs(points.map(point => point.peg())).map(peg => Point { x: peg.x, y: peg.y })
+}
+
+pub fn hull_of_pegs(pegs: [Peg]) -> List<Peg> {
+  claim every corner in result { pegs.has(corner) }
+
+  sorted = Set.of(pegs).keys().sorted_by(peg => (peg.x, peg.y))
   if sorted.size <= 2 { return sorted }
   half_hull(sorted) + half_hull(sorted.reversed())
 }
 
 // One side of the hull. It leaves out the last point, where the other side begins.
-fn half_hull(sorted: [Point]) -> List<Point> {
+fn half_hull(sorted: [Peg]) -> List<Peg> {
   claim every corner in result { sorted.has(corner) }
 
-  var side = List<Point>()
+  var side = List<Peg>()
   for point in sorted {
     while side.size >= 2 and turn(side[side.size - 2], side[side.size - 1], point) <= 0 {
       _ = side.pop()
@@ -141,6 +153,4 @@ fn half_hull(sorted: [Point]) -> List<Point> {
 }
 
 // This is positive for a turn that's clockwise on the plan, and zero for a straight line.
-fn turn(a: Point, b: Point, c: Point) -> Int {
-  (b.x - a.x) * (c.y - a.y) - (b.y - a.y) * (c.x - a.x)
-}
+fn turn(a: Peg, b: Peg, c: Peg) -> Int { (b.x - a.x) * (c.y - a.y) - (b.y - a.y) * (c.x - a.x) }
