@@ -9,7 +9,7 @@ import ../mowing/reach { room }
 import ../plan/item { Kind }
 import ../plan/plan { Plan }
 import ../plan/shape { Point, Shape }
-import ../plan/sketches { box, disc, open_lawn }
+import ../plan/sketches { box, disc, feet, fence, open_lawn }
 import ./estimate { Estimate, estimate }
 
 // A site that's all lawn, 50 feet by 40, with one mower and a trailer at the left.
@@ -87,6 +87,48 @@ test "a mower's grass goes up to a line of narrow gaps, and never past it" (seed
   expect ends_of(withheld(plan, found))
       .filter(patch => margin < patch.y < 160 - margin and line.inches_past(patch) < -3.0)
     == []
+}
+
+// The gate is 47.7 inches wide.
+test "a mower has nothing behind a gate that's a fraction of an inch too narrow" {
+  var plan = open_lawn().without([1])
+  plan.mowers[0].width = 48
+  plan.mowers[1].width = 21
+  plan.add(:lawn, outline([
+    (306, 120), (1080, 120), (1080, 600), (330, 600), (330, 288), (306, 240),
+  ]))
+  plan.add(:fence, fence(feet(25, 0), feet(25, 20)))
+  plan.add(:fence, fence(feet(27, 24), feet(27, 60)))
+  areas = estimate(plan).work.mown_areas
+  expect areas[0] == 0 and areas[1] > 0
+}
+
+// One fence comes down from the top of the site. The gate is between its end and either the end or
+// the side of another, and the mower is the narrowest that's too wide for it.
+test "a gap that's too narrow by however little ends a mower's grass" (seed: u32) {
+  set_time_limit(120s)
+  var dice = random.new(seed)
+  (across, down) = (dice.below(50), 40 + dice.below(40))
+  (near, radius) = (Point { x: 300 + dice.below(3), y: 200 + dice.below(3) }, 1 + dice.below(6))
+  far = Point { x: near.x + across, y: near.y + down }
+  var width = 12
+  while (width + 2 * radius).pow(2) <= across * across + down * down { width += 1 }
+
+  var plan = field(width)
+  plan.add(:fence, outline([(near.x, 0), (near.x, near.y)], radius: radius))
+  plan.add(:fence, outline([(far.x, far.y), (far.x, 480)], radius: radius))
+  if dice.chance(0.5) {
+    side = [(far.x - down, far.y + across), (far.x + down, far.y - across)]
+    plan.add(:fence, outline(side, radius: radius))
+  }
+
+  beyond = ends_of(estimate(plan).shares.by_mower[0]).filter(patch => {
+    (x, y) = (F64(patch.x * 3 - near.x) + 1.5, F64(patch.y * 3 - near.y) + 1.5)
+    past_gate = (x * F64(down) - y * F64(across)) / near.distance_to(far)
+    0.0 < y < F64(down) and past_gate > 4.0
+  })
+
+  expect beyond == []
 }
 
 test "no gap takes from a mower the ground that it drives on" (seed: u32) {
