@@ -42,7 +42,9 @@ pub fn joined(plan: Plan, ids: [Int]) -> Plan? {
 
 // With no bed among the members, the new one has the widest mulch of any all round.
 fn with_new_bed(plan: Plan, members: [Item]) -> Plan? {
-  claim if plan.is_sound() and members.all(item => plan.holds(item.shape)) and result is some(next) {
+  claim if plan.is_sound()
+      and members.all(item => plan.holds(item.shape))
+      and result is some(next) {
     next.is_sound() and plan.items.all(item => next.items.has(item))
   }
 

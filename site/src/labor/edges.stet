@@ -17,19 +17,17 @@ const side = F64(patch_inches)
 // How many inches out from an edge to look. The last is just beyond the diagonal of a patch.
 const looks = [0.01, 1.5, 3.0, 4.25]
 
-// The trimmer has to stop at each obstacle that touches grass.
-pub fn touches_grass(thing: Placed, ground: Ground) -> Bool {
-  thing.item.kind.is_obstacle() and border(thing.runs, ground.grass) > 0
-}
+// Upright things are trimmed round, and beds are edged. The trimmer has to stop at each obstacle
+// that touches grass.
+pub data Edges { trimmed_length: Int, edged_length: Int, stops: Int }
 
-// The length that's trimmed round upright things, and the length that's edged round beds.
-pub fn edge_lengths(things: [Placed], ground: Ground) -> (Int, Int) {
+pub fn measure_edges(things: [Placed], ground: Ground) -> Edges {
   // The beds come last, so an edge that one shares with an upright thing is trimmed.
   obstacles = List
     .filled_by(things.size, at => at)
     .filter(at => things[at].item.kind.is_obstacle())
     .sorted_by(at => things[at].item.kind.role is :bed)
-  is_stop = obstacles.map(at => touches_grass(things[at], ground))
+  is_stop = obstacles.map(at => border(things[at].runs, ground.grass) > 0)
   site = Point { x: ground.columns * patch_inches, y: ground.rows * patch_inches }
   var trimmed = 0.0, edged = 0.0
   for stretch in outline_of(obstacles.map(at => things[at].item.shape), site) {
@@ -42,7 +40,11 @@ pub fn edge_lengths(things: [Placed], ground: Ground) -> (Int, Int) {
     if thing.item.kind.role is :bed { edged += inches } else { trimmed += inches }
   }
 
-  (whole((trimmed * 10.0).round()), whole((edged * 10.0).round()))
+  Edges {
+    trimmed_length: whole((trimmed * 10.0).round()),
+    edged_length: whole((edged * 10.0).round()),
+    stops: is_stop.count(it => it),
+  }
 }
 
 // It takes steps of about a patch, and asks at the middle of each.
@@ -86,5 +88,5 @@ fn takes_up(thing: Placed, patch: Patch) -> Bool {
 }
 
 fn patch_under(place: Vector) -> Patch {
-  Patch { x: whole((place.x / side).floor()), y: whole((place.y / side).floor()) }
+  Patch { x: whole((place.east / side).floor()), y: whole((place.south / side).floor()) }
 }

@@ -5,7 +5,7 @@ import ../mowing/ground { Ground }
 import ../mowing/mower { Mower }
 import ../mowing/shares { Shares, outranks }
 import ../plan/survey { Placed, covered_by }
-import ./edges { edge_lengths, touches_grass }
+import ./edges { Edges, measure_edges }
 
 pub const patches_per_square_foot = patches_per_foot * patches_per_foot
 
@@ -28,13 +28,13 @@ pub fn measure_work(things: [Placed], ground: Ground, mowers: [Mower], shared: S
   beds = covered_by(things, ground.rows, item => item.kind.role is :bed)
     .within(ground.whole())
     .without(uprights)
-  (trimmed_length, edged_length) = edge_lengths(things, ground)
+  Edges { trimmed_length, edged_length, stops } = measure_edges(things, ground)
   Work {
     mown_areas: shared.by_mower.map(share => share.count()),
     hand_area: shared.by_hand.count(),
     trimmed_length,
     edged_length,
-    stops: things.count(thing => touches_grass(thing, ground)),
+    stops,
     scraps: count_scraps(mowers, shared),
     bed_area: beds.count(),
   }

@@ -4,32 +4,36 @@ import ./shape { Point }
 pub const full_turn = F64(360).to_radians()
 
 // A place that needn't be on whole inches or on the site, or else a direction, whose length is 1.
-pub data Vector { x: F64, y: F64 }
+// Chromium stores records with the same fields alike, so fractions named x and y would slow down
+// every Patch and Point, and a drag would take up to twice as long.
+pub data Vector { east: F64, south: F64 }
 
-pub fn vector_of(point: Point) -> Vector { Vector { x: F64(point.x), y: F64(point.y) } }
+pub fn vector_of(point: Point) -> Vector { Vector { east: F64(point.x), south: F64(point.y) } }
 
-pub fn direction_of(angle: F64) -> Vector { Vector { x: angle.cos(), y: angle.sin() } }
+pub fn direction_of(angle: F64) -> Vector { Vector { east: angle.cos(), south: angle.sin() } }
 
 pub fn Vector.moved(self, direction: Vector, inches: F64) -> Vector {
-  Vector { x: @x + direction.x * inches, y: @y + direction.y * inches }
+  Vector { east: @east + direction.east * inches, south: @south + direction.south * inches }
 }
 
 // How far this place is beyond `origin`, in that direction.
 pub fn Vector.beyond(self, origin: Vector, direction: Vector) -> F64 {
-  (@x - origin.x) * direction.x + (@y - origin.y) * direction.y
+  (@east - origin.east) * direction.east + (@south - origin.south) * direction.south
 }
 
-pub fn Vector.distance_to(self, other: Vector) -> F64 { (@x - other.x).hypot(@y - other.y) }
+pub fn Vector.distance_to(self, other: Vector) -> F64 {
+  (@east - other.east).hypot(@south - other.south)
+}
 
 // The places have to differ.
 pub fn Vector.direction_to(self, other: Vector) -> Vector {
   distance = @distance_to(other)
-  Vector { x: (other.x - @x) / distance, y: (other.y - @y) / distance }
+  Vector { east: (other.east - @east) / distance, south: (other.south - @south) / distance }
 }
 
-pub fn Vector.turned_left(self) -> Vector { Vector { x: @y, y: -@x } }
+pub fn Vector.turned_left(self) -> Vector { Vector { east: @south, south: -@east } }
 
-pub fn Vector.reversed(self) -> Vector { Vector { x: -@x, y: -@y } }
+pub fn Vector.reversed(self) -> Vector { Vector { east: -@east, south: -@south } }
 
 // A line's outside is on its left. A circle begins at its right, and goes clockwise.
 pub type Curve =
@@ -59,7 +63,7 @@ pub fn Curve.crossings(self, other: Curve) -> List<F64> {
   match (self, other) {
     (:line(start, heading, _), :line(on_other, other_heading, _)) => {
       across = other_heading.turned_left()
-      closing = heading.x * across.x + heading.y * across.y
+      closing = heading.east * across.east + heading.south * across.south
       if closing == 0.0 { [] } else { [on_other.beyond(start, across) / closing] }
     }
     (:line(start, heading, _), :circle(center, radius)) => {
@@ -82,6 +86,6 @@ pub fn Curve.crossings(self, other: Curve) -> List<F64> {
 // How far round a circle a chord's ends are, if it's this far from the center in that direction.
 fn chord_ends(radius: F64, direction: Vector, inches: F64) -> List<F64> {
   if inches.abs() >= radius { return [] }
-  (middle, spread) = (direction.y.atan2(direction.x), (inches / radius).acos())
+  (middle, spread) = (direction.south.atan2(direction.east), (inches / radius).acos())
   [middle - spread, middle + spread].map(angle => angle.floor_mod(full_turn) * radius)
 }

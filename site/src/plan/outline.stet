@@ -4,7 +4,7 @@ import ./curves { Curve, Vector, vector_of }
 import ./shape { Bounds, Point, Shape, rectangle }
 
 // A rim is followed this many inches out. Earlier parts are grown by twice as much and later ones
-// not at all, so where rims run together only the first shows, and where they abut neither does.
+// by half, so where rims run together only the first shows, and where they abut neither does.
 const hair = 0.000001
 
 // A piece of the outline, by how far along its curve it begins and ends. `owner` is the position of
@@ -27,17 +27,22 @@ pub fn outline_of(shapes: [Shape], site: Point) -> List<Stretch> {
     near = positions.filter(other => meet(figures[other].bounds, figure.bounds))
     for at, part in figure.parts {
       others = parts_near(figures, near, owner, at)
-      var borders = others.flat_map(other => other.borders())
-      borders.extend(site_sides)
       for curve in part.grown(hair).rims() {
-        shown = spans_where(curve, borders, place => {
-          0.0 < place.x < F64(site.x)
-            and 0.0 < place.y < F64(site.y)
-            and not others.any(other => other.covers(place))
-            and not near.any(other => shapes[other].encloses(place.x, place.y))
+        var shown = narrowed(curve, [(0.0, curve.length())], site_sides, place => {
+          0.0 < place.east < F64(site.x) and 0.0 < place.south < F64(site.y)
         })
 
-        found.extend(shown.map(((from, to)) => Stretch { owner, curve, from, to }))
+        for other in others {
+          if shown.is_empty() { break }
+          shown = narrowed(curve, shown, other.borders(), place => not other.covers(place))
+        }
+
+        // What's left crosses no edge, so each span is wholly inside a polygon or wholly out.
+        for (from, to) in shown {
+          Vector { east, south } = curve.at((from + to) / 2.0).0
+          if near.any(other => shapes[other].encloses(east, south)) { continue }
+          found.push(Stretch { owner, curve, from, to })
+        }
       }
     }
   }
@@ -61,31 +66,38 @@ fn parts_near(figures: [Figure], near: [Size], owner: Size, at: Size) -> List<Pa
     for other_at, other in figures[other_owner].parts {
       if not meet(other.bounds, figures[owner].parts[at].bounds) { continue }
       if (other_owner, other_at) < (owner, at) { found.push(other.grown(2.0 * hair)) }
-      if (other_owner, other_at) > (owner, at) { found.push(other) }
+      if (other_owner, other_at) > (owner, at) { found.push(other.grown(hair / 2.0)) }
     }
   }
 
   found
 }
 
-// The spans of a curve that show. That can change only where it crosses a border.
-fn spans_where(curve: Curve, borders: [Curve], shows: fn(Vector) -> Bool) -> List<(F64, F64)> {
-  cuts =
-    borders.flat_map(border => curve.crossings(border)).filter(cut => 0.0 < cut < curve.length())
-  var spans = List<(F64, F64)>(), from = 0.0
-  for to in cuts.sorted() + [curve.length()] {
-    if from < to and shows(curve.at((from + to) / 2.0).0) {
-      if edit spans.last() is some(last) and last.1 == from {
-        last.1 = to
-      } else {
-        spans.push((from, to))
+// What shows of some spans of a curve. That can change only where the curve crosses a border.
+fn narrowed(
+  curve: Curve,
+  spans: [(F64, F64)],
+  borders: [Curve],
+  shows: fn(Vector) -> Bool,
+) -> List<(F64, F64)> {
+  cuts = borders.flat_map(border => curve.crossings(border)).sorted()
+  var left = List<(F64, F64)>()
+  for (start, end) in spans {
+    var from = start
+    for to in cuts.filter(cut => start < cut < end) + [end] {
+      if from < to and shows(curve.at((from + to) / 2.0).0) {
+        if edit left.last() is some(last) and last.1 == from {
+          last.1 = to
+        } else {
+          left.push((from, to))
+        }
       }
-    }
 
-    from = to
+      from = to
+    }
   }
 
-  spans
+  left
 }
 
 fn parts_of(shape: Shape) -> List<Part> {

@@ -42,7 +42,7 @@ test "each shape has the outline that a tape finds" (seed: u32) {
   for stretch in outline.filter(stretch => stretch.length() > 0.1) {
     (place, outward) = stretch.curve.at((stretch.from + stretch.to) / 2.0)
     beyond = place.moved(outward, 0.0001)
-    expect inches_outside(shapes[stretch.owner], place.x, place.y).abs() < 0.0001
-    expect shapes.all(shape => inches_outside(shape, beyond.x, beyond.y) > 0.0)
+    expect inches_outside(shapes[stretch.owner], place.east, place.south).abs() < 0.0001
+    expect shapes.all(shape => inches_outside(shape, beyond.east, beyond.south) > 0.0)
   }
 }

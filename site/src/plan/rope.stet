@@ -19,7 +19,9 @@ pub fn rope_round(shapes: [Shape], site: Point) -> Shape? {
   var pegs = List<Peg>()
   for shape in shapes {
     for offset in ring(shape.radius - radius) {
-      for corner in shape.corners { pegs.push(Peg { x: corner.x + offset.x, y: corner.y + offset.y }) }
+      for corner in shape.corners {
+        pegs.push(Peg { x: corner.x + offset.x, y: corner.y + offset.y })
+      }
     }
   }
 
@@ -38,31 +40,36 @@ fn ring(radius: Int) -> List<Peg> {
     direction = direction_of((F64(at) + 0.5) * angle)
 
     // The ring just touches the circle at its top and sides, so rounding mustn't move it there.
-    x = min(radius, whole((reach * direction.x).ceil()))
-    y = min(radius, whole((reach * direction.y).ceil()))
+    x = min(radius, whole((reach * direction.east).ceil()))
+    y = min(radius, whole((reach * direction.south).ceil()))
     pegs.extend([Peg { x, y }, Peg { x: -x, y }, Peg { x, y: -y }, Peg { x: -x, y: -y }])
   }
 
   pegs
 }
 
-// Where the rope leaves the site, it's laid along the site's edge. So it needs a peg on each side of
-// the place where it crosses that.
+// Where the rope leaves the site, it's laid along the site's edge. So it needs a peg on each side
+// of the place where it crosses that.
 fn cut_to_site(rope: [Peg], site: Point) -> List<Point> {
   claim every corner in result { corner.x <= site.x and corner.y <= site.y }
 
   var pegs = rope.list()
   for at, a in rope {
     b = rope[(at + 1) % rope.size]
-    for x in [0, site.x] { pegs.extend(crossing(x, a.x, b.x, a.y, b.y).map(y => Peg { x, y })) }
-    for y in [0, site.y] { pegs.extend(crossing(y, a.y, b.y, a.x, b.x).map(x => Peg { x, y })) }
+    for x in [0, site.x] {
+      pegs.extend(crossing(x, a.x, b.x, a.y, b.y).map(y => Peg { x, y }))
+    }
+
+    for y in [0, site.y] {
+      pegs.extend(crossing(y, a.y, b.y, a.x, b.x).map(x => Peg { x, y }))
+    }
   }
 
   pegs.map(peg => Point { x: peg.x.clamp(0, site.x), y: peg.y.clamp(0, site.y) })
 }
 
-// A line goes from `from` to `to` one way, and from `start` to `end` the other. This gives the whole
-// inches that it's between, the second way, as it passes `edge`.
+// A line goes from `from` to `to` one way, and from `start` to `end` the other. This gives the
+// whole inches that it's between, the second way, as it passes `edge`.
 fn crossing(edge: Int, from: Int, to: Int, start: Int, end: Int) -> List<Int> {
   if not min(from, to) < edge < max(from, to) { return [] }
   exact = F64(start) + F64((edge - from) * (end - start)) / F64(to - from)
