@@ -31,10 +31,10 @@ pub fn measure_edges(things: [Placed], ground: Ground) -> Edges {
   site = Point { x: ground.columns * patch_inches, y: ground.rows * patch_inches }
   var trimmed = 0.0, edged = 0.0
   for stretch in outline_of(obstacles.map(at => things[at].item.shape), site) {
-    if not is_stop[stretch.owner] { continue }
     thing = things[obstacles[stretch.owner]]
     inches = inches_where(stretch, (place, outward) => {
-      has_grass_beside(thing, place, outward, things, ground)
+      has_grass_beside(thing, place, outward, ground)
+        else (is_stop[stretch.owner] and has_lawn_below(things, patch_under(place)))
     })
 
     if thing.item.kind.role is :bed { edged += inches } else { trimmed += inches }
@@ -60,23 +60,21 @@ fn inches_where(stretch: Stretch, counts: fn(Vector, Vector) -> Bool) -> F64 {
   inches
 }
 
-// It goes by the first patch, straight out from the edge, that the thing doesn't take up itself.
-fn has_grass_beside(
-  thing: Placed,
-  place: Vector,
-  outward: Vector,
-  things: [Placed],
-  ground: Ground,
-) -> Bool {
+// It goes by the first patch, straight out from the edge, that the thing doesn't take up itself. It
+// gives none in a notch that's too narrow to hold one.
+fn has_grass_beside(thing: Placed, place: Vector, outward: Vector, ground: Ground) -> Bool? {
   for inches in looks {
     patch = patch_under(place.moved(outward, inches))
     if ground.grass.has(patch) { return true }
     if not takes_up(thing, patch) { return false }
   }
 
-  // The edge is in a notch that's too narrow to hold a patch, so it goes by what's drawn below.
-  below = patch_under(place.moved(outward, looks[0]))
-  surface = things.find_last_where(other => other.item.kind.is_surface() and takes_up(other, below))
+  none
+}
+
+// Whether the patch would be grass if no obstacle were on it.
+fn has_lawn_below(things: [Placed], patch: Patch) -> Bool {
+  surface = things.find_last_where(thing => thing.item.kind.is_surface() and takes_up(thing, patch))
   surface is some(at) and things[at].item.kind.role is :grass
 }
 
