@@ -1,6 +1,9 @@
 // The list of mowers.
 import icons { Icon }
-import ../mowing/mower { Mower }
+import widgets/toasts
+import ../mowing/deck { Width }
+import ../mowing/ground { Degrees }
+import ../mowing/mower { Mower, Mph, Tenths }
 import ../mowing/reasons { can_unload }
 import ../plan/plan { most_mowers }
 import ../state/document
@@ -22,6 +25,23 @@ pub view Mowers() {
 
 view MowerFields(machine: Mower, at: Int) {
   fn change(make_change: fn(edit Mower)) { document.change(it => make_change(edit it.mowers[at])) }
+
+  fn refuse(wanted: Str) { toasts.show("{machine.name}: Enter {wanted}.", kind: :error) }
+
+  fn set_width(typed: Str) {
+    width = width_of(typed) else return refuse("a width in whole inches, from 12 to 192")
+    change(it => it.width = width)
+  }
+
+  fn set_speed(typed: Str) {
+    speed = speed_of(typed) else return refuse("a speed from 0.5 to 20 mph, to a tenth at most")
+    change(it => it.speed = speed)
+  }
+
+  fn set_slope_limit(typed: Str) {
+    limit = slope_of(typed) else return refuse("a slope limit in whole degrees, from 0 to 60")
+    change(it => it.slope_limit = limit)
+  }
 
   <div class="machine stack mower-{at}" role="group" aria-label={machine.name}>
     <div class="row">
@@ -45,8 +65,8 @@ view MowerFields(machine: Mower, at: Int) {
         <input
           name="width"
           inputmode="numeric"
-          value={machine.width}
-          on.change={change(it => it.width = value)}
+          value="{machine.width}"
+          on.change={set_width(value)}
         />
       </label>
       <label>
@@ -54,8 +74,8 @@ view MowerFields(machine: Mower, at: Int) {
         <input
           name="speed"
           inputmode="decimal"
-          value={machine.speed}
-          on.change={change(it => it.speed = value)}
+          value="{machine.speed}"
+          on.change={set_speed(value)}
         />
       </label>
       <label>
@@ -63,13 +83,20 @@ view MowerFields(machine: Mower, at: Int) {
         <input
           name="slope"
           inputmode="numeric"
-          value={machine.slope_limit}
-          on.change={change(it => it.slope_limit = value)}
+          value="{machine.slope_limit}"
+          on.change={set_slope_limit(value)}
         />
       </label>
     </div>
   </div>
 }
+
+fn width_of(typed: Str) -> Width? { Width.of(try typed.trim().to_int()) }
+
+fn slope_of(typed: Str) -> Degrees? { Degrees.of(try typed.trim().to_int()) }
+
+// Some phones' keypads have a decimal comma, and no point.
+fn speed_of(typed: Str) -> Mph? { Mph.of(try Tenths.read(typed.trim().replace(",", "."))) }
 
 // A mower that can't start cuts nothing, which would be a puzzle without this.
 pub view Stranded() {

@@ -82,3 +82,39 @@ test "a change to the second mower leaves the first alone, and can give it the l
   tab.click("Remove Gang")
   expect saved_plan(tab).mowers == plan.mowers[..1]
 }
+
+test "a mower's field refuses what it can't take, and says what to enter" {
+  (field, entries, wanted) = each(
+    ("width", ["11", "193", "60.5", "wide", ""], "a width in whole inches, from 12 to 192"),
+    (
+      "speed",
+      ["0.4", "20.1", "5.25", "fast", ""],
+      "a speed from 0.5 to 20 mph, to a tenth at most",
+    ),
+    ("slope", ["-1", "61", "7.5", "steep", ""], "a slope limit in whole degrees, from 0 to 60"),
+  )
+  for entry in entries {
+    tab = open_with(open_lawn())
+    tab.click("Mowers")
+    input = css(".mower-0 [name={field}]")
+    before = tab.value(input)
+    enter(tab, input, entry)
+    expect tab.is_visible("Rider: Enter {wanted}.")
+    expect tab.value(input) == before and tab.is_disabled("Undo")
+  }
+}
+
+test "a mower's field takes each end of its range, and a decimal comma" {
+  tab = open_with(open_lawn())
+  tab.click("Mowers")
+  for (field, entry) in [("width", " 192 "), ("speed", "0,5"), ("slope", "0")] {
+    enter(tab, css(".mower-0 [name={field}]"), entry)
+  }
+
+  for (field, entry) in [("width", "12"), ("speed", "20"), ("slope", "60")] {
+    enter(tab, css(".mower-1 [name={field}]"), entry)
+  }
+
+  expect saved_plan(tab).mowers.map(it => "{it.width} {it.speed} {it.slope_limit}")
+    == ["192 0.5 0", "12 20.0 60"]
+}
