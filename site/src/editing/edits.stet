@@ -71,6 +71,14 @@ pub fn stamp(plan: Plan, kind: Kind, at: Point) -> Shape {
   }
 }
 
+// Whether two plans are the same, but for the shape of one item.
+pub spec fn changes_only_shape(plan: Plan, next: Plan, id: Int) -> Bool {
+  next == Plan { ..plan, items: next.items } and next.items.size == plan.items.size
+    and every at, item in plan.items {
+      next.items[at] == if item.id == id { Item { ..item, shape: next.items[at].shape } } else { item }
+    }
+}
+
 // Gives none if the item has gone, or the shape can't be drawn.
 pub fn with_shape(plan: Plan, id: Int, shape: Shape) -> Plan? {
   claim if plan.is_sound() and result is some(next) { next.is_sound() }

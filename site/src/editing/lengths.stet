@@ -1,5 +1,7 @@
 // Lengths as they're typed and read back. They're kept in whole inches.
 
+pub const examples = "63 in, 5 ft 3 in or 5.25 ft"
+
 pub table Unit | inches: Int {
   inch         | 1
   foot         | 12

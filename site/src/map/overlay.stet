@@ -2,10 +2,10 @@
 // gesture's trail.
 import ../editing/editor { Editor }
 import ../editing/edits { snapped_point }
+import ../editing/lengths
 import ../editing/picking { handles_of }
 import ../plan/plan { Plan }
 import ../plan/shape { Point, Shape, rectangle }
-import ../words
 import ./paths
 
 // `letter` is the size of the map's lettering, in inches.
@@ -66,7 +66,7 @@ view Lengths(shape: Shape, letter: F64) {
     middle = a.halfway_to(b)
     if a.distance_to(b) > letter * 4.0 {
       <text class="length" x={middle.x} y={middle.y} dy="-0.7em">
-        {words.feet(a.distance_to(b))}
+        {lengths.to_text(a.inches_to(b))}
       </text>
     }
   }

@@ -8,6 +8,7 @@ import ../plan/item { Item }
 import ../state/document
 import ../state/session
 import ../words
+import ./measures { Measures }
 
 type Thickness = Int where 1 <= it <= 600, "Enter from 1 to 600 inches."
 type Margin = Int where 0 <= it <= 600, "Enter from 0 to 600 inches."
@@ -89,6 +90,7 @@ view Fields(item: Item) {
       </label>
     }
   </div>
+  <Measures item={item}/>
   if item.kind.is_surface()
       and document.plan.items.last_where(other => other.kind.is_surface())?.id != item.id {
     <div class="row">

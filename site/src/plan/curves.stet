@@ -1,5 +1,6 @@
 // Straight lines and circles, and where they cross. Lengths are in inches.
-import ./shape { Point }
+import ./raster { whole }
+import ./shape { Peg, Point }
 
 pub const full_turn = F64(360).to_radians()
 
@@ -9,6 +10,15 @@ pub const full_turn = F64(360).to_radians()
 pub data Vector { east: F64, south: F64 }
 
 pub fn vector_of(point: Point) -> Vector { Vector { east: F64(point.x), south: F64(point.y) } }
+
+pub fn vector_at(peg: Peg) -> Vector { Vector { east: F64(peg.x), south: F64(peg.y) } }
+
+// The 25 places on whole inches that are round this one, the nearest first.
+pub fn Vector.pegs_round(self) -> List<Peg> {
+  (x, y) = (whole(@east.round()), whole(@south.round()))
+  List.filled_by(25, at => Peg { x: x + at % 5 - 2, y: y + at / 5 - 2 })
+    .sorted_by(peg => vector_at(peg).distance_to(self))
+}
 
 pub fn direction_of(angle: F64) -> Vector { Vector { east: angle.cos(), south: angle.sin() } }
 

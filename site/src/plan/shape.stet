@@ -18,7 +18,13 @@ pub data Bounds { left: Int, top: Int, right: Int, bottom: Int }
 
 pub fn Point.distance_to(self, other: Point) -> F64 { F64(@x - other.x).hypot(F64(@y - other.y)) }
 
+// The distance to the nearest inch, with no rounding on the way.
+pub fn Point.inches_to(self, other: Point) -> Int { ((4 * dot(self, other, other)).isqrt() + 1) / 2 }
+
 fn Point.peg(self) -> Peg { Peg { x: @x, y: @y } }
+
+// Gives none for a place that's off every site.
+pub fn Peg.point(self) -> Point? { Point { x: try Inches.of(@x), y: try Inches.of(@y) } }
 
 pub fn Point.halfway_to(self, other: Point) -> Point {
   Point { x: (@x + other.x) / 2, y: (@y + other.y) / 2 }
@@ -51,6 +57,16 @@ pub fn Shape.bounds(self) -> Bounds {
   }
 
   bounds
+}
+
+// Moves the chosen corners. Gives none if one would be off every site.
+pub fn Shape.with_moved(self, is_chosen: fn(Point) -> Bool, right: Int, down: Int) -> Shape? {
+  var moved = self
+  for edit corner in moved.corners {
+    if is_chosen(corner) { corner = try Peg { x: corner.x + right, y: corner.y + down }.point() }
+  }
+
+  moved
 }
 
 // A shape has no area if it has no radius and its corners are all in a line.
