@@ -21,7 +21,7 @@ pub fn Point.distance_to(self, other: Point) -> F64 { F64(@x - other.x).hypot(F6
 // The distance to the nearest inch, with no rounding on the way.
 pub fn Point.inches_to(self, other: Point) -> Int { ((4 * dot(self, other, other)).isqrt() + 1) / 2 }
 
-fn Point.peg(self) -> Peg { Peg { x: @x, y: @y } }
+pub fn Point.peg(self) -> Peg { Peg { x: @x, y: @y } }
 
 // Gives none for a place that's off every site.
 pub fn Peg.point(self) -> Point? { Point { x: try Inches.of(@x), y: try Inches.of(@y) } }
@@ -132,7 +132,7 @@ fn between(from: Inches, to: Inches, part: F64) -> Inches {
 }
 
 // This is positive if the way from `a` to `b` begins by nearing `c`.
-fn dot(a: Point, b: Point, c: Point) -> Int {
+pub fn dot(a: Point, b: Point, c: Point) -> Int {
   (b.x - a.x) * (c.x - a.x) + (b.y - a.y) * (c.y - a.y)
 }
 
@@ -169,4 +169,4 @@ fn half_hull(sorted: [Peg]) -> List<Peg> {
 }
 
 // This is positive for a turn that's clockwise on the plan, and zero for a straight line.
-fn turn(a: Peg, b: Peg, c: Peg) -> Int { (b.x - a.x) * (c.y - a.y) - (b.y - a.y) * (c.x - a.x) }
+pub fn turn(a: Peg, b: Peg, c: Peg) -> Int { (b.x - a.x) * (c.y - a.y) - (b.y - a.y) * (c.x - a.x) }

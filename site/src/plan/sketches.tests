@@ -1,4 +1,5 @@
 // Helpers for drawing a plan in a test. Positions are in feet.
+import random
 import ../mowing/mower { Mower }
 import ./plan { Plan }
 import ./shape { Inches, Point, Shape, rectangle }
@@ -34,3 +35,11 @@ pub fn usual_lawn() -> Plan { Plan { ..open_lawn(), mowers: starters.blank().mow
 
 // A fence that's 6 inches thick.
 pub fn fence(from: Point, to: Point) -> Shape { Shape { corners: [from, to], radius: 3 } }
+
+// A post, a fence or a polygon that may cross itself, some 8 feet across and near (30, 30).
+pub fn any_shape(edit dice: random.Rng) -> Shape {
+  (x, y) = (240 + dice.below(200), 240 + dice.below(200))
+  corners = List.filled_by(1 + dice.below(5), _ => Point { x: x + dice.below(100), y: y + dice.below(100) })
+  shape = Shape { corners, radius: dice.below(12) }
+  if shape.has_area() { shape } else { Shape { corners, radius: 3 } }
+}
