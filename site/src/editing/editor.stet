@@ -28,6 +28,13 @@ pub fn Editor.selected(self, plan: Plan) -> List<Item> {
   plan.items.filter(item => @selection.has(item.id))
 }
 
+// The two obstacles, if that's what's selected, in the order that they were picked. A box picks
+// things in the order that they were drawn.
+pub fn Editor.pair(self, plan: Plan) -> (Item, Item)? {
+  [first, second] = @selection.filter_map(id => plan.item(id)) else return none
+  if first.kind.is_obstacle() and second.kind.is_obstacle() { (first, second) } else { none }
+}
+
 pub fn Editor.cancel(edit self) {
   @gesture = :idle
   @is_dragging = false

@@ -1,4 +1,4 @@
-.marked, .dot path, .crosshair path { fill: none; stroke: #1552d6; vector-effect: non-scaling-stroke }
+.marked, .dot path, .crosshair path, .tape path { fill: none; stroke: #1552d6; vector-effect: non-scaling-stroke }
 .marked { stroke-width: 2px; stroke-linejoin: round }
 .box { fill: #1552d61c; stroke-width: 1px }
 
@@ -8,7 +8,8 @@
 .dot path:last-child { stroke: #fff; stroke-width: calc(var(--size) - 4px) }
 
 .crosshair path { stroke-width: 2px }
-.crosshair path:first-child { stroke: #fff; stroke-width: 5px }
+.tape path { stroke: #c2185b; stroke-width: 2.5px }
+:is(.crosshair, .tape) path:first-child { stroke: #fff; stroke-width: 5px }
 
 .length {
   fill: #0f3c9e;

@@ -4,6 +4,7 @@ import ../editing/editor { Editor }
 import ../editing/edits { snapped_point }
 import ../editing/lengths
 import ../editing/picking { handles_of }
+import ../plan/clearance { Clearance, clearance }
 import ../plan/plan { Plan }
 import ../plan/shape { Point, Shape, rectangle }
 import ./paths
@@ -16,6 +17,9 @@ pub view Overlay(plan: Plan, editor: Editor, is_previewing: Bool, letter: F64) {
   if @selected is [only] {
     <Lengths shape={only.shape} letter={letter}/>
     for at, handle in handles_of(only) key at { <Dot at={handle.at} is_faint={handle.is_new}/> }
+  }
+  if editor.pair(plan) is some((first, second)) and clearance(first.shape, second.shape) is some(gap) {
+    <Tape gap={gap}/>
   }
   if is_previewing and editor.tool is :draw(_) and plan.items.last() is some(drawn) {
     <Selected shape={drawn.shape} letter={letter}/>
@@ -41,6 +45,17 @@ pub view Crosshair(at: Point, letter: F64) {
   <g class="crosshair" transform="translate({at.x} {at.y})">
     <path d={@arms}/>
     <path d={@arms}/>
+  </g>
+}
+
+view Tape(gap: Clearance) {
+  live ends = [gap.from, gap.to()].map(end => "{end.east.to_fixed(1)} {end.south.to_fixed(1)}")
+  live middle = gap.from.moved(gap.heading, gap.length / 2.0)
+
+  <g class="tape">
+    <path d="M{@ends.join("L")}"/>
+    <path d="M{@ends.join("L")}"/>
+    <text class="length" x={@middle.east} y={@middle.south} dy="-0.7em">"{gap.inches()} in"</text>
   </g>
 }
 

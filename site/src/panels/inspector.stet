@@ -8,6 +8,7 @@ import ../plan/item { Item }
 import ../state/document
 import ../state/session
 import ../words
+import ./gap { Gap }
 import ./measures { Measures }
 
 type Thickness = Int where 1 <= it <= 600, "Enter from 1 to 600 inches."
@@ -27,6 +28,9 @@ pub view Inspector(items: List<Item>) {
     </div>
     if items.all(item => item.kind is not :trailer) { <Cost ids={@ids}/> }
     if items is [only] { <Fields item={only} key={only.id}/> }
+    if session.editor.pair(document.plan) is some((first, second)) {
+      <Gap first={first} second={second}/>
+    }
     <JoinOffer ids={@ids}/>
   </section>
 }
