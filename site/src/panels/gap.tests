@@ -1,8 +1,9 @@
 import test_tabs { BrowserTab, css }
 import ../plan/plan { Plan }
-import ../plan/sketches { disc, usual_lawn }
+import ../plan/shape { Point }
+import ../plan/sketches { disc, feet, fence, usual_lawn }
 import ../plan/starters
-import ../visits { begin_drag, click_at, open_with, text_of }
+import ../visits { begin_drag, click_at, enter, open_with, saved_plan, text_of }
 
 with test_tabs
 
@@ -49,4 +50,64 @@ test "trees that touch have no gap" {
 test "a trailer or a lawn has no gap to a tree" {
   tab = with_two_selected(lawn_with_trees(56, 38), (50.0, 30.0), each((10.0, 30.0), (80.0, 20.0)))
   expect text_of(tab, ".inspector h2") == "2 things" and tab.count(css("#gap, .tape")) == 0
+}
+
+test "a typed gate moves just the end of the fence that was selected second" {
+  var plan = starters.sample()
+  tab = with_two_selected(plan, (18.0, 54.0), (34.0, 54.0))
+  expect text_of(tab, "#mover") == "Typing a gap moves the near end of Gate fence."
+  enter(tab, "Gap (in)", "71")
+  expect text_of(tab, "#total, #gap b, #fits li:first-child b")
+    == "21 h 34 min | 71 inches | too wide"
+  enter(tab, "Gap (in)", "6 ft")
+  expect text_of(tab, "#total, #gap b, #fits li:first-child b") == "20 h 41 min | 72 inches | tight"
+  plan.items[11].shape = fence(Point { x: 366, y: 648 }, feet(40, 54))
+  expect saved_plan(tab) == plan and tab.value("Gap (in)") == "72"
+  for _ in 0..2 { tab.click("Undo") }
+  expect saved_plan(tab) == starters.sample() and tab.is_disabled("Undo")
+}
+
+test "the map keeps a tight mower out of one gate, and lets it through the next" {
+  var plan = usual_lawn()
+  plan.mowers[0].width = 61
+  plan.add(:fence, fence(feet(25, 0), feet(25, 20)))
+  plan.add(:fence, fence(Point { x: 300, y: 306 }, feet(25, 60)))
+  tab = with_two_selected(plan, (25.0, 10.0), (25.0, 40.0))
+  figures = "#total, #gap b, #fits li:first-child b, tbody tr:first-child > :nth-child(2)"
+  expect text_of(tab, figures) == "1 h 37 min | 60 inches | too wide | 0 sq ft"
+  enter(tab, "Gap (in)", "62")
+  expect text_of(tab, figures) == "1 h 37 min | 62 inches | tight | 0 sq ft"
+  enter(tab, "Gap (in)", "63")
+  expect text_of(tab, figures) == "33 min | 63 inches | tight | 2,400 sq ft"
+}
+
+test "a tree moves along the line until the gap reads as typed" {
+  tab = with_two_selected(lawn_with_trees(56, 38), (50.0, 30.0), (56.0, 38.0))
+  expect text_of(tab, "#gap b, #mover") == "102 inches | Typing a gap moves Tree 2."
+  enter(tab, "Gap (in)", "60")
+  trees = saved_plan(tab).items[2..].map(item => item.shape.corners[0])
+  expect text_of(tab, "#gap b") == "60 inches" and trees == [feet(50, 30), Point { x: 647, y: 423 }]
+}
+
+// The tree's center meets the bottom of the site 450 inches from the other's.
+test "a gap that can't be read or met is refused, with what to enter" {
+  (entry, advice) = each(
+    ("60 ft", "which is as far as Tree 2 can go on the site"),
+    ("0", "which is as far as Tree 2 can go on the site"),
+    ("wide", "written like 63, 5 ft 3 in or 5.25 ft"),
+  )
+  tab = with_two_selected(lawn_with_trees(56, 38), (50.0, 30.0), (56.0, 38.0))
+  enter(tab, "Gap (in)", entry)
+  expect text_of(tab, ".toast").starts_with("Gap: Enter from 1 to 433 inches, {advice}.")
+  expect tab.value("Gap (in)") == "102" and tab.is_disabled("Undo")
+}
+
+test "the one that moves is the second that was clicked, or the later drawn if both were boxed" {
+  tab = with_two_selected(lawn_with_trees(56, 38), (56.0, 38.0), (50.0, 30.0))
+  expect text_of(tab, "#mover") == "Typing a gap moves Tree 1."
+  enter(tab, "Gap (in)", "42")
+  expect saved_plan(tab).items[2..].map(item => item.shape) == [disc(53, 34, 9), disc(56, 38, 9)]
+  begin_drag(tab, (65.0, 45.0), (45.0, 25.0))
+  tab.pointer_up()
+  expect text_of(tab, "#mover") == "Typing a gap moves Tree 2."
 }

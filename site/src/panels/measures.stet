@@ -9,18 +9,28 @@ pub view Measures(item: Item) {
   <div class="fields measures">
     for measure in Measure.all {
       inches = measure.of(item) else continue
-      <label>
-        "{measure.label}"
-        <input
-          autocapitalize="off"
-          autocomplete="off"
-          spellcheck="false"
-          value={lengths.to_text(inches)}
-          on.change={set_measure(item.id, measure, value)}
-        />
-      </label>
+      <LengthField
+        label={measure.label}
+        text={lengths.to_text(inches)}
+        on.enter={set_measure(item.id, measure, value)}
+      />
     }
   </div>
+}
+
+// A phone shows its whole keyboard for this, since a length may have units.
+pub view LengthField(label: Str, text: Str, on.enter: Text, ...input) {
+  <label>
+    "{label}"
+    <input
+      autocapitalize="off"
+      autocomplete="off"
+      spellcheck="false"
+      value={text}
+      on.change={on.enter(value)}
+      ...
+    />
+  </label>
 }
 
 fn set_measure(id: Int, measure: Measure, typed: Str) {
