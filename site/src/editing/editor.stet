@@ -22,6 +22,7 @@ pub data Editor {
   gesture: Gesture = :idle,
   pointer: Point? = none,
   is_dragging: Bool = false,
+  is_adding: Bool = false,  // It stands in for Shift, which a phone doesn't have.
 }
 
 pub fn Editor.selected(self, plan: Plan) -> List<Item> {
@@ -45,7 +46,7 @@ pub fn Editor.press(edit self, plan: Plan, at: Point, slack: F64, adds: Bool = f
   @pointer = at
   @is_dragging = false
   match @tool {
-    :select => @grab(plan, at, slack, adds)
+    :select => @grab(plan, at, slack, adds or @is_adding)
     :pan => {}
     :draw(_) => if @gesture is not :outlining(_) { @gesture = :starting(snapped_point(at)) }
   }

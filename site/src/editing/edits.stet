@@ -73,9 +73,11 @@ pub fn stamp(plan: Plan, kind: Kind, at: Point) -> Shape {
 
 // Whether two plans are the same, but for the shape of one item.
 pub spec fn changes_only_shape(plan: Plan, next: Plan, id: Int) -> Bool {
-  next == Plan { ..plan, items: next.items } and next.items.size == plan.items.size
+  next == Plan { ..plan, items: next.items }
+    and next.items.size == plan.items.size
     and every at, item in plan.items {
-      next.items[at] == if item.id == id { Item { ..item, shape: next.items[at].shape } } else { item }
+      next.items[at]
+        == if item.id == id { Item { ..item, shape: next.items[at].shape } } else { item }
     }
 }
 

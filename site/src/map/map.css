@@ -17,6 +17,7 @@
 
 /* The buttons stay at the end, so that they hold still as the pointer leaves the map for them. */
 .guidance p { margin: 0 auto }
+.guidance button { flex: none }
 
 #price { padding: 0.4rem 0.9rem; border-radius: 1.2rem; background: #4a4f49; color: #fff }
 #price.costs { background: #a8291f }

@@ -76,6 +76,17 @@ view Guidance() {
     } else {
       <Price change={session.shown.labor.change_from(document.estimate.labor)}/>
     }
+    if session.editor.tool is :select
+        and (session.editor.is_adding or not session.selected.is_empty()) {
+      <button
+        class="small"
+        class.primary={session.editor.is_adding}
+        aria-pressed={session.editor.is_adding}
+        on.click={session.toggle_adding()}
+      >
+        "Select more"
+      </button>
+    }
     if session.is_outlining {
       <button
         class="small"

@@ -18,7 +18,8 @@ pub view Overlay(plan: Plan, editor: Editor, is_previewing: Bool, letter: F64) {
     <Lengths shape={only.shape} letter={letter}/>
     for at, handle in handles_of(only) key at { <Dot at={handle.at} is_faint={handle.is_new}/> }
   }
-  if editor.pair(plan) is some((first, second)) and clearance(first.shape, second.shape) is some(gap) {
+  if editor.pair(plan) is some((first, second))
+      and clearance(first.shape, second.shape) is some(gap) {
     <Tape gap={gap}/>
   }
   if is_previewing and editor.tool is :draw(_) and plan.items.last() is some(drawn) {

@@ -33,6 +33,7 @@ pub table keys(tool: Tool) -> Keys {
 
 pub fn hint(editor: Editor) -> Text {
   kind = match editor.tool {
+    :select if editor.is_adding => return "Tap a thing to select it too, or to let it go."
     :select if editor.selection.is_empty() =>
       return "Drag a tree to move it, or drag a box round several to join them."
     :select => return "Drag it to move it. Shift and a click selects more."

@@ -111,3 +111,28 @@ test "the one that moves is the second that was clicked, or the later drawn if b
   tab.pointer_up()
   expect text_of(tab, "#mover") == "Typing a gap moves Tree 2."
 }
+
+test "a finger selects two fences in order, and the gap fits a phone" {
+  tab = open_with(starters.sample())
+  tab.resize(390, 800)
+  tab.finger_down(css("#map"), 240.0, 648.0)
+  tab.finger_up()
+  tab.tap("Select more")
+  tab.finger_down(css("#map"), 400.0, 648.0)
+  tab.finger_up()
+  expect text_of(tab, "#gap b, #mover")
+    == "42 inches | Typing a gap moves the near end of Gate fence."
+  expect not tab.overflows_horizontally(css("html"))
+  tab.tap("Select more")
+  tab.finger_down(css("#map"), 400.0, 648.0)
+  tab.finger_up()
+  expect text_of(tab, ".inspector h2") == "Gate fence"
+}
+
+test "the keys select two trees and type their gap" {
+  tab = open_with(lawn_with_trees(54, 30))
+  tab.focus("Site plan")
+  for key in ["space"][..] + List.filled(4, "shift+right") + ["shift+space"] { tab.press(key) }
+  enter(tab, "Gap (in)", "54")
+  expect saved_plan(tab) == lawn_with_trees(56, 30) and tab.is_focused("Gap (in)")
+}

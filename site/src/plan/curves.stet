@@ -16,7 +16,8 @@ pub fn vector_at(peg: Peg) -> Vector { Vector { east: F64(peg.x), south: F64(peg
 // The 25 places on whole inches that are round this one, the nearest first.
 pub fn Vector.pegs_round(self) -> List<Peg> {
   (x, y) = (whole(@east.round()), whole(@south.round()))
-  List.filled_by(25, at => Peg { x: x + at % 5 - 2, y: y + at / 5 - 2 })
+  List
+    .filled_by(25, at => Peg { x: x + at % 5 - 2, y: y + at / 5 - 2 })
     .sorted_by(peg => vector_at(peg).distance_to(self))
 }
 

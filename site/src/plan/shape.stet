@@ -19,7 +19,9 @@ pub data Bounds { left: Int, top: Int, right: Int, bottom: Int }
 pub fn Point.distance_to(self, other: Point) -> F64 { F64(@x - other.x).hypot(F64(@y - other.y)) }
 
 // The distance to the nearest inch, with no rounding on the way.
-pub fn Point.inches_to(self, other: Point) -> Int { ((4 * dot(self, other, other)).isqrt() + 1) / 2 }
+pub fn Point.inches_to(self, other: Point) -> Int {
+  ((4 * dot(self, other, other)).isqrt() + 1) / 2
+}
 
 pub fn Point.peg(self) -> Peg { Peg { x: @x, y: @y } }
 
@@ -63,7 +65,9 @@ pub fn Shape.bounds(self) -> Bounds {
 pub fn Shape.with_moved(self, is_chosen: fn(Point) -> Bool, right: Int, down: Int) -> Shape? {
   var moved = self
   for edit corner in moved.corners {
-    if is_chosen(corner) { corner = try Peg { x: corner.x + right, y: corner.y + down }.point() }
+    if is_chosen(corner) {
+      corner = try Peg { x: corner.x + right, y: corner.y + down }.point()
+    }
   }
 
   moved

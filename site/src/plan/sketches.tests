@@ -39,7 +39,8 @@ pub fn fence(from: Point, to: Point) -> Shape { Shape { corners: [from, to], rad
 // A post, a fence or a polygon that may cross itself, some 8 feet across and near (30, 30).
 pub fn any_shape(edit dice: random.Rng) -> Shape {
   (x, y) = (240 + dice.below(200), 240 + dice.below(200))
-  corners = List.filled_by(1 + dice.below(5), _ => Point { x: x + dice.below(100), y: y + dice.below(100) })
+  corners =
+    List.filled_by(1 + dice.below(5), _ => Point { x: x + dice.below(100), y: y + dice.below(100) })
   shape = Shape { corners, radius: dice.below(12) }
   if shape.has_area() { shape } else { Shape { corners, radius: 3 } }
 }

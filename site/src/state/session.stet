@@ -21,12 +21,17 @@ pub live shown = if @preview is some(tried) { estimate(tried) } else { document.
 pub fn choose_tool(tool: Tool) {
   @editor.cancel()
   @editor.tool = tool
-  if tool is :draw(_) { @editor.selection = [] }
+  if tool is :draw(_) {
+    @editor.selection = []
+    @editor.is_adding = false
+  }
 }
 
 pub fn select(ids: [Int]) {
   @editor = Editor { selection: ids, pointer: @editor.pointer }
 }
+
+pub fn toggle_adding() { @editor.is_adding = not @editor.is_adding }
 
 pub fn hover(at: Point?) { @editor.pointer = at }
 
