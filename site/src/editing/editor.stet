@@ -41,19 +41,28 @@ pub fn Editor.cancel(edit self) {
   @is_dragging = false
 }
 
-// With `adds`, the press adds to the selection or takes from it.
-pub fn Editor.press(edit self, plan: Plan, at: Point, slack: F64, adds: Bool = false) {
+// With `adds`, the press adds to the selection or takes from it. `spacing` says which handles show.
+pub fn Editor.press(
+  edit self,
+  plan: Plan,
+  at: Point,
+  slack: F64,
+  adds: Bool = false,
+  spacing: F64 = 0.0,
+) {
   @pointer = at
   @is_dragging = false
   match @tool {
-    :select => @grab(plan, at, slack, adds or @is_adding)
+    :select => @grab(plan, at, slack, adds or @is_adding, spacing)
     :pan => {}
     :draw(_) => if @gesture is not :outlining(_) { @gesture = :starting(snapped_point(at)) }
   }
 }
 
-fn Editor.grab(edit self, plan: Plan, at: Point, slack: F64, adds: Bool) {
-  if not adds and @selected(plan) is [only] and picking.handle_at(only, at, slack) is some(handle) {
+fn Editor.grab(edit self, plan: Plan, at: Point, slack: F64, adds: Bool, spacing: F64) {
+  if not adds
+      and @selected(plan) is [only]
+      and picking.handle_at(only, at, slack, spacing: spacing) is some(handle) {
     @gesture = :reshaping(handle)
     return
   }

@@ -1,7 +1,7 @@
 // What the pointer is on. `slack` is how many inches it may miss by, which depends on the zoom.
 import ../plan/item { Item }
 import ../plan/plan { Plan }
-import ../plan/shape { Bounds, Point }
+import ../plan/shape { Bounds, Point, dot }
 
 // A corner of an item, or else the middle of an edge, where dragging inserts a corner at `index`.
 pub data Handle { id: Int, index: Size, at: Point, is_new: Bool }
@@ -48,7 +48,34 @@ pub fn handles_of(item: Item) -> List<Handle> {
   handles
 }
 
-pub fn handle_at(item: Item, point: Point, slack: F64) -> Handle? {
-  near = handles_of(item).filter(handle => handle.at.distance_to(point) <= slack)
+// A curve is many corners, so its handles show only where they're `spacing` inches from the others.
+// Those at sharp corners always show, and so does one that's halfway between two of them.
+pub fn shown_handles(item: Item, spacing: F64) -> List<Handle> {
+  (all, corners) = (handles_of(item), item.shape.corners)
+  is_sharp = List.filled_by(corners.size, at => turns_sharply(corners, at))
+  var shown = List<Handle>(), on_curves = List<Handle>()
+  for handle in all {
+    is_plain =
+      is_sharp[handle.index % corners.size] and (not handle.is_new or is_sharp[handle.index - 1])
+    if is_plain { shown.push(handle) } else { on_curves.push(handle) }
+  }
+
+  for handle in on_curves.sorted_by(handle => handle.is_new) {
+    if shown.all(other => other.at.distance_to(handle.at) >= spacing) { shown.push(handle) }
+  }
+
+  shown
+}
+
+// Whether the outline turns by 60 degrees or more at a corner.
+fn turns_sharply(corners: [Point], at: Size) -> Bool {
+  (before, after) =
+    (corners[(at + corners.size - 1) % corners.size], corners[(at + 1) % corners.size])
+  corner = corners[at]
+  F64(dot(corner, before, after)) >= -0.5 * corner.distance_to(before) * corner.distance_to(after)
+}
+
+pub fn handle_at(item: Item, point: Point, slack: F64, spacing: F64 = 0.0) -> Handle? {
+  near = shown_handles(item, spacing).filter(handle => handle.at.distance_to(point) <= slack)
   near.min_by(handle => handle.at.distance_to(point))
 }

@@ -1,4 +1,5 @@
-import ../plan/sketches { box, disc, feet, open_lawn }
+import ../plan/sketches { box, disc, feet, fence, open_lawn }
+import ./joining
 
 test "the pointer picks what shows on top, and may just miss a small thing" {
   var plan = open_lawn()
@@ -22,4 +23,25 @@ test "between a lawn and paving, the pointer picks the later" {
   plan.add(:paving, box(35, 15, 55, 35))
   plan.add(:lawn, box(40, 20, 50, 30))
   expect [37, 45].map(x => item_at(plan, feet(x, 25), 1.0)?.name else "") == ["Paving 1", "Lawn 2"]
+}
+
+test "the handles round a joined tree are thinned, and only those that show can be picked up" {
+  var plan = open_lawn()
+  ids = [plan.add(:bed, box(50, 20, 70, 40)), plan.add(:tree, disc(76, 30, 9))]
+  bed = joining.joined(plan, ids)?.items.last() else panic("they join")
+  shown = shown_handles(bed, 45.0)
+  expect shown.all(a => shown.all(b => a == b or a.at.distance_to(b.at) >= 45.0))
+  expect box(50, 20, 70, 40).corners.all(corner => shown.any(handle => handle.at == corner))
+  for handle in handles_of(bed) {
+    expect handle_at(bed, handle.at, 45.0, spacing: 45.0) is some(picked) and shown.has(picked)
+  }
+
+  expect Set.of(shown_handles(bed, 0.0)) == Set.of(handles_of(bed))
+}
+
+test "a small rectangle and a short fence keep all their handles" {
+  var plan = open_lawn()
+  plan.add(:bed, box(50, 20, 51, 21))
+  plan.add(:fence, fence(feet(60, 20), feet(61, 20)))
+  expect plan.items[2..].map(item => shown_handles(item, 500.0).size) == [8, 2]
 }

@@ -35,6 +35,11 @@ pub fn Camera.letter_size(self, plan: Plan) -> F64 {
   max(across / 72.0, down / 56.0)
 }
 
+// The least distance between the handles on a curve, in inches. They all show at the closest zoom.
+pub fn Camera.handle_spacing(self, plan: Plan) -> F64 {
+  if @zoom < most_zoom { 2.5 * @letter_size(plan) } else { 0.0 }
+}
+
 pub fn Camera.inches_per_pixel(self, plan: Plan, frame: Frame) -> F64 {
   (across, down) = @extent(plan)
   max(across / max(frame.width, 1.0), down / max(frame.height, 1.0))

@@ -63,6 +63,7 @@ view Picture() {
       editor={session.editor}
       is_previewing={session.preview is not none}
       letter={@letter}
+      spacing={pointing.handle_spacing}
     />
     if steering.crosshair is some(at) { <Crosshair at={at} letter={@letter}/> }
   </svg>

@@ -70,3 +70,21 @@ test "a drag with the pan tool moves the map, and not what's under it" {
   expect saved_plan(tab).items.map(item => item.shape)
     == [box(30, 10, 90, 50), disc(10, 30, 48), disc(40, 35, 9)]
 }
+
+test "a joined tree's handles come back as the map is zoomed in" {
+  var plan = open_lawn()
+  plan.add(:bed, box(30, 20, 44, 40))
+  plan.add(:tree, disc(50, 30, 9))
+  tab = open_with(plan)
+  begin_drag(tab, (25.0, 15.0), (60.0, 45.0))
+  tab.pointer_up()
+  tab.press("j")
+  corners = saved_plan(tab).items[3].shape.corners.size
+  var counts: List<Int> = [tab.count(css(".dot"))]
+  for _ in 0..5 {
+    tab.click("Zoom in")
+    counts.push(tab.count(css(".dot")))
+  }
+
+  expect counts[0] <= 11 and counts == counts.sorted() and counts.last() == 2 * corners
+}

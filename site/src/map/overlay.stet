@@ -3,20 +3,22 @@
 import ../editing/editor { Editor }
 import ../editing/edits { snapped_point }
 import ../editing/lengths
-import ../editing/picking { handles_of }
+import ../editing/picking { shown_handles }
 import ../plan/clearance { Clearance, clearance }
 import ../plan/plan { Plan }
 import ../plan/shape { Point, Shape, rectangle }
 import ./paths
 
-// `letter` is the size of the map's lettering, in inches.
-pub view Overlay(plan: Plan, editor: Editor, is_previewing: Bool, letter: F64) {
+// `letter` is the size of the map's lettering and `spacing` that of a curve's handles, in inches.
+pub view Overlay(plan: Plan, editor: Editor, is_previewing: Bool, letter: F64, spacing: F64) {
   live selected = editor.selected(plan)
 
   for item in @selected { <Selected shape={item.shape} letter={letter}/> }
   if @selected is [only] {
     <Lengths shape={only.shape} letter={letter}/>
-    for at, handle in handles_of(only) key at { <Dot at={handle.at} is_faint={handle.is_new}/> }
+    for at, handle in shown_handles(only, spacing) key at {
+      <Dot at={handle.at} is_faint={handle.is_new}/>
+    }
   }
   if editor.pair(plan) is some((first, second))
       and clearance(first.shape, second.shape) is some(gap) {

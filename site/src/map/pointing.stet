@@ -10,6 +10,8 @@ pub var camera = Camera {}
 var pointers = Pointers.new()
 var is_panning = false
 
+pub live handle_spacing = @camera.handle_spacing(document.plan)
+
 pub fn zoom_by(factor: F64) { @camera = @camera.zoomed(factor) }
 
 pub fn bring_into_view(point: Point) { @camera.bring_into_view(document.plan, point) }
@@ -33,7 +35,7 @@ pub action press(event: PointerEvent) {
     await next_draw()
   }
 
-  session.press(point_of(event), slack_of(event), event.shift)
+  session.press(point_of(event), slack_of(event), event.shift, @handle_spacing)
 }
 
 pub fn move(event: PointerEvent) {

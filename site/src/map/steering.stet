@@ -25,7 +25,7 @@ pub fn press(adds: Bool) {
   // Every place is within three quarters of a stride of one that the pointer can stop at.
   slack = 0.75 * F64(pointing.camera.stride(document.plan))
   if @is_holding_corner { return session.release(slack) }
-  session.press(at, slack, adds)
+  session.press(at, slack, adds, pointing.handle_spacing)
   if not @is_holding_corner { session.release(slack) }
 }
 

@@ -35,8 +35,8 @@ pub fn toggle_adding() { @editor.is_adding = not @editor.is_adding }
 
 pub fn hover(at: Point?) { @editor.pointer = at }
 
-pub fn press(at: Point, slack: F64, adds: Bool) {
-  @editor.press(document.plan, at, slack, adds: adds)
+pub fn press(at: Point, slack: F64, adds: Bool, spacing: F64) {
+  @editor.press(document.plan, at, slack, adds: adds, spacing: spacing)
 }
 
 pub fn drag_to(at: Point) { @editor.drag_to(at) }
