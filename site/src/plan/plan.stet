@@ -2,6 +2,7 @@
 import json { Json }
 import ../mowing/mower { Mower }
 import ./item { Item, Kind }
+import ./picture { Picture }
 import ./shape { Point, Shape, longest_side_feet }
 
 // Each mower has a color of its own on the map.
@@ -35,6 +36,7 @@ pub data Plan {
   items: List<Item> = [],
   mowers: List<Mower> = [],
   rates: Rates = Rates {},
+  picture: Picture? = none,
 }
 
 pub Plan is Json
