@@ -59,10 +59,11 @@ const for_pointer: List<Command<Order>> = [
 
 fn has_focus(selector: Str) -> Bool { not Window.find("{selector}:focus-within", "id").is_empty() }
 
-// A menu has all the keys while it's open, and Enter belongs to whatever has the focus.
+// A menu has all the keys while it's open, and a slider has the arrows. Enter belongs to whatever has the focus.
 pub fn available() -> List<Command<Order>> {
   if has_focus("[role=menu]") { return [] }
   var commands = always + for_tools
+  if has_focus("[type=range]") { return commands }
   if has_focus("#map") {
     commands.extend(for_map)
     if session.selected.is_empty() or steering.is_holding_corner { commands.extend(for_pointer) }

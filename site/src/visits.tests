@@ -1,6 +1,6 @@
 // Helpers for page tests.
 import json
-import test_tabs { BrowserTab, css, open_blank_tab }
+import test_tabs { BrowserTab, becomes_true, css, open_blank_tab }
 import ./plan/plan { Plan }
 
 pub fn open_with(plan: Plan) -> BrowserTab {
@@ -35,4 +35,24 @@ pub fn saved_plan(tab: BrowserTab) -> Plan {
 pub fn enter(tab: BrowserTab, field: Str, text: Str) {
   tab.type(field, text)
   tab.press("enter")
+}
+
+// The PNG is 1,000 by 800 pixels. The JPEG is 32 by 16, and says that it's to be shown on its side.
+pub const png: [u8] = embed "state/samples/checks.png"
+pub const jpeg: [u8] = embed "state/samples/turned.jpg"
+
+pub fn choose_picture(tab: BrowserTab, contents: [u8]) {
+  tab.click(css("[role=tab]", text: "Picture"))
+  tab.add_file("site.png", "image/png", contents)
+  tab.type(css(".sidebar [type=file]"), "site.png")
+  expect becomes_true(20s, () => tab.count(css("[aria-busy=true]")) == 0)
+}
+
+// The picture's left, top, width and depth in feet, as the browser has drawn it, or nothing.
+pub fn picture_on_map(tab: BrowserTab) -> List<Int> {
+  if tab.count(css("#backdrop img")) == 0 { return [] }
+  (image, site) = (tab.bounding_box(css("#backdrop img")), tab.bounding_box(css(".pavement")))
+  feet = F64((tab.attribute(css(".pavement"), "width") else "").to_int() else 0) / 12.0
+  [image.x - site.x, image.y - site.y, image.width, image.height]
+    .filter_map(pixels => (pixels * feet / site.width).round().to_int())
 }

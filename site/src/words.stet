@@ -24,13 +24,15 @@ pub fn area(patches: Int) -> Text {
 
 pub fn length(tenths: Int) -> Text { "{rounded(tenths, tenths_per_foot).with_commas()} ft" }
 
-pub fn feet(inches: F64) -> Text {
-  text = (inches / 12.0).to_fixed(1)
-  "{text.strip_suffix(".0") else text} ft"
+// To a tenth of a foot, with no unit.
+pub fn feet(inches: Int) -> Text {
+  tenths = rounded(inches.abs() * 10, 12)
+  sign = if inches < 0 { "−" } else { "" }
+  sign + (tenths / 10).with_commas() + if tenths % 10 == 0 { "" } else { ".{tenths % 10}" }
 }
 
 expect [0, 59, 60, 60_125].map(time) == ["0 min", "59 min", "1 h 00 min", "1,002 h 05 min"]
 expect [-61, 0, 5].map(time_change) == ["−1 h 01 min", "0 min", "+5 min"]
 expect [0, 7, 8, 16_000].map(area) == ["0 sq ft", "under 1 sq ft", "1 sq ft", "1,000 sq ft"]
 expect [59, 60, 120_000].map(length) == ["0 ft", "1 ft", "1,000 ft"]
-expect [120.0, 42.0].map(feet) == ["10 ft", "3.5 ft"]
+expect [120, 42, -6, 14_401].map(feet) == ["10", "3.5", "−0.5", "1,200.1"]

@@ -1,4 +1,4 @@
-.site { fill: #dedcd5; stroke: #a9a79e; stroke-width: 2px; vector-effect: non-scaling-stroke }
+.site { fill: var(--pavement); stroke: #a9a79e; stroke-width: 2px; vector-effect: non-scaling-stroke }
 .grid-line { fill: none; stroke: #cfcdc4; stroke-width: 3 }
 
 .turf { fill: var(--owner) }

@@ -1,9 +1,12 @@
 .map { display: flex; flex-direction: column; min-width: 0; min-height: 0; background: var(--muted) }
-.frame { position: relative; flex: 1 }
+.frame { --pavement: #dedcd5; position: relative; flex: 1 }
 #map { position: absolute; width: 100%; height: 100%; outline: none; touch-action: none; user-select: none }
 #map:focus-visible { outline: 2px solid #1552d6; outline-offset: -2px }
 #map.drawing { cursor: crosshair }
 #map.panning { cursor: grab }
+
+/* The backdrop has the pavement then, under the picture. */
+#map.tracing { --pavement: none }
 
 /* The map works out for itself what's under the pointer, and its shapes come and go during a drag. */
 #map :global(*) { pointer-events: none }

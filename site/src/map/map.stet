@@ -2,8 +2,10 @@
 import extra/zoomable/buttons
 import ../labor/labor { Change }
 import ../state/document
+import ../state/pictures
 import ../state/session
 import ../words
+import ./backdrop { Backdrop }
 import ./camera { Camera, most_zoom }
 import ./drawing { Drawing }
 import ./overlay { Crosshair, Overlay }
@@ -16,7 +18,7 @@ pub view SiteMap() {
   <section class="map" aria-label="Map">
     <Guidance/>
     <div class="frame">
-      <Picture/>
+      <Layers/>
       <p id="map-keys">
         "Arrows move the selection, or the pointer if there's none. With Shift they move the pointer. "
         "Space clicks, or picks up a corner."
@@ -35,9 +37,21 @@ pub view SiteMap() {
   </section>
 }
 
-view Picture() {
+// Halfway along the slider, the whole picture shows through a drawing that's half faded.
+view Layers() {
   live letter = pointing.camera.letter_size(document.plan)
+  live view_box = pointing.camera.view_box(document.plan)
+  live fade = F64(pictures.fade) / 100.0
 
+  if session.shown_plan.picture is some(picture) and pictures.file is some(file) {
+    <Backdrop
+      plan={document.plan}
+      picture={picture}
+      file={file}
+      view_box={@view_box}
+      opacity={min(1.0, 2.0 - 2.0 * @fade)}
+    />
+  }
   <svg
     id="map"
     role="application"
@@ -46,7 +60,8 @@ view Picture() {
     tabindex="0"
     class.drawing={session.editor.tool is :draw(_)}
     class.panning={session.editor.tool is :pan}
-    viewBox={pointing.camera.view_box(document.plan)}
+    class.tracing={pictures.file is not none}
+    viewBox={@view_box}
     font-size={@letter}
     on.pointerdown={pointing.press(event)}
     on.pointermove={pointing.move(event)}
@@ -57,7 +72,9 @@ view Picture() {
     on.wheel.prevent={pointing.turn_wheel(event)}
     on.contextmenu={event.prevent_default()}
   >
-    <Drawing plan={session.shown_plan} estimate={session.shown}/>
+    <g id="drawing" opacity={if pictures.file is none { 1.0 } else { @fade }}>
+      <Drawing plan={session.shown_plan} estimate={session.shown}/>
+    </g>
     <Overlay
       plan={session.shown_plan}
       editor={session.editor}

@@ -7,11 +7,13 @@ import ./mowers { Mowers, Stranded }
 import ./obstacles { Obstacles }
 import ./season { Jobs, SeasonTotal }
 import ./settings { Settings }
+import ./tracing { PictureTrouble, Tracing }
 
 table Topic | label: Str {
   labor     | "Labor"
   costs     | "Costs"
   mowers    | "Mowers"
+  picture   | "Picture"
   settings  | "Settings"
 }
 
@@ -21,6 +23,7 @@ pub view Sidebar() {
   <aside class="sidebar">
     <SeasonTotal labor={session.shown.labor}/>
     <Stranded/>
+    <PictureTrouble/>
     if not session.selected.is_empty() { <Inspector items={session.selected}/> }
     <tabs.Tabs
       id="topics"
@@ -36,6 +39,7 @@ pub view Sidebar() {
         :labor => <Jobs estimate={session.shown} mowers={document.plan.mowers}/>
         :costs => <Obstacles/>
         :mowers => <Mowers/>
+        :picture => <Tracing/>
         :settings => <Settings/>
       }
     </tabs.Panel>

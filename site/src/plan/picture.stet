@@ -1,4 +1,5 @@
-// A picture to trace, and where it lies. Its file is kept apart, since a plan is copied at each edit.
+// A picture to trace, and where it lies. Its file is kept apart, since a plan is copied at each
+// edit.
 import ./raster { whole }
 
 // No photo comes near this, but the sums need some limit.
@@ -19,7 +20,7 @@ pub data Picture {
   top: Offset = 0,
 }
 
-fn Picture.inches_a_pixel(self) -> F64 { F64(@longer_side) / 1000.0 / F64(max(@columns, @rows)) }
+pub fn Picture.inches_a_pixel(self) -> F64 { F64(@longer_side) / 1000.0 / F64(max(@columns, @rows)) }
 
 pub fn Picture.width(self) -> F64 { F64(@columns) * @inches_a_pixel() }
 

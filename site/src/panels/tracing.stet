@@ -1,0 +1,67 @@
+// The picture that's traced: choosing it, and how it lies.
+import icons { Icon }
+import uploads
+import ../plan/picture { Picture }
+import ../state/document
+import ../state/pictures
+import ../words
+
+pub view Tracing() {
+  <div class="row">
+    <uploads.FileButton
+      accept="image/png,image/jpeg"
+      multiple={false}
+      aria-busy={pictures.choose.running}
+      on.files={for file in value { pictures.choose(file) }}
+    >
+      <Icon name={icons.image}/>"Choose a picture"
+    </uploads.FileButton>
+    if document.plan.picture is not none {
+      <button class="ghost end" on.click={document.change(it => it.picture = none)}>
+        <Icon name={icons.trash}/>"Remove picture"
+      </button>
+    }
+  </div>
+  if document.plan.picture is some(picture) {
+    <Placing picture={picture}/>
+  } else {
+    <p class="note">
+      "Trace an aerial photo or a survey. It can be a PNG or a JPEG of up to 10 MB."
+    </p>
+  }
+}
+
+view Placing(picture: Picture) {
+  <div class="fade">
+    <span aria-hidden="true">"Picture"</span>
+    <input
+      type="range"
+      aria-label="Fade from picture to drawing"
+      min="0"
+      max="100"
+      step="5"
+      value={pictures.fade}
+      on.input={pictures.set_fade(value)}
+    />
+    <span aria-hidden="true">"Drawing"</span>
+  </div>
+  <p id="picture-size">
+    "The picture is "
+    <b>
+      "{words.feet(picture.right() - picture.left)} by {words.feet(picture.bottom() - picture.top)} ft"
+    </b>
+    ", with its top left corner {words.feet(picture.left)} ft across and {words.feet(picture.top)} ft down."
+  </p>
+}
+
+pub view PictureTrouble() {
+  match pictures.keeping {
+    :kept => {}
+    :no_room => <p class="alert warning" role="status">
+      "This browser has no room for the picture, so it will go when the page is closed. Download the plan to keep it."
+    </p>
+    :missing => <p class="alert warning" role="status">
+      "This browser doesn't have the plan's picture. Choose the same file again, and it will lie where it did."
+    </p>
+  }
+}
