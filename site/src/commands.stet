@@ -34,6 +34,9 @@ const for_selection: List<Command<Order>> = [
   Command { id: Order.delete, label: "Delete", keys: "delete" },
   Command { id: Order.delete, label: "Delete", keys: "backspace" },
   Command { id: Order.join, label: "Join into one bed", keys: "j" },
+]
+
+const for_moving: List<Command<Order>> = [
   Command { id: Order.nudge(-1, 0), label: "Move left", keys: "left" },
   Command { id: Order.nudge(1, 0), label: "Move right", keys: "right" },
   Command { id: Order.nudge(0, -1), label: "Move up", keys: "up" },
@@ -59,20 +62,23 @@ const for_pointer: List<Command<Order>> = [
 
 fn has_focus(selector: Str) -> Bool { not Window.find("{selector}:focus-within", "id").is_empty() }
 
-// A menu has all the keys while it's open, and a slider has the arrows. Enter belongs to whatever has the focus.
+// A menu has all the keys while it's open, and a slider has the arrows. Enter belongs to whatever
+// has the focus.
 pub fn available() -> List<Command<Order>> {
   if has_focus("[role=menu]") { return [] }
   var commands = always + for_tools
   if has_focus("[type=range]") { return commands }
+  can_move = not session.selected.is_empty() or session.editor.tool is :move_picture
   if has_focus("#map") {
     commands.extend(for_map)
-    if session.selected.is_empty() or steering.is_holding_corner { commands.extend(for_pointer) }
+    if not can_move or steering.is_holding { commands.extend(for_pointer) }
     if session.is_outlining {
       commands.push(Command { id: Order.finish, label: "Finish", keys: "enter" })
     }
   }
 
   if not session.selected.is_empty() { commands.extend(for_selection) }
+  if can_move { commands.extend(for_moving) }
   commands
 }
 

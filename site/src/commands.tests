@@ -106,7 +106,7 @@ test "no shortcut acts on the page behind an open menu" {
   tab.press("right")
   before = (saved_plan(tab), text_of(tab, ".inspector h2, .tools [aria-pressed=true]"))
   tab.click("New")
-  for command in for_selection + for_tools + always {
+  for command in for_selection + for_moving + for_tools + always {
     if command.id is not :back_out { tab.press(command.keys.replace("mod", "ctrl")) }
     expect (saved_plan(tab), text_of(tab, ".inspector h2, .tools [aria-pressed=true]")) == before
   }

@@ -53,6 +53,7 @@ pub fn picture_on_map(tab: BrowserTab) -> List<Int> {
   if tab.count(css("#backdrop img")) == 0 { return [] }
   (image, site) = (tab.bounding_box(css("#backdrop img")), tab.bounding_box(css(".pavement")))
   feet = F64((tab.attribute(css(".pavement"), "width") else "").to_int() else 0) / 12.0
-  [image.x - site.x, image.y - site.y, image.width, image.height]
-    .filter_map(pixels => (pixels * feet / site.width).round().to_int())
+  [image.x - site.x, image.y - site.y, image.width, image.height].filter_map(
+    pixels => (pixels * feet / site.width).round().to_int()
+  )
 }

@@ -2,6 +2,7 @@
 import ./labor/edges { tenths_per_foot }
 import ./labor/labor { rounded }
 import ./labor/work { patches_per_square_foot }
+import ./plan/picture { Picture }
 
 pub fn time(minutes: Int) -> Text {
   if minutes < 60 { return "{minutes} min" }
@@ -29,6 +30,10 @@ pub fn feet(inches: Int) -> Text {
   tenths = rounded(inches.abs() * 10, 12)
   sign = if inches < 0 { "−" } else { "" }
   sign + (tenths / 10).with_commas() + if tenths % 10 == 0 { "" } else { ".{tenths % 10}" }
+}
+
+pub fn size(picture: Picture) -> Text {
+  "{feet(picture.right() - picture.left)} by {feet(picture.bottom() - picture.top)} ft"
 }
 
 expect [0, 59, 60, 60_125].map(time) == ["0 min", "59 min", "1 h 00 min", "1,002 h 05 min"]

@@ -5,13 +5,15 @@ import ../plan/plan { Plan }
 import ../plan/shape { Point, Shape, rectangle }
 import ./edits { snapped, snapped_point }
 import ./picking { Handle }
+import ./placing
 
-pub type Tool = select | pan | draw(Kind)
+pub type Tool = select | pan | draw(Kind) | move_picture | mark_picture
 
 pub type Gesture =
   | idle
   | moving(from: Point, id: Int)
   | reshaping(Handle)
+  | sliding(from: Point)  // The picture is being moved.
   | boxing(from: Point, under: Int?, adds: Bool)
   | starting(Point)  // A drawing tool's first press, which may become a drag or a click.
   | outlining(corners: List<Point>)
@@ -54,7 +56,8 @@ pub fn Editor.press(
   @is_dragging = false
   match @tool {
     :select => @grab(plan, at, slack, adds or @is_adding, spacing)
-    :pan => {}
+    :pan | :mark_picture => {}
+    :move_picture => @gesture = :sliding(at)
     :draw(_) => if @gesture is not :outlining(_) { @gesture = :starting(snapped_point(at)) }
   }
 }
@@ -93,7 +96,7 @@ pub fn Editor.release(edit self, plan: Plan, slack: F64) -> Plan? {
   match gesture {
     :idle => {}
     :moving(_, id) if is_click => @selection = [id]
-    :moving(_, _) | :reshaping(_) => return previewed
+    :moving(_, _) | :reshaping(_) | :sliding(_) => return previewed
     :boxing(_, under, adds) if is_click => @click_on(under, adds)
     :boxing(from, _, adds) => {
       if not adds { @selection = [] }
@@ -173,6 +176,7 @@ pub fn Editor.preview(self, plan: Plan) -> Plan? {
   match @gesture {
     :moving(from, _) =>
       edits.moved(plan, @selection, snapped(at.x - from.x), snapped(at.y - from.y))
+    :sliding(from) => placing.moved(plan, snapped(at.x - from.x), snapped(at.y - from.y))
     :reshaping(handle) => reshaped(plan, handle, snapped_point(at))
     else => none
   }

@@ -24,7 +24,10 @@ pub fn moved(plan: Plan, right: Int, down: Int) -> Plan? {
   Plan { ..plan, picture: Picture { ..picture, left, top } }
 }
 
-pub type BadMark = off_picture | same_point
+pub table BadMark | text: Str {
+  off_picture     | "That point isn't on the picture. Mark one that is."
+  same_point      | "That's the same point twice. Mark another, as far from the first as you can."
+}
 
 // A third mark starts a new pair.
 pub fn with_mark(picture: Picture, marks: [Point], at: Point) -> List<Point> {

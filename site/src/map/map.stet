@@ -8,9 +8,10 @@ import ../words
 import ./backdrop { Backdrop }
 import ./camera { Camera, most_zoom }
 import ./drawing { Drawing }
-import ./overlay { Crosshair, Overlay }
+import ./overlay { Crosshair, Marks, Overlay }
 import ./pointing
 import ./readout { Readout }
+import ./scale { RealDistance }
 import ./steering
 import ./tools
 
@@ -21,7 +22,7 @@ pub view SiteMap() {
       <Layers/>
       <p id="map-keys">
         "Arrows move the selection, or the pointer if there's none. With Shift they move the pointer. "
-        "Space clicks, or picks up a corner."
+        "Space clicks, or picks up a corner or the picture."
       </p>
       <buttons.Buttons
         can_zoom_in={pointing.camera.zoom < most_zoom}
@@ -58,8 +59,8 @@ view Layers() {
     aria-label="Site plan"
     aria-describedby="map-keys"
     tabindex="0"
-    class.drawing={session.editor.tool is :draw(_)}
-    class.panning={session.editor.tool is :pan}
+    class.drawing={session.editor.tool is :draw(_) | :mark_picture}
+    class.panning={session.editor.tool is :pan | :move_picture}
     class.tracing={pictures.file is not none}
     viewBox={@view_box}
     font-size={@letter}
@@ -82,6 +83,7 @@ view Layers() {
       letter={@letter}
       spacing={pointing.handle_spacing}
     />
+    if not session.marks.is_empty() { <Marks marks={session.marks}/> }
     if steering.crosshair is some(at) { <Crosshair at={at} letter={@letter}/> }
   </svg>
 }
@@ -89,7 +91,9 @@ view Layers() {
 // It says what the change in hand would cost, or else how to use the tool.
 view Guidance() {
   <div class="guidance">
-    if session.preview is none {
+    if session.marks is [first, second] {
+      <RealDistance first={first} second={second}/>
+    } else if session.preview is none or session.is_placing {
       <p id="hint" class="muted">{tools.hint(session.editor)}</p>
     } else {
       <Price change={session.shown.labor.change_from(document.estimate.labor)}/>
@@ -103,6 +107,11 @@ view Guidance() {
         on.click={session.toggle_adding()}
       >
         "Select more"
+      </button>
+    }
+    if session.is_placing {
+      <button class="small ghost" on.click={session.choose_tool(:select)}>
+        if session.editor.tool is :move_picture { "Done" } else { "Cancel" }
       </button>
     }
     if session.is_outlining {

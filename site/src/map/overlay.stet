@@ -51,6 +51,11 @@ pub view Crosshair(at: Point, letter: F64) {
   </g>
 }
 
+pub view Marks(marks: List<Point>) {
+  <path class="marked" d={paths.line_through(marks)}/>
+  for at, mark in marks key at { <Dot at={mark}/> }
+}
+
 view Tape(gap: Clearance) {
   live ends = [gap.from, gap.to()].map(end => "{end.east.to_fixed(1)} {end.south.to_fixed(1)}")
   live middle = gap.from.moved(gap.heading, gap.length / 2.0)

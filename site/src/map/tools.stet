@@ -11,24 +11,27 @@ pub fn label(tool: Tool) -> Text {
   match tool {
     :select => "Select"
     :pan => "Pan"
+    :move_picture => "Move picture"
+    :mark_picture => "Set scale"
     :draw(kind) => kind.label
   }
 }
 
 pub table keys(tool: Tool) -> Keys {
-  :select          => "v"
-  :pan             => "h"
-  :draw(:lawn)     => "l"
-  :draw(:bank)     => "k"
-  :draw(:paving)   => "a"
-  :draw(:bed)      => "b"
-  :draw(:building) => "u"
-  :draw(:pond)     => "o"
-  :draw(:fence)    => "f"
-  :draw(:sign)     => "s"
-  :draw(:tree)     => "t"
-  :draw(:post)     => "p"
-  :draw(:trailer)  => "r"
+  :select                        => "v"
+  :pan                           => "h"
+  :draw(:lawn)                   => "l"
+  :draw(:bank)                   => "k"
+  :draw(:paving)                 => "a"
+  :draw(:bed)                    => "b"
+  :draw(:building)               => "u"
+  :draw(:pond)                   => "o"
+  :draw(:fence)                  => "f"
+  :draw(:sign)                   => "s"
+  :draw(:tree)                   => "t"
+  :draw(:post)                   => "p"
+  :draw(:trailer)                => "r"
+  :move_picture or :mark_picture => ""
 }
 
 pub fn hint(editor: Editor) -> Text {
@@ -38,6 +41,10 @@ pub fn hint(editor: Editor) -> Text {
       return "Drag a tree to move it, or drag a box round several to join them."
     :select => return "Drag it to move it. Shift and a click selects more."
     :pan => return "Drag to move the map. Scroll or pinch to zoom."
+    :move_picture => return "Drag the picture, or use the arrow keys."
+    :mark_picture if session.marks.is_empty() =>
+      return "Mark two points whose real distance you know."
+    :mark_picture => return "Mark the second point."
     :draw(drawn) => drawn
   }
 
@@ -67,10 +74,12 @@ pub view ToolRail() {
   </div>
 }
 
-view ToolIcon(tool: Tool) {
+pub view ToolIcon(tool: Tool) {
   live picture = match tool {
     :select => icons.mouse_pointer_2
     :pan => icons.hand
+    :move_picture => icons.move
+    :mark_picture => icons.ruler
     :draw(:lawn) => icons.sprout
     :draw(:bank) => icons.triangle_right
     :draw(:paving) => icons.brick_wall

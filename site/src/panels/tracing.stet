@@ -1,9 +1,14 @@
 // The picture that's traced: choosing it, and how it lies.
 import icons { Icon }
 import uploads
+import widgets/toasts
+import ../editing/editor { Tool }
+import ../editing/placing
+import ../map/tools { ToolIcon }
 import ../plan/picture { Picture }
 import ../state/document
 import ../state/pictures
+import ../state/session
 import ../words
 
 pub view Tracing() {
@@ -47,11 +52,35 @@ view Placing(picture: Picture) {
   </div>
   <p id="picture-size">
     "The picture is "
-    <b>
-      "{words.feet(picture.right() - picture.left)} by {words.feet(picture.bottom() - picture.top)} ft"
-    </b>
+    <b>{words.size(picture)}</b>
     ", with its top left corner {words.feet(picture.left)} ft across and {words.feet(picture.top)} ft down."
   </p>
+  <div class="row">
+    for tool in [Tool.mark_picture, Tool.move_picture] key tools.label(tool) {
+      <button
+        class.primary={session.editor.tool == tool}
+        aria-pressed={session.editor.tool == tool}
+        on.click={begin(tool)}
+      >
+        <ToolIcon tool={tool}/>"{tools.label(tool)}"
+      </button>
+    }
+    <button on.click={fit_site()}>"Fit site"</button>
+  </div>
+  <p class="note">
+    "Only the part that's on the site shows. Fit site puts the site's right and bottom edges on the picture's."
+  </p>
+}
+
+// The focus gives the map the keys, and brings it into sight on a phone.
+fn begin(tool: Tool) {
+  session.choose_tool(tool)
+  Window.focus("map")
+}
+
+fn fit_site() {
+  if placing.fitted(document.plan) is some(next) { return document.commit(next) }
+  toasts.show("That would leave something off the site. Move it first.", kind: :warning)
 }
 
 pub view PictureTrouble() {

@@ -20,7 +20,9 @@ pub data Picture {
   top: Offset = 0,
 }
 
-pub fn Picture.inches_a_pixel(self) -> F64 { F64(@longer_side) / 1000.0 / F64(max(@columns, @rows)) }
+pub fn Picture.inches_a_pixel(self) -> F64 {
+  F64(@longer_side) / 1000.0 / F64(max(@columns, @rows))
+}
 
 pub fn Picture.width(self) -> F64 { F64(@columns) * @inches_a_pixel() }
 
