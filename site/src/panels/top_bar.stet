@@ -48,7 +48,7 @@ pub view TopBar() {
     >
       <Icon name={icons.folder_open}/>"Open"
     </uploads.FileButton>
-    <button class="ghost" on.click={files.download()}>
+    <button class="ghost" on.click={await files.download()}>
       <Icon name={icons.download}/>"Download"
     </button>
   </header>

@@ -58,7 +58,7 @@ fn check_file(chosen: File) -> Checked {
 }
 
 // The browser gives the size, as the picture will show. A camera may have saved it on its side.
-fn check(bytes: [u8]) -> Checked {
+pub fn check(bytes: [u8]) -> Checked {
   kind = media_type(bytes) else fail Refusal.wrong_kind
   hash = codec.hex(sha256.sha256(bytes))
   copied = Files.from_bytes(hash, kind, bytes)
@@ -77,13 +77,19 @@ fn media_type(bytes: [u8]) -> Str? {
 }
 
 // This comes before a plan names the picture, so that a reload or another tab will find it.
-fn keep(picture: Checked) {
+pub fn keep(picture: Checked) {
   @held[picture.name] = picture.file
   await let_others_go()
   is_stored = await Storage.set_file(folder + picture.name, picture.file)
   if @name == picture.name {
     @keeping = if is_stored { :kept } else { :no_room }
   }
+}
+
+pub fn contents(wanted: Str) -> List<u8>? {
+  if @held.get(wanted) is some(ours) { return await Files.read_bytes(ours) }
+  :found(stored) = await Storage.get_file(folder + wanted) else return none
+  await Files.read_bytes(stored)
 }
 
 fn let_others_go() {

@@ -1,0 +1,68 @@
+import test_tabs { BrowserTab, becomes_true, css, open_tab }
+import ../editing/placing
+import ../visits { choose_picture, open_with, picture_on_map, png, saved_plan, text_of }
+
+with test_tabs
+
+// This is as the page wrote it before a plan could have a picture.
+const older_file = `{"name":"Older","width":100,"depth":60,"items":[{"id":1,"kind":"lawn","name":"Lawn 1","shape":{"corners":[{"x":360,"y":120},{"x":1080,"y":120},{"x":1080,"y":600}],"radius":0},"slope":0}],"mowers":[]}`
+
+const placed: List<Int> = [1, 0, 175, 140]
+
+fn traced_sample() -> BrowserTab {
+  tab = open_with(starters.sample())
+  choose_picture(tab, png)
+  tab.click("Move picture")
+  for key in ["right", "right", "escape"] { tab.press(key) }
+  tab
+}
+
+fn downloaded(tab: BrowserTab) -> Text {
+  tab.click("Download")
+  expect becomes_true(10s, () => tab.downloads().size == 1)
+  tab.downloads()[0].text()
+}
+
+fn open_file(tab: BrowserTab, contents: Str) {
+  tab.add_file("plan.json", "application/json", contents.bytes)
+  tab.type(css(".top-bar [type=file]"), "plan.json")
+}
+
+test "one file takes the plan and its picture to a browser that has never seen the page" {
+  tab = traced_sample()
+  other = open_tab("/", browser: "other")
+  open_file(other, downloaded(tab))
+  expect becomes_true(10s, () => picture_on_map(other) == placed)
+  other.reload()
+  expect becomes_true(10s, () => picture_on_map(other) == placed)
+  expect saved_plan(other) == saved_plan(tab) and text_of(other, "#total") == "21 h 37 min"
+}
+
+test "an older file opens with no picture, and Undo brings back the plan that had one" {
+  tab = traced_sample()
+  open_file(tab, older_file)
+  tab.click("Replace")
+  expect text_of(tab, "#site-name") == "Older · 100 by 60 ft" and picture_on_map(tab) == []
+  tab.click("Undo")
+  expect picture_on_map(tab) == placed
+}
+
+test "a file's drawing is kept if its picture is damaged, or there's no room for that" {
+  text = downloaded(traced_sample())
+  other = open_tab("/", browser: "other")
+  (contents, is_full, warning, place) = each(
+    (text.replace("iVBOR", "AAAAA"), false, "doesn't have the plan's picture", List<Int>()),
+    (copy text, true, "no room for the picture", placed),
+  )
+  other.set_storage_full(is_full)
+  open_file(other, contents.replace("Alder Court", "Elm Court"))
+  expect becomes_true(10s, () => text_of(other, ".sidebar .alert").contains(warning))
+  expect picture_on_map(other) == place and text_of(other, "#site-name").starts_with("Elm Court")
+}
+
+test "a download says so if its picture is missing" {
+  plan = placing.with_picture(starters.blank(), "gone", 10, 10)
+  tab = open_with(plan)
+  expect plans.from_json(downloaded(tab)) == plan
+  expect tab.is_visible("This browser doesn't have the picture, so the file has only the drawing.")
+}
