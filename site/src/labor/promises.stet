@@ -8,6 +8,7 @@ import ../mowing/mower { Mower }
 import ../mowing/promises as mowing
 import ../mowing/reach { can_get_to, room }
 import ../plan/meaning { has_trailer, is_grass, is_open, stops_mowers, takes_up }
+import ../plan/picture { Picture }
 import ../plan/plan { Plan }
 import ./estimate { Estimate, estimate }
 
@@ -122,4 +123,9 @@ pub proof fn no_mower_is_given_a_shut_yard(
 proof fn fits_no_pinch(plan: Plan, ground: Ground, mower: Mower, spot: Patch) {
   require meaning.is_ground_of(plan, ground) and reach.fits(ground, mower, spot)
   claim not is_pinched(plan, mower, spot)
+}
+
+// Choosing, placing or removing a picture changes nothing else in a plan, as placing.stet claims.
+pub proof fn a_picture_changes_nothing(plan: Plan, picture: Picture?) {
+  claim estimate(Plan { ..plan, picture }) == estimate(plan)
 }
