@@ -1,18 +1,21 @@
 // What's selected: what it costs, and what can be done with it.
 import icons { Icon }
+import widgets/toasts
 import ../editing/edits
 import ../editing/joining
+import ../editing/lengths
 import ../labor/estimate { estimate }
 import ../mowing/ground { Degrees }
 import ../plan/item { Item }
+import ../plan/shape { Shape }
 import ../state/document
 import ../state/session
 import ../words
 import ./gap { Gap }
-import ./measures { Measures }
+import ./measures { LengthField, Measures }
 
-type Thickness = Int where 1 <= it <= 600, "Enter from 1 to 600 inches."
-type Margin = Int where 0 <= it <= 600, "Enter from 0 to 600 inches."
+// The largest thickness or margin.
+const most_inches = 600
 
 pub view Inspector(items: List<Item>) {
   live ids = items.map(item => item.id)
@@ -73,25 +76,17 @@ view Fields(item: Item) {
       </label>
     }
     if item.kind.form is :area {
-      margin = Margin.of(item.shape.radius)
-      <label>
-        "Margin (in)"
-        <input
-          inputmode="numeric"
-          value={margin}
-          on.change={set_radius(item.id, value else return)}
-        />
-      </label>
+      <LengthField
+        label="Margin (in)"
+        text="{item.shape.radius}"
+        on.enter={set_margin(item.id, value)}
+      />
     } else if item.kind is not :trailer {
-      thickness = Thickness.of(2 * item.shape.radius)
-      <label>
-        "Thickness (in)"
-        <input
-          inputmode="numeric"
-          value={thickness}
-          on.change={set_radius(item.id, (value else return).ceil_div(2))}
-        />
-      </label>
+      <LengthField
+        label="Thickness (in)"
+        text="{2 * item.shape.radius}"
+        on.enter={set_thickness(item.id, value)}
+      />
     }
   </div>
   <Measures item={item}/>
@@ -113,6 +108,28 @@ fn rename(id: Int, name: Str) {
 }
 
 fn set_slope(id: Int, slope: Degrees) { change_item(id, item => item.slope = slope) }
+
+// A shape that's only a point or a line needs a margin, or it would have no area.
+fn set_margin(id: Int, typed: Str) {
+  shape = (document.plan.item(id) else return).shape
+  least = if Shape { ..shape, radius: 0 }.has_area() { 0 } else { 1 }
+  if lengths.from_text(typed, :inch) is some(inches) and least <= inches <= most_inches {
+    return set_radius(id, inches)
+  }
+
+  toasts.show("Margin: Enter from {least} to {most_inches} inches.", kind: :error)
+}
+
+// A radius is in whole inches, so an odd thickness wouldn't read back as it was typed.
+fn set_thickness(id: Int, typed: Str) {
+  if lengths.from_text(typed, :inch) is some(inches)
+      and 2 <= inches <= most_inches
+      and inches % 2 == 0 {
+    return set_radius(id, inches / 2)
+  }
+
+  toasts.show("Thickness: Enter an even number of inches, from 2 to {most_inches}.", kind: :error)
+}
 
 fn set_radius(id: Int, radius: Int) {
   var shape = (document.plan.item(id) else return).shape

@@ -67,7 +67,7 @@ test "a half-finished entry goes to the thing that it was typed for" {
   for x in [40, 60] { plan.add(:tree, disc(x, 30, 9)) }
   tab = open_with(plan)
   click_at(tab, 40.0, 30.0)
-  tab.type("Thickness (in)", "29")
+  tab.type("Thickness (in)", "30")
   click_at(tab, 60.0, 30.0)
   expect tab.value("Thickness (in)") == "18"
   expect saved_plan(tab).items[2..].map(item => item.shape.radius) == [15, 9]
@@ -156,4 +156,25 @@ test "a selection's cost has its hand trimming first, and then its total" {
   tab = open_with(plan)
   click_at(tab, 60.0, 25.0)
   expect text_of(tab, "#cost b") == "+35 min | +51 min"
+}
+
+test "a thickness or a margin reads back as typed, or is refused with what to enter" {
+  (kind, field, typed, advice) = each(
+    (
+      Kind.tree,
+      "Thickness (in)",
+      "29",
+      "Thickness: Enter an even number of inches, from 2 to 600.",
+    ),
+    (Kind.tree, "Thickness (in)", "0", "Thickness: Enter an even number of inches, from 2 to 600."),
+    (Kind.bed, "Margin (in)", "0", "Margin: Enter from 1 to 600 inches."),
+  )
+  var plan = open_lawn()
+  plan.add(kind, disc(50, 30, 9))
+  tab = open_with(plan)
+  click_at(tab, 50.0, 30.0)
+  enter(tab, field, typed)
+  expect tab.is_visible(advice) and tab.is_disabled("Undo")
+  enter(tab, field, "2 ft 6 in")
+  expect tab.value(field) == "30"
 }

@@ -1,11 +1,21 @@
 // The site's size, and the rates that turn work into time.
 import widgets/toasts
-import ../plan/plan { Plan, Rates }
+import ../editing/lengths
+import ../plan/plan { Plan, Rates, Side }
 import ../state/document
 
 fn resize(resized: Plan) {
   if resized.holds_its_items() { return document.commit(resized) }
   toasts.show("That would leave something off the site. Move it first.", kind: :warning)
+}
+
+fn side_of(typed: Str) -> Side? {
+  inches = try lengths.from_text(typed, :foot)
+  if inches % 12 == 0 { Side.of(inches / 12) } else { none }
+}
+
+fn refuse(label: Str) {
+  toasts.show("{label}: Enter whole feet, from 20 to 1,000.", kind: :error)
 }
 
 fn rename(name: Str) {
@@ -24,16 +34,16 @@ pub view Settings() {
       "Across (ft)"
       <input
         inputmode="numeric"
-        value={@site.width}
-        on.change={resize(Plan { ..@site, width: value })}
+        value="{@site.width}"
+        on.change={resize(Plan { ..@site, width: side_of(value) else return refuse("Across") })}
       />
     </label>
     <label>
       "Down (ft)"
       <input
         inputmode="numeric"
-        value={@site.depth}
-        on.change={resize(Plan { ..@site, depth: value })}
+        value="{@site.depth}"
+        on.change={resize(Plan { ..@site, depth: side_of(value) else return refuse("Down") })}
       />
     </label>
     <label>

@@ -118,3 +118,12 @@ test "a mower's field takes each end of its range, and a decimal comma" {
   expect saved_plan(tab).mowers.map(it => "{it.width} {it.speed} {it.slope_limit}")
     == ["192 0.5 0", "12 20.0 60"]
 }
+
+test "a side of the site that can't be read or met is refused, with what to enter" {
+  tab = open_with(open_lawn())
+  tab.click("Settings")
+  enter(tab, "Down (ft)", each("deep", "19", "1001", "70.5"))
+  expect tab.is_visible("Down: Enter whole feet, from 20 to 1,000.") and tab.is_disabled("Undo")
+  enter(tab, "Down (ft)", "1,000")
+  expect saved_plan(tab).depth == 1000
+}
