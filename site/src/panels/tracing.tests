@@ -138,3 +138,10 @@ test "a finger scales and moves the picture on a phone" {
   tab.finger_up()
   expect picture_on_map(tab) == [10, -5, 250, 200]
 }
+
+test "the page survives random use with a picture" {
+  set_time_limit(120s)
+  tab = tracing(starters.blank())
+  mark(tab, 25.0, 75.0)
+  tab.run_random_steps(60)
+}

@@ -48,6 +48,7 @@ pub action choose(chosen: File) {
   // One that had gone missing keeps its placing.
   is_back = @keeping is :missing and @name == picture.name
   await keep(picture)
+  @fade = halfway
   if is_back { return }
   document.commit(placing.with_picture(document.plan, picture.name, picture.columns, picture.rows))
 }

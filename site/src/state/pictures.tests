@@ -79,7 +79,7 @@ test "at first both show, and the slider goes to either alone without changing t
   }
 
   expect saved_plan(tab) == before
-  choose_picture(tab, jpeg)
+  choose_picture(tab, each(png, jpeg))
   expect tab.value("Fade from picture to drawing") == "50"
 }
 
@@ -94,6 +94,8 @@ test "the slider has the arrow keys, even while something is selected" {
 test "a second tab follows the picture, even one that Undo brings back after it was let go" {
   set_time_limit(120s)
   tab = with_png()
+  tab.reload()
+  expect comes_to_show(tab, png_on_blank)
   choose_picture(tab, jpeg)
   other = open_tab("/")
   expect comes_to_show(other, jpeg_on_blank)
