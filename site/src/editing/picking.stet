@@ -48,16 +48,28 @@ pub fn handles_of(item: Item) -> List<Handle> {
   handles
 }
 
-// A curve is many corners, so its handles show only where they're `spacing` inches from the others.
-// Those at sharp corners always show, and so does one that's halfway between two of them.
+// A curve is many gentle corners that are close together. Its handles show only where they're
+// `spacing` inches from the others, and any other handle always shows.
 pub fn shown_handles(item: Item, spacing: F64) -> List<Handle> {
-  (all, corners) = (handles_of(item), item.shape.corners)
-  is_sharp = List.filled_by(corners.size, at => turns_sharply(corners, at))
+  corners = item.shape.corners
+  is_gentle = List.filled_by(corners.size, at => turns_gently(corners, at))
+  var is_on_curve = List.filled(corners.size, false)
+  for at, (corner, next) in item.shape.edges() {
+    after = (at + 1) % corners.size
+    if is_gentle[at] and is_gentle[after] and corner.distance_to(next) < spacing {
+      is_on_curve[at] = true
+      is_on_curve[after] = true
+    }
+  }
+
   var shown = List<Handle>(), on_curves = List<Handle>()
-  for handle in all {
-    is_plain =
-      is_sharp[handle.index % corners.size] and (not handle.is_new or is_sharp[handle.index - 1])
-    if is_plain { shown.push(handle) } else { on_curves.push(handle) }
+  for handle in handles_of(item) {
+    if is_on_curve[handle.index % corners.size]
+        or (handle.is_new and is_on_curve[handle.index - 1]) {
+      on_curves.push(handle)
+    } else {
+      shown.push(handle)
+    }
   }
 
   for handle in on_curves.sorted_by(handle => handle.is_new) {
@@ -67,12 +79,12 @@ pub fn shown_handles(item: Item, spacing: F64) -> List<Handle> {
   shown
 }
 
-// Whether the outline turns by 60 degrees or more at a corner.
-fn turns_sharply(corners: [Point], at: Size) -> Bool {
+// Whether the outline turns by under 60 degrees at a corner.
+fn turns_gently(corners: [Point], at: Size) -> Bool {
   (before, after) =
     (corners[(at + corners.size - 1) % corners.size], corners[(at + 1) % corners.size])
   corner = corners[at]
-  F64(dot(corner, before, after)) >= -0.5 * corner.distance_to(before) * corner.distance_to(after)
+  F64(dot(corner, before, after)) < -0.5 * corner.distance_to(before) * corner.distance_to(after)
 }
 
 pub fn handle_at(item: Item, point: Point, slack: F64, spacing: F64 = 0.0) -> Handle? {

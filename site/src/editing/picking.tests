@@ -1,3 +1,4 @@
+import ../plan/shape { Shape }
 import ../plan/sketches { box, disc, feet, fence, open_lawn }
 import ./joining
 
@@ -39,9 +40,10 @@ test "the handles round a joined tree are thinned, and only those that show can 
   expect Set.of(shown_handles(bed, 0.0)) == Set.of(handles_of(bed))
 }
 
-test "a small rectangle and a short fence keep all their handles" {
+test "a small rectangle, a short fence and a lone bend keep all their handles" {
   var plan = open_lawn()
   plan.add(:bed, box(50, 20, 51, 21))
   plan.add(:fence, fence(feet(60, 20), feet(61, 20)))
-  expect plan.items[2..].map(item => shown_handles(item, 500.0).size) == [8, 2]
+  plan.add(:bed, Shape { corners: [feet(40, 20), feet(45, 19), feet(50, 20), feet(45, 30)] })
+  expect plan.items[2..].map(item => shown_handles(item, 500.0).size) == [8, 2, 8]
 }
