@@ -40,6 +40,7 @@
 .inspector h2 { font-size: 1.05rem }
 
 .fields { display: grid; grid-template-columns: repeat(auto-fit, minmax(5.5rem, 1fr)); gap: 0.5rem }
+.fields.measures { grid-template-columns: 1fr 1fr }
 .fields label { gap: 0.15rem; margin: 0; font-size: 0.8rem }
 .fields input { width: 100%; min-width: 0 }
 input:user-invalid { border-color: var(--destructive) }
