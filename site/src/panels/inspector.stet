@@ -14,8 +14,8 @@ import ../words
 import ./gap { Gap }
 import ./measures { LengthField, Measures }
 
-// The largest thickness or margin.
-const most_inches = 600
+type Thickness = Int where 1 <= it <= 600
+type Margin = Int where 0 <= it <= 600
 
 pub view Inspector(items: List<Item>) {
   live ids = items.map(item => item.id)
@@ -113,22 +113,24 @@ fn set_slope(id: Int, slope: Degrees) { change_item(id, item => item.slope = slo
 fn set_margin(id: Int, typed: Str) {
   shape = (document.plan.item(id) else return).shape
   least = if Shape { ..shape, radius: 0 }.has_area() { 0 } else { 1 }
-  if lengths.from_text(typed, :inch) is some(inches) and least <= inches <= most_inches {
-    return set_radius(id, inches)
+  if lengths.from_text(typed, :inch) is some(inches)
+      and Margin.of(inches) is some(margin)
+      and margin >= least {
+    return set_radius(id, margin)
   }
 
-  toasts.show("Margin: Enter from {least} to {most_inches} inches.", kind: :error)
+  toasts.show("Margin: Enter from {least} to 600 inches.", kind: :error)
 }
 
 // A radius is in whole inches, so an odd thickness wouldn't read back as it was typed.
 fn set_thickness(id: Int, typed: Str) {
   if lengths.from_text(typed, :inch) is some(inches)
-      and 2 <= inches <= most_inches
-      and inches % 2 == 0 {
-    return set_radius(id, inches / 2)
+      and Thickness.of(inches) is some(thickness)
+      and thickness % 2 == 0 {
+    return set_radius(id, thickness / 2)
   }
 
-  toasts.show("Thickness: Enter an even number of inches, from 2 to {most_inches}.", kind: :error)
+  toasts.show("Thickness: Enter an even number of inches, from 2 to 600.", kind: :error)
 }
 
 fn set_radius(id: Int, radius: Int) {
