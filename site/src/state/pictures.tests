@@ -134,3 +134,18 @@ test "a plan whose picture has gone says so, and the same file goes back where i
   choose_picture(tab, png)
   expect picture_on_map(tab) == [10, 0, 125, 100] and tab.count(css(".sidebar .alert")) == 0
 }
+
+test "two tabs that choose a picture at once come to show the same one, which is kept" {
+  set_time_limit(120s)
+  tabs = [open_with(starters.blank()), open_tab("/")]
+  for at, tab in tabs {
+    tab.click("Picture")
+    tab.add_file("{at}.png", "image/png", [png, jpeg][at])
+  }
+
+  for at, tab in tabs { tab.type(css(".sidebar [type=file]"), "{at}.png") }
+  expect becomes_true(10s, () => tabs.all(tab => tab.count(css("[aria-busy=true]")) == 0))
+  place = if saved_plan(tabs[0]).picture?.columns == 1000 { png_on_blank } else { jpeg_on_blank }
+  expect tabs.all(tab => comes_to_show(tab, place))
+  expect comes_to_show(open_tab("/"), place)
+}
