@@ -72,7 +72,7 @@ view Fields(item: Item) {
     if item.kind is :bank {
       <label>
         "Slope (°)"
-        <input inputmode="numeric" value={item.slope} on.change={set_slope(item.id, value)}/>
+        <input inputmode="numeric" value="{item.slope}" on.change={set_slope(item.id, value)}/>
       </label>
     }
     if item.kind.form is :area {
@@ -107,7 +107,13 @@ fn rename(id: Int, name: Str) {
   if not name.is_blank() { change_item(id, item => item.name = name.trim()) }
 }
 
-fn set_slope(id: Int, slope: Degrees) { change_item(id, item => item.slope = slope) }
+fn set_slope(id: Int, typed: Str) {
+  if lengths.count_from_text(typed) is some(degrees) and Degrees.of(degrees) is some(slope) {
+    return change_item(id, item => item.slope = slope)
+  }
+
+  toasts.show("Slope: Enter whole degrees, from 0 to 60.", kind: :error)
+}
 
 // A shape that's only a point or a line needs a margin, or it would have no area.
 fn set_margin(id: Int, typed: Str) {

@@ -178,3 +178,18 @@ test "a thickness or a margin reads back as typed, or is refused with what to en
   enter(tab, field, "2 ft 6 in")
   expect tab.value(field) == "30"
 }
+
+test "a bank's slope refuses what it can't take, and says what to enter" {
+  set_time_limit(120s)
+  var plan = open_lawn()
+  plan.add(:bank, box(40, 20, 60, 40))
+  tab = open_with(plan)
+  click_at(tab, 50.0, 30.0)
+  enter(tab, "Slope (°)", each("abc", "-1", "61", ""))
+  expect tab.is_visible("Slope: Enter whole degrees, from 0 to 60.")
+  expect tab.value("Slope (°)") == "20" and tab.is_disabled("Undo")
+  for end in [0, 60] {
+    enter(tab, "Slope (°)", "{end}")
+    expect saved_plan(tab).items[2].slope == end
+  }
+}

@@ -46,70 +46,79 @@ pub view Settings() {
         on.change={resize(Plan { ..@site, depth: side_of(value) else return refuse("Down") })}
       />
     </label>
-    <label>
-      "Cuts a season"
-      <input inputmode="numeric" value={@rates.visits} on.change={set(it => it.visits = value)}/>
-    </label>
+    <RateField
+      label="Cuts a season"
+      rate={@rates.visits}
+      least={1}
+      most={365}
+      on.enter={set(it => it.visits = value)}
+    />
   </div>
   <p class="note">
     "These rates are only a starting point. Time your own crew, and put its figures here."
   </p>
   <div class="rates">
-    <label>
-      "Mowing time spent on new grass (%)"
-      <input
-        inputmode="numeric"
-        value={@rates.efficiency}
-        on.change={set(it => it.efficiency = value)}
-      />
-    </label>
-    <label>
-      "Cutting by hand (sq ft a minute)"
-      <input
-        inputmode="numeric"
-        value={@rates.hand_square_feet_a_minute}
-        on.change={set(it => it.hand_square_feet_a_minute = value)}
-      />
-    </label>
-    <label>
-      "Trimming round things (ft a minute)"
-      <input
-        inputmode="numeric"
-        value={@rates.trimmed_feet_a_minute}
-        on.change={set(it => it.trimmed_feet_a_minute = value)}
-      />
-    </label>
-    <label>
-      "Edging beds (ft a minute)"
-      <input
-        inputmode="numeric"
-        value={@rates.edged_feet_a_minute}
-        on.change={set(it => it.edged_feet_a_minute = value)}
-      />
-    </label>
-    <label>
-      "A stop with the trimmer (seconds)"
-      <input
-        inputmode="numeric"
-        value={@rates.seconds_a_stop}
-        on.change={set(it => it.seconds_a_stop = value)}
-      />
-    </label>
-    <label>
-      "A trip to a scrap (seconds)"
-      <input
-        inputmode="numeric"
-        value={@rates.seconds_a_scrap}
-        on.change={set(it => it.seconds_a_scrap = value)}
-      />
-    </label>
-    <label>
-      "Care of 100 sq ft of bed (min a season)"
-      <input
-        inputmode="numeric"
-        value={@rates.bed_care_minutes}
-        on.change={set(it => it.bed_care_minutes = value)}
-      />
-    </label>
+    <RateField
+      label="Mowing time spent on new grass (%)"
+      rate={@rates.efficiency}
+      least={10}
+      most={100}
+      on.enter={set(it => it.efficiency = value)}
+    />
+    <RateField
+      label="Cutting by hand (sq ft a minute)"
+      rate={@rates.hand_square_feet_a_minute}
+      least={1}
+      most={1000}
+      on.enter={set(it => it.hand_square_feet_a_minute = value)}
+    />
+    <RateField
+      label="Trimming round things (ft a minute)"
+      rate={@rates.trimmed_feet_a_minute}
+      least={1}
+      most={1000}
+      on.enter={set(it => it.trimmed_feet_a_minute = value)}
+    />
+    <RateField
+      label="Edging beds (ft a minute)"
+      rate={@rates.edged_feet_a_minute}
+      least={1}
+      most={1000}
+      on.enter={set(it => it.edged_feet_a_minute = value)}
+    />
+    <RateField
+      label="A stop with the trimmer (seconds)"
+      rate={@rates.seconds_a_stop}
+      least={0}
+      most={1000}
+      on.enter={set(it => it.seconds_a_stop = value)}
+    />
+    <RateField
+      label="A trip to a scrap (seconds)"
+      rate={@rates.seconds_a_scrap}
+      least={0}
+      most={1000}
+      on.enter={set(it => it.seconds_a_scrap = value)}
+    />
+    <RateField
+      label="Care of 100 sq ft of bed (min a season)"
+      rate={@rates.bed_care_minutes}
+      least={0}
+      most={1000}
+      on.enter={set(it => it.bed_care_minutes = value)}
+    />
   </div>
+}
+
+// `least` and `most` are the ends of the rate's type.
+view RateField(label: Str, rate: Int, least: Int, most: Int, on.enter: Int) {
+  fn enter(typed: Str) {
+    if lengths.count_from_text(typed) is some(number) and least <= number <= most {
+      return on.enter(number)
+    }
+
+    toasts.show("{label}: Enter a whole number from {least} to {most.with_commas()}.", kind: :error)
+  }
+
+  <label>"{label}" <input inputmode="numeric" value="{rate}" on.change={enter(value)}/></label>
 }

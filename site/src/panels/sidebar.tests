@@ -127,3 +127,27 @@ test "a side of the site that can't be read or met is refused, with what to ente
   enter(tab, "Down (ft)", "1,000")
   expect saved_plan(tab).depth == 1000
 }
+
+test "each rate refuses what it can't take, with the numbers that it can, and takes both of those" {
+  set_time_limit(120s)
+  (field, least, most, entry) = each(
+    ("Cuts a season", 1, 365, "0"),
+    ("Mowing time spent on new grass (%)", 10, 100, "5"),
+    ("Cutting by hand (sq ft a minute)", 1, 1000, "fast"),
+    ("Trimming round things (ft a minute)", 1, 1000, "7.5"),
+    ("Edging beds (ft a minute)", 1, 1000, "1,0"),
+    ("A stop with the trimmer (seconds)", 0, 1000, ""),
+    ("A trip to a scrap (seconds)", 0, 1000, " "),
+    ("Care of 100 sq ft of bed (min a season)", 0, 1000, "99999999999999999999"),
+  )
+  tab = open_with(open_lawn())
+  tab.click("Settings")
+  before = tab.value(field)
+  enter(tab, field, each("{entry}", "{least - 1}", "{most + 1}"))
+  expect tab.is_visible("{field}: Enter a whole number from {least} to {most.with_commas()}.")
+  expect tab.value(field) == before and tab.is_disabled("Undo")
+  for end in [least, most] {
+    enter(tab, field, end.with_commas())
+    expect tab.value(field) == "{end}"
+  }
+}
