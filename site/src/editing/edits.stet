@@ -92,6 +92,25 @@ pub fn with_shape(plan: Plan, id: Int, shape: Shape) -> Plan? {
   next
 }
 
+// Chooses a lawn's mower by its id, or none for Widest. Gives none if either has gone.
+pub fn with_choice(plan: Plan, id: Int, cut_with: Int?) -> Plan? {
+  claim (result is not none) == (plan.items.any(item => item.id == id) and plan.offers(cut_with))
+  claim if plan.is_sound() and result is some(next) {
+    next.is_sound()
+      and next == Plan { ..plan, items: next.items }
+      and next.items.size == plan.items.size
+      and every at, item in plan.items {
+        next.items[at] == if item.id == id { Item { ..item, cut_with } } else { item }
+      }
+  }
+
+  at = try plan.items.find_where(item => item.id == id)
+  if not plan.offers(cut_with) { return none }
+  var next = plan
+  next.items[at].cut_with = cut_with
+  next
+}
+
 // Puts the item on top of all the others, which keep their order.
 pub fn brought_to_front(plan: Plan, id: Int) -> Plan {
   claim result == Plan { ..plan, items: result.items } and is_permutation(result.items, plan.items)

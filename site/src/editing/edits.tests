@@ -34,3 +34,13 @@ test "a thing that's brought to the front comes last, and the rest keep their or
   orders = [1, 3, 4, 9].map(id => brought_to_front(plan, id).items.map(item => item.id))
   expect orders == [[2, 3, 4, 1], [1, 2, 4, 3], [1, 2, 3, 4], [1, 2, 3, 4]]
 }
+
+test "a choice stays when its lawn is moved, reshaped or brought to the front" {
+  var plan = with_choice(open_lawn(), 1, 2) else panic("it was refused")
+  plan = with_shape(moved(plan, [1], 6, 6), 1, box(5, 5, 25, 20)) else panic("it was refused")
+  expect brought_to_front(plan, 1).items.map(item => item.cut_with) == [none, 2]
+}
+
+test "a choice is refused if its lawn or its mower has gone" {
+  expect with_choice(open_lawn(), 9, 2) is none and with_choice(open_lawn(), 1, 9) is none
+}

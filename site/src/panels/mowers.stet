@@ -54,7 +54,7 @@ view MowerFields(machine: Mower, at: Int) {
       <button
         class="ghost icon"
         aria-label="Remove {machine.name}"
-        on.click={document.change(it => it.mowers.retain(other => other.id != machine.id))}
+        on.click={document.change(it => it.remove_mower(machine.id))}
       >
         <Icon name={icons.trash}/>
       </button>

@@ -26,5 +26,13 @@ pub fn Kind.is_obstacle(self) -> Bool { @role is :bed | :upright }
 
 pub fn Kind.is_surface(self) -> Bool { @role is :grass | :pavement }
 
-// Only a bank's slope counts.
-pub data Item { key id: Int, kind: Kind, name: Text, shape: Shape, slope: Degrees = 0 }
+// Only a bank's slope counts. `cut_with` is the id of the mower that's chosen for a lawn or a bank,
+// or none for Widest.
+pub data Item {
+  key id: Int,
+  kind: Kind,
+  name: Text,
+  shape: Shape,
+  slope: Degrees = 0,
+  cut_with: Int? = none,
+}

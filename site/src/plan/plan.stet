@@ -65,7 +65,8 @@ pub spec fn Plan.is_sound(self) -> Bool {
       every b, other in @mowers { a == b or mower.id != other.id }
     })
     and @mowers.size <= most_mowers
-    and every item in @items { @holds(item.shape) }
+    and (every item in @items { @holds(item.shape) })
+    and every item in @items { @offers(item.cut_with) }
 }
 
 // Saving and reading both ask this, so that nothing is saved which wouldn't be read. A fence with
@@ -77,6 +78,7 @@ pub fn Plan.can_be_saved(self) -> Bool {
     and are_distinct(@mowers.map(mower => mower.id))
     and @mowers.size <= most_mowers
     and @holds_its_items()
+    and @items.all(item => @offers(item.cut_with))
     and @items.all(item => item.shape.has_area())
 }
 
@@ -104,6 +106,11 @@ pub fn Plan.holds(self, shape: Shape) -> Bool {
 
 pub fn Plan.holds_its_items(self) -> Bool { @items.all(item => @holds(item.shape)) }
 
+// Whether a lawn may have this choice, which is Widest or one of the plan's mowers.
+pub fn Plan.offers(self, cut_with: Int?) -> Bool {
+  cut_with is none or @mowers.any(mower => cut_with == mower.id)
+}
+
 pub fn Plan.item(self, id: Int) -> Item? { @items.first_where(item => item.id == id) }
 
 // Adds an item with a name such as "Tree 4", and returns its id.
@@ -114,6 +121,7 @@ pub fn Plan.add(edit self, kind: Kind, shape: Shape) -> ignorable Int {
     and added.id == result
     and added.kind == kind
     and added.shape == shape
+    and added.cut_with is none
   claim if old @is_sound() and @holds(shape) { @is_sound() }
 
   id = first_free(number => @items.any(item => item.id == number))
@@ -129,6 +137,21 @@ pub fn Plan.add_mower(edit self) {
   if @mowers.size >= most_mowers { return }
   id = first_free(number => @mowers.any(mower => mower.id == number))
   @mowers.push(Mower { id, name: "Mower {id}", width: 48, speed: 4.5, slope_limit: 20 })
+}
+
+// Its lawns go back to Widest, or they'd pass to the next mower that's given its id.
+pub fn Plan.remove_mower(edit self, id: Int) {
+  claim if old @is_sound() { @is_sound() }
+  claim self == Plan { ..old self, items: @items, mowers: @mowers }
+  claim @mowers == (old @mowers).filter(mower => mower.id != id)
+  claim @items.size == old @items.size and every at, item in old @items {
+    @items[at] == if item.cut_with == id { Item { ..item, cut_with: none } } else { item }
+  }
+
+  @mowers.retain(mower => mower.id != id)
+  for edit item in @items {
+    if item.cut_with == id { item.cut_with = none }
+  }
 }
 
 pub fn Plan.without(self, ids: [Int]) -> Plan {

@@ -55,3 +55,21 @@ test "a plan of any size reads back whole, and its site grows only as far as it 
   expect found.depth == depth
     or (found.depth > depth and not Plan { ..found, depth: found.depth - 1 }.holds_its_items())
 }
+
+test "a choice reads back, unless its mower isn't in the plan" {
+  var plan = open_lawn()
+  plan.items[0].cut_with = 2
+  expect from_json(json.encode(plan)) == plan
+  plan.items[0].cut_with = 3
+  expect from_json(json.encode(plan)) is none and not plan.can_be_saved()
+}
+
+test "a removed mower's lawns go back to Widest, and a new mower with its id doesn't get them" {
+  var plan = open_lawn()
+  for kind in [Kind.bank, Kind.lawn] { plan.add(kind, disc(40, 20, 24)) }
+  for (at, mower) in [(0, 1), (2, 1), (3, 2)] { plan.items[at].cut_with = mower }
+  plan.remove_mower(1)
+  plan.add_mower()
+  expect plan.mowers.map(mower => mower.id) == [2, 1]
+  expect plan.items.map(item => item.cut_with) == [none, none, none, 2]
+}
