@@ -81,6 +81,31 @@ pub fn Region.add_all(edit self, runs: [Run]) {
   for run in runs { @add(run) }
 }
 
+pub fn Region.remove_all(edit self, runs: [Run]) {
+  claim @rows.size == old @rows.size
+  claim every patch: Patch {
+    @has(patch) == ((old self).has(patch) and not runs.any(run => run.has(patch)))
+  }
+
+  for run in runs {
+    var hole = Row()
+    hole.add(run.span)
+    if 0 <= run.y < @rows.size { @rows[run.y] = @rows[run.y].without(hole) }
+  }
+}
+
+pub fn Region.plus(take self, other: Region) -> Region {
+  claim every patch: Patch { result.has(patch) == (@has(patch) or other.has(patch)) }
+
+  var both = self
+  for y, row in other.rows {
+    if y == both.rows.size { both.rows.push(Row()) }
+    for span in row.spans { both.rows[y].add(span) }
+  }
+
+  both
+}
+
 pub fn Region.without(self, other: Region) -> Region {
   claim result.rows.size == @rows.size
   claim every patch: Patch { result.has(patch) == (@has(patch) and not other.has(patch)) }

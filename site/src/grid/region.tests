@@ -30,4 +30,5 @@ test "regions count as plain sets do" (
   expect region_of(a).count() == first.size
   expect region_of(a).within(region_of(b)).count() == shared
   expect region_of(a).without(region_of(b)).count() == first.size - shared
+  expect region_of(a).plus(region_of(b)).count() == first.size + second.size - shared
 }

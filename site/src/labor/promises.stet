@@ -25,7 +25,7 @@ pub proof fn all_the_grass_has_one_owner(plan: Plan, shown: Estimate, patch: Pat
     }
   }
 
-  mowing.each_patch_has_one_owner(shown.ground, plan.mowers, patch)
+  mowing.each_patch_has_one_owner(shown.ground, plan.mowers, shown.choices, patch)
 }
 
 // No mower is sent into a pond, through a sign or up a bank that's too steep for it.

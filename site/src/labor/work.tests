@@ -1,6 +1,6 @@
 import random
 import ../plan/geometry { overlaps }
-import ../plan/item { Kind }
+import ../plan/item { Item, Kind }
 import ../plan/plan { Plan }
 import ../plan/shape { Bounds, Point, Shape, rectangle }
 import ../plan/sketches { box, disc, feet, fence, open_lawn, usual_lawn }
@@ -105,6 +105,23 @@ fn cluttered_site(seed: u32) -> Plan {
       speed: if dice.below(2) == 0 { 3.0 } else { 5.0 },
       slope_limit: 19 + dice.below(2),
     })
+  }
+
+  plan
+}
+
+// The same, with more lawns and banks, most of which have a mower chosen.
+fn site_with_choices(seed: u32) -> Plan {
+  var plan = cluttered_site(seed), dice = random.new(seed +% 1)
+  for _ in 0..dice.below(4) {
+    (x, y) = (dice.below(200), dice.below(200))
+    far = Point { x: min(240, x + 1 + dice.below(150)), y: min(240, y + 1 + dice.below(150)) }
+    plan.add(if dice.below(2) == 0 { :lawn } else { :bank }, rectangle(Point { x, y }, far))
+  }
+
+  dice.shuffle(edit plan.items)
+  for edit item in plan.items {
+    item.cut_with = plan.mowers.get(dice.below(plan.mowers.size + 1))?.id
   }
 
   plan
@@ -226,4 +243,31 @@ test "each change of owner across a slope is a trip, unless it's to the widest a
   }
 
   expect estimate(plan).work.scraps == trips
+}
+
+// The model finds where each mower can cut by making it the only one, with nothing chosen.
+test "each patch goes to its top lawn's mower if that can cut it, and else as if none were chosen" (
+  seed: u32,
+) {
+  set_time_limit(120s)
+  plan = site_with_choices(seed)
+  plain = Plan { ..plan, items: plan.items.map(item => Item { ..item, cut_with: none }) }
+  alone = plan.mowers.map(mower => estimate(Plan { ..plain, mowers: [mower] }).shares.by_mower[0])
+  (found, by_width) = (estimate(plan), estimate(plain).shares)
+  expect found.shares.by_hand == by_width.by_hand
+  for spot in 0..side * side {
+    patch = Patch { x: spot % side, y: spot / side }
+    top = plan.items.last_where(item => item.kind is :lawn | :bank and overlaps(item.shape, patch))
+    chosen = plan.mowers.find_where(mower => top?.cut_with == mower.id)
+    for at, share in found.shares.by_mower {
+      if chosen is some(first) and alone[first].has(patch) {
+        expect share.has(patch) == (at == first)
+      } else {
+        expect share.has(patch) == by_width.by_mower[at].has(patch)
+      }
+    }
+  }
+
+  Work { trimmed_length, edged_length, .. } = found.work
+  expect found.work == Work { ..work_by_patches(plan, found.shares), trimmed_length, edged_length }
 }

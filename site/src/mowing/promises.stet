@@ -1,15 +1,21 @@
 // What the foreman is promised, in terms of the harm that must never happen. None of this runs.
 import ../grid/region { Patch, Region, patch_inches }
 import ../grid/walks
+import ./choices { Choice, chosen_at }
 import ./deck
 import ./ground { Ground }
 import ./mower { Mower }
 import ./reach { can_cut, can_get_to, is_in_narrow_gap }
-import ./shares { outranks, share_out }
+import ./shares { picks_before, share_out }
 
 // No grass is missed or cut twice, and nobody is sent to cut what isn't grass.
-pub proof fn each_patch_has_one_owner(ground: Ground, mowers: [Mower], patch: Patch) {
-  spec shared = share_out(ground, mowers)
+pub proof fn each_patch_has_one_owner(
+  ground: Ground,
+  mowers: [Mower],
+  choices: [Choice],
+  patch: Patch,
+) {
+  spec shared = share_out(ground, mowers, choices)
   spec is_mown = any at in 0..mowers.size { shared.by_mower[at].has(patch) }
   claim ground.grass.has(patch) == (is_mown or shared.by_hand.has(patch))
   claim not (is_mown and shared.by_hand.has(patch))
@@ -19,19 +25,49 @@ pub proof fn each_patch_has_one_owner(ground: Ground, mowers: [Mower], patch: Pa
     }
   }
 
-  someone_picks_first(ground, mowers, patch, mowers.size)
+  someone_picks_first(ground, mowers, chosen_at(choices, patch), patch, mowers.size)
 }
 
-pub proof fn no_wider_mower_could_do_it(ground: Ground, mowers: [Mower], at: Size, patch: Patch) {
-  require at < mowers.size and share_out(ground, mowers).by_mower[at].has(patch)
+// However wide the others are, none of them is given grass that the chosen mower can cut.
+pub proof fn the_chosen_mower_goes_first(
+  ground: Ground,
+  mowers: [Mower],
+  choices: [Choice],
+  at: Size,
+  patch: Patch,
+) {
+  require at < mowers.size and share_out(ground, mowers, choices).by_mower[at].has(patch)
+  claim every other in mowers {
+    if chosen_at(choices, patch) == other.id and can_cut(ground, other, patch) {
+      mowers[at].id == other.id
+    }
+  }
+}
+
+pub proof fn no_wider_mower_could_do_it(
+  ground: Ground,
+  mowers: [Mower],
+  choices: [Choice],
+  at: Size,
+  patch: Patch,
+) {
+  require at < mowers.size and share_out(ground, mowers, choices).by_mower[at].has(patch)
+  require chosen_at(choices, patch) != mowers[at].id
   claim every other in mowers {
     if can_cut(ground, other, patch) { other.width <= mowers[at].width }
   }
 }
 
 // This doesn't use `outranks`, so it checks that too.
-pub proof fn a_tie_goes_to_the_faster(ground: Ground, mowers: [Mower], at: Size, patch: Patch) {
-  require at < mowers.size and share_out(ground, mowers).by_mower[at].has(patch)
+pub proof fn a_tie_goes_to_the_faster(
+  ground: Ground,
+  mowers: [Mower],
+  choices: [Choice],
+  at: Size,
+  patch: Patch,
+) {
+  require at < mowers.size and share_out(ground, mowers, choices).by_mower[at].has(patch)
+  require chosen_at(choices, patch) != mowers[at].id
   claim every place, other in mowers {
     if can_cut(ground, other, patch) and other.width == mowers[at].width {
       other.speed < mowers[at].speed or (other.speed == mowers[at].speed and place >= at)
@@ -40,8 +76,14 @@ pub proof fn a_tie_goes_to_the_faster(ground: Ground, mowers: [Mower], at: Size,
 }
 
 // Where banks overlap, the mower is within its limit on every one of them.
-pub proof fn no_share_is_too_steep(ground: Ground, mowers: [Mower], at: Size, patch: Patch) {
-  require at < mowers.size and share_out(ground, mowers).by_mower[at].has(patch)
+pub proof fn no_share_is_too_steep(
+  ground: Ground,
+  mowers: [Mower],
+  choices: [Choice],
+  at: Size,
+  patch: Patch,
+) {
+  require at < mowers.size and share_out(ground, mowers, choices).by_mower[at].has(patch)
   claim every bank in ground.banks {
     if bank.region.has(patch) { bank.slope <= mowers[at].slope_limit }
   }
@@ -93,11 +135,12 @@ spec fn is_shut_to(ground: Ground, mower: Mower, patch: Patch) -> Bool {
 pub proof fn nothing_is_given_through_a_gap(
   ground: Ground,
   mowers: [Mower],
+  choices: [Choice],
   at: Size,
   yard: Region,
   patch: Patch,
 ) {
-  require at < mowers.size and share_out(ground, mowers).by_mower[at].has(patch)
+  require at < mowers.size and share_out(ground, mowers, choices).by_mower[at].has(patch)
   require every start in ground.trailers { not yard.has(start) }
   require every a: Patch {
     every b: Patch {
@@ -121,14 +164,22 @@ pub proof fn nothing_is_given_through_a_gap(
   prove can_cut(ground, mowers[at], patch)
 }
 
-// Among the first `count` mowers, if any can cut a patch, one of those is outranked by no other.
-proof fn someone_picks_first(ground: Ground, mowers: [Mower], patch: Patch, count: Size) {
+// Among the first `count` mowers, if any can cut a patch, one of those picks before the rest.
+proof fn someone_picks_first(
+  ground: Ground,
+  mowers: [Mower],
+  chosen: Int?,
+  patch: Patch,
+  count: Size,
+) {
   require count <= mowers.size
   claim (every at in 0..count { not can_cut(ground, mowers[at], patch) }) or any first in 0..count {
     can_cut(ground, mowers[first], patch) and every other in 0..count {
-      not (outranks(mowers, other, first) and can_cut(ground, mowers[other], patch))
+      not (picks_before(mowers, chosen, other, first) and can_cut(ground, mowers[other], patch))
     }
   }
 
-  if count > 0 { someone_picks_first(ground, mowers, patch, count - 1) }
+  if count > 0 {
+    someone_picks_first(ground, mowers, chosen, patch, count - 1)
+  }
 }

@@ -12,7 +12,7 @@ fn garden() -> Ground {
 }
 
 fn counts(mowers: [Mower]) -> List<Int> {
-  shares = share_out(garden(), mowers)
+  shares = share_out(garden(), mowers, [])
   shares.by_mower.map(share => share.count()) + [shares.by_hand.count()]
 }
 

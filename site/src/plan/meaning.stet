@@ -50,6 +50,19 @@ pub spec fn is_grass(plan: Plan, patch: Patch) -> Bool {
   is_on_site(plan, patch) and is_turfed(plan.items, patch) and not is_blocked(plan, patch)
 }
 
+pub spec fn lays_grass(item: Item, patch: Patch) -> Bool {
+  item.kind is :lawn | :bank and takes_up(item, patch)
+}
+
+// Whether the lawn or bank that's on top at this patch names the mower with this id.
+pub spec fn is_chosen(plan: Plan, id: Int, patch: Patch) -> Bool {
+  any at, item in plan.items {
+    item.cut_with == id
+      and lays_grass(item, patch)
+      and every later in at + 1..plan.items.size { not lays_grass(plan.items[later], patch) }
+  }
+}
+
 pub spec fn has_trailer(plan: Plan, patch: Patch) -> Bool {
   any item in plan.items {
     center = item.shape.corners[0]

@@ -1,5 +1,6 @@
 // Turns a plan into the ground that mowers see.
 import ../grid/region { Patch, Region, Run, patch_inches, patches_per_foot }
+import ../mowing/choices { Choice, chosen_at }
 import ../mowing/ground { Bank, Degrees, Ground }
 import ./gaps { gaps_of }
 import ./item { Item }
@@ -60,6 +61,20 @@ pub fn survey(plan: Plan, things: [Placed]) -> Ground {
 
   ground.grass = ground.grass.within(ground.whole())
   ground
+}
+
+pub fn choices_of(plan: Plan, things: [Placed]) -> List<Choice> {
+  claim if are_placed(plan.items, things) {
+    every patch: Patch {
+      every id: Int {
+        (chosen_at(result, patch) == id) == meaning.is_chosen(plan, id, patch)
+      }
+    }
+  }
+
+  things
+    .filter(thing => thing.item.kind.role is :grass)
+    .map(thing => Choice { cut_with: thing.item.cut_with, runs: thing.runs })
 }
 
 fn trailers(plan: Plan) -> List<Patch> {

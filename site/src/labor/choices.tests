@@ -1,0 +1,85 @@
+// Who cuts what, and the labor, once a mower is chosen for a lawn.
+import ../plan/plan { Plan }
+import ../plan/shape { Shape }
+import ../plan/sketches { box, feet, fence, usual_lawn }
+import ./estimate { estimate }
+
+// These are the ids of a blank site's mowers.
+const zero_turn = 1
+const walk_behind = 2
+const push_mower = 3
+
+// The square feet of each mower and then of hand trimming, the trips, and the season's minutes.
+fn figures(plan: Plan) -> Text {
+  found = estimate(plan)
+  areas = (found.work.mown_areas + [found.work.hand_area]).map(patches => "{patches / 16}")
+  "{areas.join(" ")}, {found.work.scraps}, {found.labor.total()}"
+}
+
+test "the chosen mower has the lawn, and it's no trip" {
+  (cut_with, expected) = each(
+    (none, "2400 0 0 0, 0, 28"),
+    (some(walk_behind), "0 2400 0 0, 0, 97"),
+    (some(push_mower), "0 0 2400 0, 0, 233"),
+    (some(zero_turn), "2400 0 0 0, 0, 28"),
+  )
+  var plan = usual_lawn()
+  plan.items[0].cut_with = cut_with
+  expect figures(plan) == expected
+}
+
+test "the lawn on top decides, even if it says Widest" {
+  var plan = usual_lawn()
+  plan.add(:lawn, box(40, 20, 60, 40))
+  plan.items[2].cut_with = push_mower
+  expect figures(plan) == "2000 0 400 0, 1, 91"
+  plan.items[0].cut_with = walk_behind
+  expect figures(plan) == "0 2000 400 0, 1, 148"
+  plan.items[2].cut_with = none
+  expect figures(plan) == "400 2000 0 0, 1, 114"
+  plan.items.reverse()
+  expect figures(plan) == "0 2400 0 0, 0, 97"
+}
+
+test "a wider mower still drives across a lawn that's chosen for another" {
+  var plan = usual_lawn()
+  plan.add(:lawn, box(20, 0, 28, 60))
+  plan.items[2].cut_with = walk_behind
+  expect figures(plan) == "2400 480 0 0, 1, 75"
+}
+
+test "a bank that's too steep for the chosen mower goes to the widest that can climb it" {
+  (slope, expected) = each((15, "2400 0 0 0"), (16, "2000 400 0 0"), (26, "2000 0 0 400"))
+  var plan = usual_lawn()
+  plan.add(:bank, box(70, 10, 80, 50))
+  plan.items[2].slope = slope
+  plan.items[2].cut_with = zero_turn
+  expect figures(plan).starts_with("{expected},")
+}
+
+test "a bank under a later lawn keeps its slope, and loses its say" {
+  var plan = usual_lawn()
+  plan.add(:bank, box(70, 10, 80, 50))
+  plan.items[2].cut_with = push_mower
+  expect figures(plan).starts_with("2000 0 400 0,")
+  plan.items.reverse()
+  expect figures(plan).starts_with("2000 400 0 0,")
+}
+
+// The gate is 54 inches wide.
+test "a lawn behind a gate that's too narrow for the chosen mower goes to the widest that fits" {
+  var plan = usual_lawn()
+  plan.add(:fence, fence(feet(25, 0), feet(25, 28)))
+  plan.add(:fence, fence(feet(25, 33), feet(25, 60)))
+  plan.items[0].cut_with = zero_turn
+  expect figures(plan).starts_with("0 2400 0 0,")
+}
+
+test "a wider mower takes a bank that's too steep for the narrower one that was chosen" {
+  var plan = usual_lawn()
+  plan.mowers[2].slope_limit = 10
+  plan.add(:bank, box(70, 10, 80, 50))
+  plan.items[2].slope = 12
+  plan.items[2].cut_with = push_mower
+  expect figures(plan) == "2400 0 0 0, 0, 28"
+}
