@@ -42,7 +42,7 @@
 .fields { display: grid; grid-template-columns: repeat(auto-fit, minmax(5.5rem, 1fr)); gap: 0.5rem }
 .fields.measures { grid-template-columns: 1fr 1fr }
 .fields label { gap: 0.15rem; margin: 0; font-size: 0.8rem }
-.fields input { width: 100%; min-width: 0 }
+.fields :is(input, select) { width: 100%; min-width: 0 }
 input:user-invalid { border-color: var(--destructive) }
 
 .sidebar > :is([role="tablist"], .alert) { margin: 0.5rem 1rem }

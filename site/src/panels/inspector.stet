@@ -89,6 +89,7 @@ view Fields(item: Item) {
       />
     }
   </div>
+  if item.kind.role is :grass { <CutWith item={item}/> }
   <Measures item={item}/>
   if item.kind.is_surface()
       and document.plan.items.last_where(other => other.kind.is_surface())?.id != item.id {
@@ -96,6 +97,22 @@ view Fields(item: Item) {
       <button class="small" on.click={bring_to_front(item.id)}>"Bring to front"</button>
     </div>
   }
+}
+
+view CutWith(item: Item) {
+  <div class="fields">
+    <label>
+      "Cut with"
+      <select value={item.cut_with} on.change={choose_mower(item.id, value)}>
+        <option value="">"Widest"</option>
+        for mower in document.plan.mowers { <option value={mower.id}>{mower.title()}</option> }
+      </select>
+    </label>
+  </div>
+}
+
+fn choose_mower(id: Int, cut_with: Int?) {
+  if edits.with_choice(document.plan, id, cut_with) is some(next) { document.commit(next) }
 }
 
 fn change_item(id: Int, make_change: fn(edit Item)) {

@@ -1,6 +1,6 @@
 import test_tabs { BrowserTab, becomes_true, css, open_tab }
 import ../editing/placing
-import ../visits { choose_picture, open_with, picture_on_map, png, saved_plan, text_of }
+import ../visits { choose_picture, click_at, open_with, picture_on_map, png, saved_plan, text_of }
 
 with test_tabs
 
@@ -65,4 +65,31 @@ test "a download says so if its picture is missing" {
   tab = open_with(plan)
   expect plans.from_json(downloaded(tab)) == plan
   expect tab.is_visible("This browser doesn't have the picture, so the file has only the drawing.")
+}
+
+fn total_and_trips(tab: BrowserTab) -> Text {
+  text_of(tab, "#total, tbody tr:nth-child(8) > :nth-child(2)")
+}
+
+test "a lawn's mower is kept through a reload and a file, and an older file says Widest" {
+  set_time_limit(120s)
+  tab = open_tab("/")
+  expect total_and_trips(tab) == "21 h 37 min | 6"
+  click_at(tab, 65.0, 118.0)
+  tab.type("Cut with", "Walk-behind (36 in)")
+  expect total_and_trips(tab) == "22 h 16 min | 7"
+  tab.reload()
+  expect total_and_trips(tab) == "22 h 16 min | 7"
+
+  text = downloaded(tab)
+  other = open_tab("/", browser: "other")
+  open_file(other, text)
+  expect becomes_true(10s, () => total_and_trips(other) == "22 h 16 min | 7")
+
+  older = text.replace(`,"cut_with":2`, "").replace(`,"cut_with":null`, "")
+  expect not older.contains("cut_with")
+  open_file(other, older)
+  other.click("Replace")
+  expect total_and_trips(other) == "21 h 37 min | 6"
+  expect saved_plan(other).items.all(item => item.cut_with is none)
 }
