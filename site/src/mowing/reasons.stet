@@ -2,11 +2,12 @@
 import ../grid/region { Patch, Run }
 import ../grid/row { Span }
 import ../grid/sweep { paints }
+import ./choices { Choice, chosen_at }
 import ./deck { covers, footprint }
 import ./ground { Ground }
 import ./mower { Mower }
 import ./reach { fits }
-import ./shares { Shares, outranks }
+import ./shares { Shares, picks_before }
 
 pub table Hindrance | phrase: Str {
   too_steep         | "too steep"
@@ -15,11 +16,17 @@ pub table Hindrance | phrase: Str {
 }
 
 // `owner` is a position in the list of mowers, or none for hand trimming. `passed_over` has each
-// mower that would have had the patch first.
-pub data Verdict { owner: Size?, passed_over: List<(Mower, Hindrance)> }
+// mower that would have had the patch first, and `chosen` is the id of any that was chosen for it.
+pub data Verdict { owner: Size?, chosen: Int?, passed_over: List<(Mower, Hindrance)> }
 
 // Gives none if the patch isn't grass.
-pub fn explain(ground: Ground, mowers: [Mower], shared: Shares, patch: Patch) -> Verdict? {
+pub fn explain(
+  ground: Ground,
+  mowers: [Mower],
+  choices: [Choice],
+  shared: Shares,
+  patch: Patch,
+) -> Verdict? {
   claim (result is none) == not ground.grass.has(patch)
   claim if result is some(verdict) {
     match verdict.owner {
@@ -28,19 +35,21 @@ pub fn explain(ground: Ground, mowers: [Mower], shared: Shares, patch: Patch) ->
     }
   }
 
+  claim if result is some(verdict) { verdict.chosen == chosen_at(choices, patch) }
   claim if result is some(verdict) {
     every (mower, reason) in verdict.passed_over { reason == reason_for(ground, mower, patch) }
   }
 
   if not ground.grass.has(patch) { return none }
   owner = shared.by_mower.find_where(share => share.has(patch))
+  chosen = chosen_at(choices, patch)
   var passed_over = List<(Mower, Hindrance)>()
   for at, mower in mowers {
-    if owner is some(chosen) and not outranks(mowers, at, chosen) { continue }
+    if owner is some(first) and not picks_before(mowers, chosen, at, first) { continue }
     passed_over.push((mower, hindrance(ground, mower, patch)))
   }
 
-  Verdict { owner, passed_over }
+  Verdict { owner, chosen, passed_over }
 }
 
 // What keeps a mower from a patch that it can't cut.

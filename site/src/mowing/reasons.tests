@@ -36,7 +36,7 @@ test "those passed over are just the mowers that had an earlier pick" {
   mowers = [machine(12, slope_limit: 25), machine(18), machine(15, slope_limit: 25)]
   shared = shares.share_out(ground, mowers, [])
   verdicts = [7, 8, 10, 14].map(x => {
-    verdict = explain(ground, mowers, shared, Patch { x, y: 3 }) else return "not grass"
+    verdict = explain(ground, mowers, [], shared, Patch { x, y: 3 }) else return "not grass"
     reasons = verdict.passed_over.map(((mower, reason)) => "{mower.width} {reason.phrase}")
     "{verdict.owner else -1}: {reasons.join(", ")}"
   })

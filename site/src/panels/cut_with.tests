@@ -54,6 +54,40 @@ test "the labor and the map follow each choice, and each is one Undo" {
   expect choice_and_total(tab) == "Widest, 28 min" and tab.is_disabled("Undo")
 }
 
+test "pointing at grass says that its mower was chosen, or why the chosen one was passed over" {
+  set_time_limit(120s)
+  var plan = usual_lawn()
+  plan.items[0].cut_with = 2
+  plan.mowers[2].slope_limit = 10
+
+  // Each bank has its slope, its mower, and what's said of it.
+  banks = [
+    (0, none, "{zero_turn}"),
+    (0, some(1), "{zero_turn}: chosen for this lawn"),
+    (18, some(2), "{walk_behind}: chosen for this lawn"),
+    (18, some(1), "{walk_behind} | {zero_turn}: chosen for this lawn, but too steep"),
+    (12, some(3), "{zero_turn} | {push_mower}: chosen for this lawn, but too steep"),
+    (
+      22,
+      some(2),
+      "Hand trimming | {zero_turn}: too steep | {walk_behind}: chosen for this lawn, but too steep | {push_mower}: too steep",
+    ),
+  ]
+  for at, (slope, cut_with, _) in banks {
+    plan.add(:bank, box(30 + at * 10, 10, 38 + at * 10, 20))
+    plan.items[at + 2].slope = slope
+    plan.items[at + 2].cut_with = cut_with
+  }
+
+  tab = open_with(plan)
+  point_at(tab, 60.0, 30.0)
+  expect text_of(tab, "#readout li") == "{walk_behind}: chosen for this lawn"
+  for at, (_, _, said) in banks {
+    point_at(tab, F64(34 + at * 10), 15.0)
+    expect text_of(tab, "#readout li") == said
+  }
+}
+
 test "only a lawn or a bank has the field" {
   set_time_limit(120s)
   var plan = usual_lawn()
