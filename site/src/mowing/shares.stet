@@ -74,7 +74,7 @@ fn left_by(take grass: Region, reaches: [Region], is_ahead: pure fn(Size) -> Boo
 
   var left = grass
   for next, reached in reaches {
-    if is_ahead(next) { left = left.without(reached) }
+    if is_ahead(next) and not reached.is_empty() { left = left.without(reached) }
   }
 
   left
