@@ -40,6 +40,14 @@ pub fn Row.add(edit self, span: Span) {
   }
 }
 
+pub fn Row.add_all(edit self, spans: [Span]) {
+  claim every x: Int {
+    @has(x) == ((old self).has(x) or spans.any(span => span.has(x)))
+  }
+
+  for span in spans { @add(span) }
+}
+
 pub fn Row.without(self, other: Row) -> Row {
   claim every x: Int { result.has(x) == (@has(x) and not other.has(x)) }
 

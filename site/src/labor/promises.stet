@@ -6,8 +6,8 @@ import ../mowing/deck
 import ../mowing/ground { Ground }
 import ../mowing/mower { Mower }
 import ../mowing/promises as mowing
-import ../mowing/reach { can_get_to, room }
-import ../plan/meaning { has_trailer, is_grass, is_open, stops_mowers, takes_up }
+import ../mowing/reach { can_cut, can_get_to, room }
+import ../plan/meaning { has_trailer, is_chosen, is_grass, is_open, stops_mowers, takes_up }
 import ../plan/picture { Picture }
 import ../plan/plan { Plan }
 import ./estimate { Estimate, estimate }
@@ -26,6 +26,23 @@ pub proof fn all_the_grass_has_one_owner(plan: Plan, shown: Estimate, patch: Pat
   }
 
   mowing.each_patch_has_one_owner(shown.ground, plan.mowers, shown.choices, patch)
+}
+
+// A mower has all the grass that it can cut, wherever the lawn or bank on top chooses it.
+pub proof fn a_choice_is_followed(plan: Plan, shown: Estimate, at: Size, patch: Patch) {
+  require shown == estimate(plan) and plan.is_sound() and at < plan.mowers.size
+  require is_grass(plan, patch) and is_chosen(plan, plan.mowers[at].id, patch)
+  claim shown.shares.by_mower[at].has(patch) == can_cut(shown.ground, plan.mowers[at], patch)
+}
+
+// Anywhere else, which is everywhere if each lawn says Widest, no wider mower is passed over.
+pub proof fn the_rest_goes_by_width(plan: Plan, shown: Estimate, at: Size, patch: Patch) {
+  require shown == estimate(plan)
+  require at < plan.mowers.size and shown.shares.by_mower[at].has(patch)
+  require not is_chosen(plan, plan.mowers[at].id, patch)
+  claim every other in plan.mowers {
+    if can_cut(shown.ground, other, patch) { other.width <= plan.mowers[at].width }
+  }
 }
 
 // No mower is sent into a pond, through a sign or up a bank that's too steep for it.

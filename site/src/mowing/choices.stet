@@ -20,7 +20,12 @@ pub fn chosen_for(choices: [Choice], id: Int, grass: Region) -> Region {
   // Most mowers are chosen for nothing, and a region with no rows costs nothing to work with.
   if not choices.any(choice => choice.cut_with == id) { return Region(0) }
   var chosen = Region(grass.rows.size)
-  for choice in choices {
+  for at, choice in choices {
+    invariant chosen.rows.size == grass.rows.size
+    invariant every patch: Patch {
+      if grass.has(patch) { chosen.has(patch) == (chosen_at(choices[..at], patch) == id) }
+    }
+
     if choice.cut_with == id { chosen.add_all(choice.runs) } else { chosen.remove_all(choice.runs) }
   }
 
