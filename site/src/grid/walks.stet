@@ -147,3 +147,43 @@ proof fn walk_stays_outside(area: Region, starts: [Patch], yard: Region, end: Pa
     }
   }
 }
+
+// Walks depend only on which patches an area and its starts have.
+pub proof fn connects_alike(area: Region, starts: [Patch], other: Region, other_starts: [Patch]) {
+  require every patch: Patch { area.has(patch) == other.has(patch) }
+  require every patch: Patch { starts.has(patch) == other_starts.has(patch) }
+  claim every end: Patch {
+    is_connected(area, starts, end) == is_connected(other, other_starts, end)
+  }
+
+  prove every end: Patch {
+    every steps: Steps {
+      has_walk(area, starts, end, steps) == has_walk(other, other_starts, end, steps)
+    }
+  } by {
+    walks_alike(area, starts, other, other_starts, end, steps)
+  }
+}
+
+proof fn walks_alike(
+  area: Region,
+  starts: [Patch],
+  other: Region,
+  other_starts: [Patch],
+  end: Patch,
+  steps: Steps,
+) {
+  require every patch: Patch { area.has(patch) == other.has(patch) }
+  require every patch: Patch { starts.has(patch) == other_starts.has(patch) }
+  decreases steps.count
+  claim has_walk(area, starts, end, steps) == has_walk(other, other_starts, end, steps)
+
+  if steps.count > 0 {
+    fewer = Steps { count: steps.count - 1 }
+    prove every before: Patch {
+      has_walk(area, starts, before, fewer) == has_walk(other, other_starts, before, fewer)
+    } by {
+      walks_alike(area, starts, other, other_starts, before, fewer)
+    }
+  }
+}

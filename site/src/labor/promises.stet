@@ -1,12 +1,15 @@
 // The brief's rules, from the plan that was drawn to the estimate that the page shows. They rest on
 // mowing/promises.stet, which has them for any ground. None of this runs.
+import ../editing/edits { with_choice }
 import ../grid/region { Patch, Region, patch_inches }
 import ../grid/walks
+import ../mowing/choices { chosen_at }
 import ../mowing/deck
 import ../mowing/ground { Ground }
 import ../mowing/mower { Mower }
 import ../mowing/promises as mowing
 import ../mowing/reach { can_cut, can_get_to, room }
+import ../plan/gaps
 import ../plan/meaning { has_trailer, is_chosen, is_grass, is_open, stops_mowers, takes_up }
 import ../plan/picture { Picture }
 import ../plan/plan { Plan }
@@ -43,6 +46,82 @@ pub proof fn the_rest_goes_by_width(plan: Plan, shown: Estimate, at: Size, patch
   claim every other in plan.mowers {
     if can_cut(shown.ground, other, patch) { other.width <= plan.mowers[at].width }
   }
+}
+
+// Off the lawn that a choice is made for, each patch keeps its owner.
+pub proof fn a_choice_changes_no_other_grass(
+  plan: Plan,
+  lawn: Size,
+  cut_with: Int?,
+  next: Plan,
+  before: Estimate,
+  after: Estimate,
+  patch: Patch,
+) {
+  require plan.is_sound() and lawn < plan.items.size
+  require with_choice(plan, plan.items[lawn].id, cut_with) == next
+  require before == estimate(plan) and after == estimate(next)
+  require not takes_up(plan.items[lawn], patch)
+  claim after.shares.by_hand.has(patch) == before.shares.by_hand.has(patch)
+  claim every at in 0..plan.mowers.size {
+    after.shares.by_mower[at].has(patch) == before.shares.by_mower[at].has(patch)
+  }
+
+  prove meaning.are_drawn_alike(plan, next)
+
+  meaning.choices_change_no_ground(plan, next)
+  prove every at in 0..plan.mowers.size {
+    can_cut(before.ground, plan.mowers[at], patch) == can_cut(after.ground, plan.mowers[at], patch)
+  } by {
+    choices_change_no_reach(plan, next, before, after, at, patch)
+  }
+
+  prove every id: Int { is_chosen(plan, id, patch) == is_chosen(next, id, patch) }
+  prove every id: Int {
+    (chosen_at(before.choices, patch) == id) == is_chosen(plan, id, patch)
+  }
+
+  prove every id: Int {
+    (chosen_at(after.choices, patch) == id) == is_chosen(next, id, patch)
+  }
+
+  prove if chosen_at(before.choices, patch) is some(id) { is_chosen(next, id, patch) }
+  prove if chosen_at(after.choices, patch) is some(id) { is_chosen(plan, id, patch) }
+  prove chosen_at(before.choices, patch) == chosen_at(after.choices, patch)
+  prove before.ground.grass.has(patch) == after.ground.grass.has(patch)
+  prove next.mowers == plan.mowers
+}
+
+// So a mower may still drive across a lawn that's chosen for another.
+proof fn choices_change_no_reach(
+  plan: Plan,
+  next: Plan,
+  before: Estimate,
+  after: Estimate,
+  at: Size,
+  patch: Patch,
+) {
+  require meaning.are_drawn_alike(plan, next) and at < plan.mowers.size
+  require before == estimate(plan) and after == estimate(next)
+
+  spec mower = plan.mowers[at]
+  claim can_cut(before.ground, mower, patch) == can_cut(after.ground, mower, patch)
+
+  meaning.choices_change_no_ground(plan, next)
+  gaps.choices_move_no_gap(plan, next)
+  prove before.ground.gaps == after.ground.gaps
+  prove reach.reach(before.ground, mower) returns _
+  prove reach.reach(after.ground, mower) returns _
+  prove every spot: Patch {
+    before.ground.trailers.has(spot) == after.ground.trailers.has(spot)
+  }
+
+  prove every spot: Patch {
+    before.ground.is_passable(spot, mower.slope_limit)
+      == after.ground.is_passable(spot, mower.slope_limit)
+  }
+
+  reach.cuts_alike(before.ground, after.ground, mower, patch)
 }
 
 // No mower is sent into a pond, through a sign or up a bank that's too steep for it.

@@ -118,3 +118,23 @@ fn spots_on_site(ground: Ground, width: deck.Width) -> Region {
     Span { from: before, to: ground.rows - after },
   )
 }
+
+// What a mower can cut depends only on where it may be, where it starts, and the gaps.
+pub proof fn cuts_alike(ground: Ground, other: Ground, mower: Mower, patch: Patch) {
+  require every spot: Patch {
+    ground.is_passable(spot, mower.slope_limit) == other.is_passable(spot, mower.slope_limit)
+  }
+
+  require every spot: Patch { ground.trailers.has(spot) == other.trailers.has(spot) }
+  require ground.gaps == other.gaps
+  require reach(ground, mower) returns _ and reach(other, mower) returns _
+  claim can_cut(ground, mower, patch) == can_cut(other, mower, patch)
+
+  walks.connects_alike(room(ground, mower), ground.trailers, room(other, mower), other.trailers)
+  walks.connects_alike(
+    with_gaps_shut(ground, mower),
+    ground.trailers,
+    with_gaps_shut(other, mower),
+    other.trailers,
+  )
+}

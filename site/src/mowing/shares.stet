@@ -28,6 +28,7 @@ pub fn picks_before(mowers: [Mower], chosen: Int?, a: Size, b: Size) -> Bool {
 
 pub fn share_out(ground: Ground, mowers: [Mower], choices: [Choice]) -> Shares {
   claim result.by_mower.size == mowers.size
+  claim every mower in mowers { reach(ground, mower) returns _ }
 
   // A mower gets just the grass that it can cut, and that none with an earlier pick can.
   claim every patch: Patch {

@@ -1,6 +1,7 @@
 // Finds the gaps between the things that can stop a mower. A gap is measured on the shapes as they
 // were drawn, from a corner of one straight to where the other comes nearest.
 import ../mowing/ground { Gap, sheer }
+import ./meaning { are_drawn_alike }
 import ./plan { Plan }
 import ./raster
 import ./shape { Bounds, Point, Shape, rectangle }
@@ -31,6 +32,13 @@ pub fn gaps_of(plan: Plan) -> List<Gap> {
   }
 
   gaps
+}
+
+pub proof fn choices_move_no_gap(plan: Plan, other: Plan) {
+  require are_drawn_alike(plan, other)
+  claim if gaps_of(plan) returns gaps and gaps_of(other) returns others { gaps == others }
+
+  prove barriers_of(plan) == barriers_of(other)
 }
 
 fn barriers_of(plan: Plan) -> List<Barrier> {

@@ -72,6 +72,15 @@ pub spec fn has_trailer(plan: Plan, patch: Patch) -> Bool {
   }
 }
 
+// Whether two plans are the same, but for the mowers that their lawns choose.
+pub spec fn are_drawn_alike(plan: Plan, other: Plan) -> Bool {
+  other == Plan { ..plan, items: other.items }
+    and other.items.size == plan.items.size
+    and every at, item in plan.items {
+      other.items[at] == Item { ..item, cut_with: other.items[at].cut_with }
+    }
+}
+
 // Whether the ground has all that was drawn, and nothing else.
 pub spec fn is_ground_of(plan: Plan, ground: Ground) -> Bool {
   (every patch: Patch { ground.grass.has(patch) == is_grass(plan, patch) })
@@ -81,4 +90,17 @@ pub spec fn is_ground_of(plan: Plan, ground: Ground) -> Bool {
         ground.is_passable(patch, limit) == is_open(plan, patch, limit)
       }
     }
+}
+
+pub proof fn choices_change_no_ground(plan: Plan, other: Plan) {
+  require are_drawn_alike(plan, other)
+  claim every at, item in plan.items {
+    every patch: Patch { takes_up(item, patch) == takes_up(other.items[at], patch) }
+  }
+
+  claim every patch: Patch { is_grass(plan, patch) == is_grass(other, patch) }
+  claim every patch: Patch { has_trailer(plan, patch) == has_trailer(other, patch) }
+  claim every patch: Patch {
+    every limit: Degrees { is_open(plan, patch, limit) == is_open(other, patch, limit) }
+  }
 }
