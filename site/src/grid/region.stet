@@ -97,14 +97,8 @@ pub fn Region.remove_all(edit self, runs: [Run]) {
 pub fn Region.plus(take self, other: Region) -> Region {
   claim every patch: Patch { result.has(patch) == (@has(patch) or other.has(patch)) }
 
-  spec before = self
   var both = self
   for y, row in other.rows {
-    invariant y <= both.rows.size
-    invariant every patch: Patch {
-      both.has(patch) == (before.has(patch) or (patch.y < y and other.has(patch)))
-    }
-
     if y == both.rows.size { both.rows.push(Row()) }
     both.rows[y].add_all(row.spans)
   }

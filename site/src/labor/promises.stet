@@ -67,8 +67,7 @@ pub proof fn a_choice_changes_no_other_grass(
     after.shares.by_mower[at].has(patch) == before.shares.by_mower[at].has(patch)
   }
 
-  prove meaning.are_drawn_alike(plan, next)
-
+  // The same mowers can cut the patch as before.
   meaning.choices_change_no_ground(plan, next)
   prove every at in 0..plan.mowers.size {
     can_cut(before.ground, plan.mowers[at], patch) == can_cut(after.ground, plan.mowers[at], patch)
@@ -76,15 +75,8 @@ pub proof fn a_choice_changes_no_other_grass(
     choices_change_no_reach(plan, next, before, after, at, patch)
   }
 
+  // And the same one is chosen for it.
   prove every id: Int { is_chosen(plan, id, patch) == is_chosen(next, id, patch) }
-  prove every id: Int {
-    (chosen_at(before.choices, patch) == id) == is_chosen(plan, id, patch)
-  }
-
-  prove every id: Int {
-    (chosen_at(after.choices, patch) == id) == is_chosen(next, id, patch)
-  }
-
   prove if chosen_at(before.choices, patch) is some(id) { is_chosen(next, id, patch) }
   prove if chosen_at(after.choices, patch) is some(id) { is_chosen(plan, id, patch) }
   prove chosen_at(before.choices, patch) == chosen_at(after.choices, patch)
@@ -109,12 +101,6 @@ proof fn choices_change_no_reach(
 
   meaning.choices_change_no_ground(plan, next)
   gaps.choices_move_no_gap(plan, next)
-  prove before.ground.gaps == after.ground.gaps
-  prove reach.reach(before.ground, mower) returns _
-  prove reach.reach(after.ground, mower) returns _
-  prove every spot: Patch {
-    before.ground.trailers.has(spot) == after.ground.trailers.has(spot)
-  }
 
   prove every spot: Patch {
     before.ground.is_passable(spot, mower.slope_limit)

@@ -21,7 +21,6 @@ pub fn chosen_for(choices: [Choice], id: Int, grass: Region) -> Region {
   if not choices.any(choice => choice.cut_with == id) { return Region(0) }
   var chosen = Region(grass.rows.size)
   for at, choice in choices {
-    invariant chosen.rows.size == grass.rows.size
     invariant every patch: Patch {
       if grass.has(patch) { chosen.has(patch) == (chosen_at(choices[..at], patch) == id) }
     }

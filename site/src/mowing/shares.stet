@@ -28,6 +28,8 @@ pub fn picks_before(mowers: [Mower], chosen: Int?, a: Size, b: Size) -> Bool {
 
 pub fn share_out(ground: Ground, mowers: [Mower], choices: [Choice]) -> Shares {
   claim result.by_mower.size == mowers.size
+
+  // A proof that compares two plans needs this, to speak of what each mower can cut in both.
   claim every mower in mowers { reach(ground, mower) returns _ }
 
   // A mower gets just the grass that it can cut, and that none with an earlier pick can.
