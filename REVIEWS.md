@@ -40,3 +40,44 @@ I saw each of these. None breaks a written rule, but each could mislead or hold 
 - **Should a speck of grass make a mower the widest at work?** One patch is enough to turn the next mower's whole lawn into a trip. That's nearly all the time that bugs 1 and 2 add.
 - **Costs is slow on a large site,** and starts again after each edit. With three mowers it took 3 s for 100 trees on 400 by 300 ft, 15 s for 200 trees on 600 by 600, and 62 s for 400 trees and 60 other things on 1,000 by 1,000.
 - **A selection can pass to another thing.** Select Lawn 1. In a second tab, delete it and draw a building. The first tab now has the building selected.
+
+## 2027-01-09, second review, at 54991a2
+
+I looked where the first review didn't: a phone, the keys alone, joining, edges, odd pictures and long runs of Undo. I drove the built page in Chromium, and the phone is its touch emulation at 390 by 800. I found three bugs, all in working the map, and none in who cuts what or in the sums. The code hasn't changed, so the three above still stand.
+
+**Tried, and found right:** 6,600 random clicks, drags, keys and entries, with each run then undone, redone and reloaded; 1,500 plantings joined up to four times over on the largest site, against their perimeters; one site turned to five angles, whose season moved by a minute at most; a pinch halfway through an outline; a button pressed with an entry half typed; pictures of 1 by 1 and 18,000 by 10,800 pixels, and one cut short; odd site names through Download; a saved plan cut short; 20 quick edits with Costs open; and the largest site with 400 trees and six mowers, where an edit takes 2 s. I didn't try a real phone or another browser.
+
+Places are in feet, and each case starts from the ticket's site, as above.
+
+### Bugs
+
+**1. Dragging a sign a second time stretches it.**
+
+- Input: on a phone, place a sign at (60, 30), and go back to Select. Drag it by its middle to (70, 30), which moves it and selects it. The page says "Drag it to move it." Drag it by its middle again, to (50, 42).
+- Right: it moves, is still 6 ft long, and the season is still 50 min. That's what a mouse does on this site, and trying a sign in several places is what SPEC.md is for.
+- Seen: one end stays at (73, 30), the sign is 25 ft 11 in long, and the season is 1 h 13 min. To move it, he has to let go of it first, or zoom in.
+- A mouse does the same once the site is 300 by 200, in a window of 1,400 by 900. On a phone it also happens to the sample's Entrance sign after one tap, and the sample's Front bed gains a corner when it's dragged by its middle.
+
+**2. A phone doesn't show that the chosen mower was passed over.**
+
+- Input: draw a bank from (40, 20) to (60, 40), make it 24°, and choose the walk-behind for it. On a phone, hold a finger at (50, 30).
+- Right: "Walk-behind (36 in): chosen for this lawn, but too steep" can be read. README.md says that pointing there gives the reason, and the ticket asks for a phone.
+- Seen: "Push mower (21 in)" and "Zero-turn (72 in): too steep", which look like the whole answer. The walk-behind's words are all past the right edge of the screen. A second finger doesn't scroll the strip, and lifting the first puts the legend back.
+- A laptop can lose the reason too. At 1,280 by 720, with a 30° bank and the push mower chosen, the closing "too steep" is cut off.
+
+**3. The keys can't select a lawn that lies inside a bank.** This one is small.
+
+- Input: draw a 10° bank from (40, 15) to (70, 45), and then a lawn from (50, 30) to (60, 40). Choose the push mower for the lawn, and press Escape. Now select the lawn again without a mouse, to change that choice.
+- Right: there's a way to. That lawn is on top and decides who cuts it, and the ticket says that a choice works without a mouse.
+- Seen: Space and Shift+Space, inside the lawn and along its edges, select only the bank, however often they're pressed. A mouse can drag a box round the lawn, but the keys have no box.
+
+### For the owner to decide
+
+I saw each of these. None breaks a written rule.
+
+- **Holding an arrow key can use up Undo.** It keeps 200 steps, which nothing mentions, and each 6-inch nudge is one. Delete a tree, and move the picture 105 ft with the arrows. The tree can't be brought back, and the picture goes back only 100 ft.
+- **An edit in a second tab ends Undo in the first.** Replace a plan, and the page says "Undo brings back the plan that you had." Plant a tree in the other tab, and neither can bring it back.
+- **A typed gap can send a thing far away, without a word.** Draw a building through (30, 10), (90, 10), (90, 15), (35, 15), (35, 50) and (30, 50), and a tree at (38.5, 19.5), 33 inches from it. Typing 45 moves the tree 1 ft. Typing 48 moves it 52 ft, past the end of the other wall.
+- **"Clears" ignores what stands in the gap.** Draw fences from (30, 0) to (30, 26) and from (30, 34) to (30, 60), and a post at (30, 30). With the fences selected, the zero-turn "clears" their 90 inches, though the map rightly gives it nothing.
+- **Choosing the same picture again drops its scale.** One that was scaled to 150 by 90 ft goes back to 100 by 60, with no message. Undo restores it.
+- **A narrow, slanted lawn reads large.** A verge of 100 by 3 ft is 300 sq ft when it's square to the site, and 341 at 30°, since it has each patch that it touches.
