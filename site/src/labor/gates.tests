@@ -9,7 +9,8 @@ import ../mowing/reach { room }
 import ../plan/item { Kind }
 import ../plan/plan { Plan }
 import ../plan/shape { Point, Shape }
-import ../plan/sketches { box, disc, feet, fence, open_lawn }
+import ../plan/sketches { box, disc, feet, fence, open_lawn, usual_lawn }
+import ../plan/survey { patch_at }
 import ./estimate { Estimate, estimate }
 
 // A site that's all lawn, 50 feet by 40, with one mower and a trailer at the left.
@@ -198,4 +199,33 @@ test "an inside corner or curve isn't a gap, and nor is one that's open from bot
   ]))
   for (x, y) in [(15, 10), (20, 10), (15, 25), (18, 29)] { plan.add(:tree, disc(x, y, 9)) }
   expect withheld(plan, estimate(plan)).count() == 0
+}
+
+// The zero-turn's square feet, the owner of the grass just behind the gate, the trips and the
+// season's minutes.
+fn behind_gate(plan: Plan) -> (Int, Int?, Int, Int) {
+  found = estimate(plan)
+  owner = found.shares.by_mower.find_where(share => share.has(patch_at(feet(31, 30))))
+  (found.work.mown_areas[0].ceil_div(16), owner, found.work.scraps, found.labor.total())
+}
+
+// The gate is 66 inches wide, and the zero-turn is 72.
+test "a trailer behind a narrow gate gives a mower grass only if it can unload there" {
+  var plan = usual_lawn()
+  plan.add(:fence, fence(feet(30, 0), feet(30, 27)))
+  plan.add(:fence, fence(feet(30, 33), feet(30, 60)))
+  expect behind_gate(plan) == (0, 1, 0, 144)
+  plan.add(:trailer, disc(each(98, 31), 30, 48))
+  expect behind_gate(plan) == (0, 1, 0, 144)
+  plan.items[4].shape = disc(95, 30, 48)
+  expect behind_gate(plan) == (2392, 0, 0, 75)
+}
+
+// The lower gate is 72 inches wide, but its ends don't lie on the patches' sides.
+test "a gate that the map keeps a mower out of gives it no grass behind a narrower one" {
+  var plan = usual_lawn()
+  plan.add(:fence, fence(feet(30, 0), feet(30, 27)))
+  plan.add(:fence, fence(feet(30, 33), Point { x: 360, y: 625 }))
+  plan.add(:fence, fence(Point { x: 360, y: 703 }, feet(30, 60)))
+  expect behind_gate(plan) == (0, 1, 0, 145)
 }
