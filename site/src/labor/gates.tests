@@ -6,6 +6,7 @@ import ../grid/region { Patch, Region }
 import ../grid/sweep { sweep }
 import ../mowing/deck { Width, footprint }
 import ../mowing/reach { room }
+import ../plan/curves { Vector, full_turn, vector_of }
 import ../plan/item { Kind }
 import ../plan/plan { Plan }
 import ../plan/shape { Point, Shape }
@@ -149,6 +150,84 @@ test "no gap takes from a mower the ground that it drives on" (seed: u32) {
 
   found = estimate(plan)
   expect ends_of(withheld(plan, found).within(spots_driven(plan, found))) == []
+}
+
+// Three to six posts stand in a ring. Each gap is about as wide as the mower, so some are too
+// narrow, some are tight and some are clear. A second trailer may be in the ring or near it.
+fn ring_of_posts(edit dice: random.Rng) -> Plan {
+  (width, count, radius) = (16 + dice.below(33), 3 + dice.below(4), 1 + dice.below(4))
+  (step, turn) = (full_turn / F64(count), dice.float() * full_turn)
+  size = F64(width + 2 * radius - 2) / (2.0 * (step / 2.0).sin())
+  var plan = field(width)
+  for at in 0..count {
+    angle = turn + step * F64(at)
+    x = 297 + (size * angle.cos()).to_int_clamped() + dice.below(7)
+    y = 237 + (size * angle.sin()).to_int_clamped() + dice.below(7)
+    plan.add(:post, outline([(x, y)], radius: radius))
+  }
+
+  if dice.chance(0.5) {
+    plan.add(:trailer, outline([(270 + dice.below(61), 210 + dice.below(61))], radius: 48))
+  }
+
+  plan
+}
+
+// The straight lines between posts that are closer together than the mower is wide.
+fn narrow_gates(plan: Plan) -> List<(Vector, Vector)> {
+  posts = plan.items.filter(item => item.kind is :post).map(item => item.shape)
+  posts.flat_map(a => {
+    posts
+      .filter(b => a != b and a.distance_to(b.corners[0]) < F64(plan.mowers[0].width + b.radius))
+      .map(b => (vector_of(a.corners[0]), vector_of(b.corners[0])))
+  })
+}
+
+// Whether the way from one place to another goes through the gate, and ends this far beyond it.
+fn goes_through(gate: (Vector, Vector), from: Vector, to: Vector, inches: F64) -> Bool {
+  along = gate.0.direction_to(gate.1)
+  (before, after) =
+    (from.beyond(gate.0, along.turned_left()), to.beyond(gate.0, along.turned_left()))
+  if before >= 0.0 or after <= inches { return false }
+  (first, last) = (from.beyond(gate.0, along), to.beyond(gate.0, along))
+  0.0 < first + (last - first) * before / (before - after) < gate.0.distance_to(gate.1)
+}
+
+// A slow model, which measures on the drawing. It asks whether the mower can drive to a place where
+// its deck is over the patch, with no narrow gate between its center and the patch.
+fn is_in_sight(plan: Plan, spots: Region, patch: Patch, inches: F64) -> Bool {
+  (gates, width) = (narrow_gates(plan), plan.mowers[0].width)
+  offset = if width.ceil_div(3) % 2 == 0 { 0.0 } else { 1.5 }
+  middle = Vector { east: F64(patch.x * 3) + 1.5, south: F64(patch.y * 3) + 1.5 }
+  for stroke in footprint(width) {
+    for across in stroke.span.from..stroke.span.to {
+      spot = Patch { x: patch.x - across, y: patch.y - stroke.y }
+      if not spots.has(spot) { continue }
+      center = Vector { east: F64(spot.x * 3) + offset, south: F64(spot.y * 3) + offset }
+      if not gates.any(gate => goes_through(gate, center, middle, inches)) { return true }
+    }
+  }
+
+  false
+}
+
+// The patches on a gate's line may go either way, which the inches allow for.
+test "a mower has just the grass that it reaches through no narrow gap, whatever else is open" (
+  seed: u32,
+) {
+  set_time_limit(120s)
+  var dice = random.new(seed)
+  plan = ring_of_posts(edit dice)
+  found = estimate(plan)
+  spots = spots_driven(plan, found)
+  for at in 0..40 * 40 {
+    patch = Patch { x: 80 + at % 40, y: 60 + at / 40 }
+    if found.shares.by_mower[0].has(patch) {
+      expect is_in_sight(plan, spots, patch, 1.5)
+    } else {
+      expect not is_in_sight(plan, spots, patch, -4.5)
+    }
+  }
 }
 
 fn outline(inches: [(Int, Int)], radius: Int = 0) -> Shape {

@@ -130,8 +130,14 @@ spec fn is_shut_to(ground: Ground, mower: Mower, patch: Patch) -> Bool {
   not ground.is_passable(patch, mower.slope_limit) or is_in_narrow_gap(ground, mower, patch)
 }
 
-// Take a yard of any shape, with no trailer in it, where each way in crosses a gap that's narrower
-// than a mower. However far its deck could poke in, it's given none of the yard but its very rim.
+spec fn is_outside_or_on_rim(yard: Region, patch: Patch) -> Bool {
+  any outside: Patch {
+    not yard.has(outside) and (patch.x - outside.x).abs() <= 1 and (patch.y - outside.y).abs() <= 1
+  }
+}
+
+// Take a yard of any shape, where a mower has no room at any trailer, and each way in crosses a gap
+// that's narrower than it. However far its deck could poke in, it's given only the yard's very rim.
 pub proof fn nothing_is_given_through_a_gap(
   ground: Ground,
   mowers: [Mower],
@@ -141,7 +147,10 @@ pub proof fn nothing_is_given_through_a_gap(
   patch: Patch,
 ) {
   require at < mowers.size and share_out(ground, mowers, choices).by_mower[at].has(patch)
-  require every start in ground.trailers { not yard.has(start) }
+  require every start in ground.trailers {
+    not (yard.has(start) and reach.fits(ground, mowers[at], start))
+  }
+
   require every a: Patch {
     every b: Patch {
       if walks.leads_into(yard, a, b) {
@@ -150,9 +159,7 @@ pub proof fn nothing_is_given_through_a_gap(
     }
   }
 
-  claim any outside: Patch {
-    not yard.has(outside) and (patch.x - outside.x).abs() <= 1 and (patch.y - outside.y).abs() <= 1
-  }
+  claim is_outside_or_on_rim(yard, patch)
 
   spec open = reach.with_gaps_shut(ground, mowers[at])
   prove every end: Patch {
@@ -160,6 +167,52 @@ pub proof fn nothing_is_given_through_a_gap(
   } by {
     walks.stays_outside(open, ground.trailers, yard, end)
   }
+
+  prove can_cut(ground, mowers[at], patch)
+}
+
+// Whether the deck goes over the patch while the mower is somewhere in this row.
+spec fn is_swept_from(ground: Ground, mower: Mower, row: Int, patch: Patch) -> Bool {
+  any spot: Patch {
+    spot.y == row and can_get_to(ground, mower, spot) and deck.covers(mower.width, spot, patch)
+  }
+}
+
+// Whether the deck, while the mower is in this row, comes into the yard only across narrow gaps.
+spec fn only_pokes_in(ground: Ground, mower: Mower, row: Int, yard: Region) -> Bool {
+  every a: Patch {
+    every b: Patch {
+      if walks.leads_into(yard, a, b)
+          and is_swept_from(ground, mower, row, a)
+          and is_swept_from(ground, mower, row, b) {
+        is_in_narrow_gap(ground, mower, a) or is_in_narrow_gap(ground, mower, b)
+      }
+    }
+  }
+}
+
+// Now take any yard that a mower can't drive into, whatever trailers and other ways in it has. The
+// mower isn't given a patch there that its deck gets to only by poking through a narrow gap.
+pub proof fn an_unused_way_in_gives_nothing(
+  ground: Ground,
+  mowers: [Mower],
+  choices: [Choice],
+  at: Size,
+  yard: Region,
+  patch: Patch,
+) {
+  require at < mowers.size and share_out(ground, mowers, choices).by_mower[at].has(patch)
+  require every spot: Patch {
+    not (yard.has(spot) and can_get_to(ground, mowers[at], spot))
+  }
+
+  require every row: Int {
+    if is_swept_from(ground, mowers[at], row, patch) {
+      only_pokes_in(ground, mowers[at], row, yard)
+    }
+  }
+
+  claim is_outside_or_on_rim(yard, patch)
 
   prove can_cut(ground, mowers[at], patch)
 }
