@@ -12,12 +12,3 @@ pub fn region_of(picture: [Str], marks: Str = "#") -> Region {
 
   region
 }
-
-pub fn runs_of(region: Region) -> List<Run> {
-  var runs = List<Run>()
-  for y, row in region.rows {
-    for span in row.spans { runs.push(Run { y, span }) }
-  }
-
-  runs
-}

@@ -61,6 +61,55 @@ pub fn Region.is_empty(self) -> Bool {
 
 pub fn Region.count(self) -> Int { @rows.sum(row => row.count()) }
 
+// Whether the region has all of this run, and not the patch beyond either end.
+pub spec fn Region.has_whole(self, run: Run) -> Bool {
+  run.span.from < run.span.to and every patch: Patch {
+    if patch.y == run.y and run.span.from - 1 <= patch.x <= run.span.to {
+      @has(patch) == run.has(patch)
+    }
+  }
+}
+
+// They're in the order of their rows.
+pub fn Region.runs(self) -> List<Run> {
+  claim every run: Run { result.has(run) == @has_whole(run) }
+  claim every run in result { 0 <= run.y < @rows.size }
+  claim every patch: Patch { @has(patch) == result.any(run => run.has(patch)) }
+
+  var runs = List<Run>()
+  for y, row in @rows {
+    invariant every run: Run {
+      runs.has(run) == (0 <= run.y < y and @rows[run.y].spans.has(run.span))
+    }
+
+    runs.extend(row.spans.map(span => Run { y, span }))
+  }
+
+  prove every run: Run { runs.has(run) == @has_whole(run) } by { spans_are_whole(self, run) }
+  runs
+}
+
+proof fn spans_are_whole(region: Region, run: Run) {
+  claim region.has_whole(run)
+    == (0 <= run.y < region.rows.size and region.rows[run.y].spans.has(run.span))
+
+  if not region.has_whole(run) { return }
+  proof agrees_at(region, run, Patch { x: run.span.from, y: run.y })
+  if region.rows[run.y].spans.first_where(span => span.has(run.span.from)) is some(span) {
+    if span.from < run.span.from {
+      agrees_at(region, run, Patch { x: run.span.from - 1, y: run.y })
+    }
+
+    agrees_at(region, run, Patch { x: min(span.to, run.span.to), y: run.y })
+    prove span == run.span
+  }
+}
+
+proof fn agrees_at(region: Region, run: Run, patch: Patch) {
+  require region.has_whole(run) and patch.y == run.y and run.span.from - 1 <= patch.x <= run.span.to
+  claim region.has(patch) == run.has(patch)
+}
+
 // Adds a run, unless it's above the first row or below the last.
 pub fn Region.add(edit self, run: Run) {
   claim @rows.size == old @rows.size

@@ -123,7 +123,7 @@ proof fn walk_stays_inside(
 
 // No walk gets into a yard that has no start in it, and no entrance.
 pub proof fn stays_outside(area: Region, starts: [Patch], yard: Region, end: Patch) {
-  require every start in starts { not yard.has(start) }
+  require every start in starts { not (yard.has(start) and area.has(start)) }
   require has_no_entrance(area, yard)
   claim not (is_connected(area, starts, end) and yard.has(end))
 
@@ -133,7 +133,7 @@ pub proof fn stays_outside(area: Region, starts: [Patch], yard: Region, end: Pat
 }
 
 proof fn walk_stays_outside(area: Region, starts: [Patch], yard: Region, end: Patch, steps: Steps) {
-  require every start in starts { not yard.has(start) }
+  require every start in starts { not (yard.has(start) and area.has(start)) }
   require has_no_entrance(area, yard)
   decreases steps.count
   claim not (has_walk(area, starts, end, steps) and yard.has(end))

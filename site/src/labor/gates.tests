@@ -1,7 +1,6 @@
 // Who gets the grass on each side of a gap that's too narrow.
 import random
 import ../grid/flood { flood }
-import ../grid/pictures { runs_of }
 import ../grid/region { Patch, Region }
 import ../grid/sweep { sweep }
 import ../mowing/deck { Width, footprint }
@@ -36,7 +35,7 @@ fn withheld(plan: Plan, found: Estimate) -> Region {
 
 // The first and last patch of each run. The rest lie between them.
 fn ends_of(region: Region) -> List<Patch> {
-  runs_of(region).flat_map(run => [run.span.from, run.span.to - 1].map(x => Patch { x, y: run.y }))
+  region.runs().flat_map(run => [run.span.from, run.span.to - 1].map(x => Patch { x, y: run.y }))
 }
 
 // A line from the site's top edge to its bottom edge, which it meets at these inches across.
@@ -211,7 +210,7 @@ fn is_in_sight(plan: Plan, spots: Region, patch: Patch, inches: F64) -> Bool {
   false
 }
 
-// The patches on a gate's line may go either way, which the inches allow for.
+// Which side of a gate has the patches on its line is left open.
 test "a mower has just the grass that it reaches through no narrow gap, whatever else is open" (
   seed: u32,
 ) {
@@ -224,8 +223,8 @@ test "a mower has just the grass that it reaches through no narrow gap, whatever
     patch = Patch { x: 80 + at % 40, y: 60 + at / 40 }
     if found.shares.by_mower[0].has(patch) {
       expect is_in_sight(plan, spots, patch, 1.5)
-    } else {
-      expect not is_in_sight(plan, spots, patch, -4.5)
+    } else if not found.ground.gaps.any(gap => gap.line.any(run => run.has(patch))) {
+      expect not is_in_sight(plan, spots, patch, 0.0)
     }
   }
 }

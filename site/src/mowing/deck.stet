@@ -44,14 +44,17 @@ pub spec fn covers(width: Width, spot: Patch, patch: Patch) -> Bool {
   is_in_disc(width, distance_to(width, patch.x - spot.x), distance_to(width, patch.y - spot.y))
 }
 
-// The deck as a brush, which paints what the mower covers.
-pub fn footprint(width: Width) -> List<Run> {
-  claim every stroke in result { stroke.span.from < stroke.span.to }
-  claim every spot: Patch {
+// Whether the brush paints just what the mower covers.
+pub spec fn is_footprint(width: Width, brush: [Run]) -> Bool {
+  (every stroke in brush { stroke.span.from < stroke.span.to }) and every spot: Patch {
     every patch: Patch {
-      covers(width, spot, patch) == any stroke in result { paints(stroke, spot, patch) }
+      covers(width, spot, patch) == any stroke in brush { paints(stroke, spot, patch) }
     }
   }
+}
+
+pub fn footprint(width: Width) -> List<Run> {
+  claim is_footprint(width, result)
 
   half = patches_across(width) / 2
   var strokes = List<Run>()
@@ -125,6 +128,14 @@ pub proof fn covers_its_disc(width: Width, spot: Patch, patch: Patch, x: Int, y:
 
   squares_grow(distance_to(width, patch.x - spot.x), across)
   squares_grow(distance_to(width, patch.y - spot.y), down)
+}
+
+// A deck that covers a patch also covers those between it and the spot.
+pub proof fn has_no_hollow(width: Width, spot: Patch, patch: Patch, nearer: Patch) {
+  require covers(width, spot, patch)
+  require min(spot.x, patch.x) <= nearer.x <= max(spot.x, patch.x)
+  require min(spot.y, patch.y) <= nearer.y <= max(spot.y, patch.y)
+  claim covers(width, spot, nearer)
 }
 
 proof fn squares_grow(near: Int, far: Int) {

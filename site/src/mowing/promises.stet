@@ -1,5 +1,5 @@
 // What the foreman is promised, in terms of the harm that must never happen. None of this runs.
-import ../grid/region { Patch, Region, patch_inches }
+import ../grid/region { Patch, Region, Run, patch_inches }
 import ../grid/walks
 import ./choices { Choice, chosen_at }
 import ./deck
@@ -7,6 +7,7 @@ import ./ground { Ground }
 import ./mower { Mower }
 import ./reach { can_cut, can_get_to, is_in_narrow_gap }
 import ./shares { picks_before, share_out }
+import ./ways
 
 // No grass is missed or cut twice, and nobody is sent to cut what isn't grass.
 pub proof fn each_patch_has_one_owner(
@@ -161,14 +162,14 @@ pub proof fn nothing_is_given_through_a_gap(
 
   claim is_outside_or_on_rim(yard, patch)
 
-  spec open = reach.with_gaps_shut(ground, mowers[at])
-  prove every end: Patch {
-    not (walks.is_connected(open, ground.trailers, end) and yard.has(end))
+  spec lanes = reach.lanes(ground, mowers[at])
+  prove every spot: Patch {
+    not (yard.has(spot) and can_get_to(ground, mowers[at], spot))
   } by {
-    walks.stays_outside(open, ground.trailers, yard, end)
+    walks.stays_outside(lanes, ground.trailers, yard, spot)
   }
 
-  prove can_cut(ground, mowers[at], patch)
+  an_unused_way_in_gives_nothing(ground, mowers, choices, at, yard, patch)
 }
 
 // Whether the deck goes over the patch while the mower is somewhere in this row.
@@ -214,7 +215,24 @@ pub proof fn an_unused_way_in_gives_nothing(
 
   claim is_outside_or_on_rim(yard, patch)
 
-  prove can_cut(ground, mowers[at], patch)
+  spec mower = mowers[at]
+  spec lines = reach.narrow_gaps(ground, mower)
+  prove can_cut(ground, mower, patch)
+  prove every pass: Run {
+    if reach.is_pass(ground, mower, pass) and ways.cuts(lines, mower.width, pass, patch) {
+      is_outside_or_on_rim(yard, patch)
+    }
+  } by {
+    prove every under: Patch {
+      if ways.is_in_swath(mower.width, pass, under) {
+        is_swept_from(ground, mower, pass.y, under) and ground.is_on_site(under)
+      }
+    }
+
+    prove only_pokes_in(ground, mower, pass.y, yard)
+    prove can_get_to(ground, mower, Patch { x: pass.span.from, y: pass.y })
+    ways.cuts_only_the_rim(lines, mower.width, pass, yard, patch)
+  }
 }
 
 // Among the first `count` mowers, if any can cut a patch, one of those picks before the rest.

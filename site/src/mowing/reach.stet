@@ -7,6 +7,8 @@ import ../grid/walks
 import ./deck { covers, footprint }
 import ./ground { Ground }
 import ./mower { Mower }
+import ./swath
+import ./ways
 
 // Whether the mower can stand at this spot, with nothing under it that it has to stay off.
 pub spec fn fits(ground: Ground, mower: Mower, spot: Patch) -> Bool {
@@ -17,7 +19,7 @@ pub spec fn fits(ground: Ground, mower: Mower, spot: Patch) -> Bool {
 
 // Whether the mower can drive here from a trailer, a patch at a time, and fit all the way.
 pub spec fn can_get_to(ground: Ground, mower: Mower, spot: Patch) -> Bool {
-  fits(ground, mower, spot) and walks.is_connected(room(ground, mower), ground.trailers, spot)
+  fits(ground, mower, spot) and walks.is_connected(lanes(ground, mower), ground.trailers, spot)
 }
 
 // Whether the patch lies across a gap that the mower is too wide for, and can't climb the side of.
@@ -29,56 +31,71 @@ pub spec fn is_in_narrow_gap(ground: Ground, mower: Mower, patch: Patch) -> Bool
   }
 }
 
-// Whether there's a way from a trailer to this patch, or to one that it touches, that crosses no
-// narrow gap. So a mower has its own side of a gap, up to the middle of the line across it.
-pub spec fn is_on_near_side(ground: Ground, mower: Mower, patch: Patch) -> Bool {
-  any end: Patch {
-    walks.is_connected(with_gaps_shut(ground, mower), ground.trailers, end)
-      and -1 <= patch.x - end.x <= 1
-      and -1 <= patch.y - end.y <= 1
+// Whether the mower can drive the whole length of this run of spots, and no further along its row.
+pub spec fn is_pass(ground: Ground, mower: Mower, pass: Run) -> Bool {
+  pass.span.from < pass.span.to and every spot: Patch {
+    if spot.y == pass.y and pass.span.from - 1 <= spot.x <= pass.span.to {
+      can_get_to(ground, mower, spot) == pass.has(spot)
+    }
   }
 }
 
-// The front of a round deck can poke through a gap that's too narrow for it, which doesn't count.
+// Each pass is judged by itself, so another way to the far side of a gap doesn't open the gap.
 pub spec fn can_cut(ground: Ground, mower: Mower, patch: Patch) -> Bool {
   opaque
 
-  is_on_near_side(ground, mower, patch) and any spot: Patch {
-    can_get_to(ground, mower, spot) and covers(mower.width, spot, patch)
+  claim if result {
+    any spot: Patch {
+      can_get_to(ground, mower, spot) and covers(mower.width, spot, patch)
+    }
+  }
+
+  any pass: Run {
+    is_pass(ground, mower, pass) and ways.cuts(narrow_gaps(ground, mower), mower.width, pass, patch)
   }
 }
 
 // All the ground that the mower could cut, whether or not it's grass.
 pub fn reach(ground: Ground, mower: Mower) -> Region {
   claim every patch: Patch { result.has(patch) == can_cut(ground, mower, patch) }
+  claim can_be_found(ground, mower)
 
-  under_deck = sweep(flood(room(ground, mower), ground.trailers), footprint(mower.width))
-  under_deck.within(near_side(ground, mower))
-}
+  (lines, brush) = (narrow_gaps(ground, mower), footprint(mower.width))
+  passes = flood(lanes(ground, mower), ground.trailers).runs()
+  prove every pass: Run { passes.has(pass) == is_pass(ground, mower, pass) }
+  var cut = Region(ground.rows)
+  for at, pass in passes {
+    invariant cut.rows.size == ground.rows
+    invariant every patch: Patch {
+      cut.has(patch)
+        == (0 <= patch.y < ground.rows
+          and any done in passes[..at] { ways.cuts(lines, mower.width, done, patch) })
+    }
 
-fn near_side(ground: Ground, mower: Mower) -> Region {
-  claim every patch: Patch {
-    result.has(patch) == (0 <= patch.y < ground.rows and is_on_near_side(ground, mower, patch))
+    cut.add_all(swath.cut_on(lines, mower.width, brush, pass))
   }
 
-  across = Span { from: -1, to: 2 }
-  all_round = [Run { y: -1, span: across }, Run { y: 0, span: across }, Run { y: 1, span: across }]
-  sweep(flood(with_gaps_shut(ground, mower), ground.trailers), all_round)
+  prove every pass in passes {
+    every patch: Patch {
+      if ways.is_in_swath(mower.width, pass, patch) { 0 <= patch.y < ground.rows }
+    }
+  }
+
+  cut
 }
 
-// The ground that's open to the mower, less the line across each gap that's too narrow for it.
-pub fn with_gaps_shut(ground: Ground, mower: Mower) -> Region {
+// The spots where the mower fits, less any on the line across a gap that's too narrow for it.
+pub fn lanes(ground: Ground, mower: Mower) -> Region {
   claim result.rows.size == ground.rows
-  claim every patch: Patch {
-    result.has(patch)
-      == (ground.is_passable(patch, mower.slope_limit)
-        and not is_in_narrow_gap(ground, mower, patch))
+  claim every spot: Patch {
+    result.has(spot) == (fits(ground, mower, spot) and not is_in_narrow_gap(ground, mower, spot))
   }
 
-  ground.whole().without(ground.barriers(mower.slope_limit)).without(narrow_gaps(ground, mower))
+  room(ground, mower).without(narrow_gaps(ground, mower))
 }
 
-fn narrow_gaps(ground: Ground, mower: Mower) -> Region {
+pub fn narrow_gaps(ground: Ground, mower: Mower) -> Region {
+  claim result.rows.size == ground.rows
   claim every patch: Patch {
     result.has(patch) == (0 <= patch.y < ground.rows and is_in_narrow_gap(ground, mower, patch))
   }
@@ -119,6 +136,11 @@ fn spots_on_site(ground: Ground, width: deck.Width) -> Region {
   )
 }
 
+// Whether the code that `can_cut` calls returns.
+pub spec fn can_be_found(ground: Ground, mower: Mower) -> Bool {
+  lanes(ground, mower) returns _ and narrow_gaps(ground, mower) returns _
+}
+
 // What a mower can cut depends only on where it may be, where it starts, and the gaps.
 pub proof fn cuts_alike(ground: Ground, other: Ground, mower: Mower, patch: Patch) {
   require every spot: Patch {
@@ -126,15 +148,15 @@ pub proof fn cuts_alike(ground: Ground, other: Ground, mower: Mower, patch: Patc
   }
 
   require every spot: Patch { ground.trailers.has(spot) == other.trailers.has(spot) }
-  require ground.gaps == other.gaps
-  require reach(ground, mower) returns _ and reach(other, mower) returns _
+  require ground.gaps == other.gaps and ground.rows == other.rows
+  require can_be_found(ground, mower) and can_be_found(other, mower)
   claim can_cut(ground, mower, patch) == can_cut(other, mower, patch)
 
-  walks.connects_alike(room(ground, mower), ground.trailers, room(other, mower), other.trailers)
-  walks.connects_alike(
-    with_gaps_shut(ground, mower),
-    ground.trailers,
-    with_gaps_shut(other, mower),
-    other.trailers,
-  )
+  walks.connects_alike(lanes(ground, mower), ground.trailers, lanes(other, mower), other.trailers)
+  prove narrow_gaps(ground, mower) == narrow_gaps(other, mower)
+  prove every spot: Patch {
+    can_get_to(ground, mower, spot) == can_get_to(other, mower, spot)
+  }
+
+  prove every pass: Run { is_pass(ground, mower, pass) == is_pass(other, mower, pass) }
 }
