@@ -1,7 +1,9 @@
 // Who cuts what, and the labor, once a mower is chosen for a lawn.
 import ../plan/plan { Plan }
-import ../plan/shape { Shape }
-import ../plan/sketches { box, feet, fence, usual_lawn }
+import ../plan/shape { Point, Shape, rectangle }
+import ../plan/sketches { box, disc, feet, fence, usual_lawn }
+import ../plan/starters
+import ./costs { costs_of }
 import ./estimate { estimate }
 
 // These are the ids of a blank site's mowers.
@@ -82,4 +84,31 @@ test "a wider mower takes a bank that's too steep for the narrower one that was 
   plan.items[2].slope = 12
   plan.items[2].cut_with = push_mower
   expect figures(plan) == "2400 0 0 0, 0, 28"
+}
+
+// At 34 ft 6 in, the 60-inch deck covers four patches between the trees that the 48 just misses.
+test "a speck that a wider mower takes from a chosen lawn adds no trip" {
+  var plan = usual_lawn()
+  plan.mowers[0].width = 60
+  plan.mowers[1].width = 48
+  plan.items[0].cut_with = walk_behind
+  plan.add(:tree, disc(60, 30, 9))
+  before = estimate(plan).labor
+  plan.add(:tree, Shape { corners: [Point { x: 720, y: each(408, 414, 420) }], radius: 9 })
+  found = estimate(plan)
+  expect found.labor.change_from(before).total == 16
+  expect found.work.scraps == 0 and found.labor.total() == 106
+  expect costs_of(plan).map(cost => cost.total) == [16, 16]
+}
+
+test "a mower is the widest at work once it has a piece of 5 square feet" {
+  (right, expected) = each((264, "4 2400 0 0, 0, 97"), (270, "5 2400 0 0, 1, 125"))
+  var plan = usual_lawn()
+  plan.items[0].cut_with = walk_behind
+  plan.add(:lawn, rectangle(feet(20, 0), Point { x: right, y: 24 }))
+  expect figures(plan) == expected
+}
+
+test "the sample has 6 trips, and takes 21 h 37 min" {
+  expect figures(starters.sample()).ends_with(", 6, 1297")
 }
