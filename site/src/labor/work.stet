@@ -43,9 +43,28 @@ pub fn measure_work(things: [Placed], ground: Ground, mowers: [Mower], shared: S
 // A scrap is a piece of grass that a smaller mower or the hand crew has to go back for. Each makes
 // its own trip, so pieces that touch are counted apart if their owners differ.
 fn count_scraps(mowers: [Mower], shared: Shares) -> Int {
+  require shared.by_mower.size == mowers.size
+
+  // Each piece is a trip, but for those of the widest mower that has one.
+  spec pieces = shared.by_mower.map(count_pieces)
+  spec all_pieces = pieces.sum() + count_pieces(shared.by_hand)
+  claim if pieces.all(count => count == 0) { result == all_pieces }
+  claim every at in 0..mowers.size {
+    is_widest = every other in 0..mowers.size {
+      pieces[other] == 0 or not outranks(mowers, other, at)
+    }
+
+    if is_widest and pieces[at] > 0 { result == all_pieces - pieces[at] }
+  }
+
   shares_but_widest(mowers, shared)
     .flat_map(share => piece_sizes(share))
     .count(size => size >= smallest_scrap_square_feet * patches_per_square_foot)
+}
+
+// The pieces that are large enough to unload a mower for.
+fn count_pieces(share: Region) -> Int {
+  piece_sizes(share).count(size => size >= smallest_scrap_square_feet * patches_per_square_foot)
 }
 
 // The grass of each mower but the widest that has any, and then that of hand trimming.

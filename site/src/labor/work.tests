@@ -168,13 +168,13 @@ fn work_by_patches(plan: Plan, shared: Shares) -> Work {
   covers = Map.of(patches, patch => (patch, cover_of(plan, patch)))
   grass = patches.filter(patch => covers.get(patch) == Cover.grass)
   beside_grass = grass.flat_map(neighbors).filter(patch => covers.get(patch) != Cover.grass)
-  widest = List
-    .filled_by(plan.mowers.size, at => at)
-    .filter(at => grass.any(patch => shared.by_mower[at].has(patch)))
-    .min_by(at => (-plan.mowers[at].width, -plan.mowers[at].speed.units, at))
 
   // Hand trimming is the owner that's none.
   owned = grass.group_by(patch => shared.by_mower.find_where(share => share.has(patch)))
+  widest = owned.keys()
+    .filter(owner => count_big_pieces(owned[owner]) > 0)
+    .filter_map(owner => owner)
+    .min_by(at => (-plan.mowers[at].width, -plan.mowers[at].speed.units, at))
   Work {
     mown_areas: shared.by_mower.map(share => grass.count(patch => share.has(patch))),
     hand_area: grass.count(patch => not shared.by_mower.any(share => share.has(patch))),
@@ -224,6 +224,33 @@ test "a mower that's given no grass makes no difference to the labor" (seed: u32
     _ = expected.mowing.remove(at)
     expect estimate(fewer).labor == expected
   }
+}
+
+// The extra mower is of any width. It's chosen for some islands on the pavement, which may add up
+// to far more than 5 square feet, and it leaves the other mowers their grass.
+test "a mower whose pieces are all under 5 square feet adds no trip" (seed: u32) {
+  set_time_limit(120s)
+  var dice = random.new(seed), plan = usual_lawn()
+  plan.items[0].cut_with = 1 + dice.below(3)
+  for x in [40, 55, 70] {
+    plan.add(:bank, box(x, 20, x + 1 + dice.below(12), 21 + dice.below(12)))
+    plan.items[plan.items.size - 1].slope = [16, 21, 26][dice.below(3)]
+  }
+
+  trips = estimate(plan).work.scraps
+  plan.mowers.insert(dice.below(4), Mower { ..plan.mowers[0], id: 4, width: 12 + dice.below(109) })
+  for at in 0..1 + dice.below(6) {
+    across = 1 + dice.below(16)
+    corner = feet(15, 6 + 8 * at)
+    far = Point { x: corner.x + 3 * across, y: corner.y + 3 * min(79 / across, 16) }
+    plan.add(:lawn, rectangle(corner, far))
+    plan.items[plan.items.size - 1].cut_with = 4
+  }
+
+  found = estimate(plan)
+  extra = plan.mowers.find_where(mower => mower.id == 4) else panic("it's listed")
+  expect 0 < (piece_sizes(found.shares.by_mower[extra]).max() else 0) < 5 * 16
+  expect found.work.scraps == trips
 }
 
 type Stripe = Int where 0 <= it <= 3
