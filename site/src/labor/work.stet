@@ -46,51 +46,31 @@ fn count_scraps(mowers: [Mower], shared: Shares) -> Int {
   require shared.by_mower.size == mowers.size
 
   // Each piece is a trip, but for those of the widest mower that has one.
-  spec pieces = shared.by_mower.map(count_pieces)
-  spec all_pieces = pieces.sum() + count_pieces(shared.by_hand)
-  claim if pieces.all(count => count == 0) { result == all_pieces }
+  spec counts = shared.by_mower.map(count_pieces)
+  spec all_pieces = counts.sum() + count_pieces(shared.by_hand)
+  claim if counts.all(count => count == 0) { result == all_pieces }
   claim every at in 0..mowers.size {
     is_widest = every other in 0..mowers.size {
-      pieces[other] == 0 or not outranks(mowers, other, at)
+      counts[other] == 0 or not outranks(mowers, other, at)
     }
 
-    if is_widest and pieces[at] > 0 { result == all_pieces - pieces[at] }
+    if is_widest and counts[at] > 0 { result == all_pieces - counts[at] }
   }
 
-  shares_but_widest(mowers, shared)
-    .flat_map(share => piece_sizes(share))
-    .count(size => size >= smallest_scrap_square_feet * patches_per_square_foot)
+  pieces = shared.by_mower.map(count_pieces)
+  total = pieces.sum() + count_pieces(shared.by_hand)
+  var widest = pieces.find_where(count => count > 0) else return total
+  for at in 0..mowers.size {
+    invariant widest < mowers.size and pieces[widest] > 0
+    invariant every other in 0..at { pieces[other] == 0 or not outranks(mowers, other, widest) }
+
+    if pieces[at] > 0 and outranks(mowers, at, widest) { widest = at }
+  }
+
+  total - pieces[widest]
 }
 
 // The pieces that are large enough to unload a mower for.
 fn count_pieces(share: Region) -> Int {
   piece_sizes(share).count(size => size >= smallest_scrap_square_feet * patches_per_square_foot)
-}
-
-// The grass of each mower but the widest that has any, and then that of hand trimming.
-fn shares_but_widest(mowers: [Mower], shared: Shares) -> List<Region> {
-  require shared.by_mower.size == mowers.size
-  claim if shared.by_mower.all(share => share.is_empty()) { result == [shared.by_hand] }
-  claim every at in 0..mowers.size {
-    picks_first = every other in 0..mowers.size {
-      shared.by_mower[other].is_empty() or not outranks(mowers, other, at)
-    }
-
-    if picks_first and not shared.by_mower[at].is_empty() {
-      result == shared.by_mower[..at] + shared.by_mower[at + 1..] + [shared.by_hand]
-    }
-  }
-
-  var widest =
-    shared.by_mower.find_where(share => not share.is_empty()) else return [shared.by_hand]
-  for at in 0..mowers.size {
-    invariant widest < mowers.size and not shared.by_mower[widest].is_empty()
-    invariant every other in 0..at {
-      shared.by_mower[other].is_empty() or not outranks(mowers, other, widest)
-    }
-
-    if not shared.by_mower[at].is_empty() and outranks(mowers, at, widest) { widest = at }
-  }
-
-  shared.by_mower[..widest] + shared.by_mower[widest + 1..] + [shared.by_hand]
 }

@@ -227,12 +227,12 @@ test "a mower that's given no grass makes no difference to the labor" (seed: u32
 }
 
 // The extra mower is of any width. It's chosen for some islands on the pavement, which may add up
-// to far more than 5 square feet, and it leaves the other mowers their grass.
+// to far more than 5 square feet. The others fit all round the banks, so it takes nothing there.
 test "a mower whose pieces are all under 5 square feet adds no trip" (seed: u32) {
   set_time_limit(120s)
   var dice = random.new(seed), plan = usual_lawn()
   plan.items[0].cut_with = 1 + dice.below(3)
-  for x in [40, 55, 70] {
+  for x in [33, 53, 73] {
     plan.add(:bank, box(x, 20, x + 1 + dice.below(12), 21 + dice.below(12)))
     plan.items[plan.items.size - 1].slope = [16, 21, 26][dice.below(3)]
   }

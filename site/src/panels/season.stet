@@ -49,7 +49,8 @@ pub view Jobs(estimate: Estimate, mowers: List<Mower>) {
   </data_table.Table>
   <p class="note">
     "A scrap is a piece of grass, of {smallest_scrap_square_feet} sq ft or more, that all belongs to hand trimming, or all to one mower other than the widest at work. "
-    "Each takes a trip, even where it touches another. "
+    "That's the widest that has such a piece. "
+    "Each scrap takes a trip, even where it touches another. "
     "The trimmer stops at each thing that touches grass."
   </p>
 }
