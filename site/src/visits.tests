@@ -10,10 +10,22 @@ pub fn open_with(plan: Plan) -> BrowserTab {
   tab
 }
 
+pub fn open_on_phone(plan: Plan) -> BrowserTab {
+  tab = open_blank_tab()
+  tab.add_touch_screen()
+  tab.resize(390, 800)
+  tab.store(:local, "plan", json.encode(plan))
+  tab.visit("/")
+  tab
+}
+
 pub fn text_of(tab: BrowserTab, selector: Str) -> Text { tab.texts(css(selector)).join(" | ") }
 
 // Places on the map are given in feet.
 pub fn point_at(tab: BrowserTab, x: F64, y: F64) { tab.point_at(css("#map"), x * 12.0, y * 12.0) }
+
+// The finger is left down.
+pub fn touch_at(tab: BrowserTab, x: F64, y: F64) { tab.finger_down(css("#map"), x * 12.0, y * 12.0) }
 
 pub fn click_at(tab: BrowserTab, x: F64, y: F64) {
   point_at(tab, x, y)

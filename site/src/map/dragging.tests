@@ -1,0 +1,77 @@
+// Dragging a thing that's selected, by a finger and by a mouse.
+import test_tabs { BrowserTab, css }
+import ../plan/plan { Plan }
+import ../plan/shape { Point }
+import ../plan/sketches { feet, usual_lawn }
+import ../plan/starters
+import ../visits { begin_drag, click_at, open_on_phone, open_with, saved_plan, text_of, touch_at }
+
+with test_tabs
+
+fn tap_at(tab: BrowserTab, x: F64, y: F64) {
+  touch_at(tab, x, y)
+  tab.finger_up()
+}
+
+fn swipe(tab: BrowserTab, from: (F64, F64), to: (F64, F64)) {
+  touch_at(tab, from.0, from.1)
+  tab.finger_move(css("#map"), to.0 * 12.0, to.1 * 12.0)
+  tab.finger_up()
+}
+
+fn drag(tab: BrowserTab, from: (F64, F64), to: (F64, F64)) {
+  begin_drag(tab, from, to)
+  tab.pointer_up()
+}
+
+fn corners_of(tab: BrowserTab, name: Str) -> List<Point>? {
+  saved_plan(tab).items.first_where(item => item.name == name)?.shape.corners
+}
+
+fn with_sign_moved_twice(plan: Plan) -> BrowserTab {
+  tab = open_with(plan)
+  tab.resize(1400, 900)
+  tab.click("Sign")
+  click_at(tab, 60.0, 30.0)
+  tab.click("Select")
+  drag(tab, (60.0, 30.0), (70.0, 30.0))
+  drag(tab, (70.0, 30.0), (50.0, 42.0))
+  tab
+}
+
+test "a finger moves a selected sign by its middle" {
+  tab = open_on_phone(usual_lawn())
+  tab.tap("Sign")
+  tap_at(tab, 60.0, 30.0)
+  tab.tap("Select")
+  swipe(tab, (60.0, 30.0), (70.0, 30.0))
+  swipe(tab, (70.0, 30.0), (50.0, 42.0))
+  expect corners_of(tab, "Sign 1") == [feet(47, 42), feet(53, 42)].list()
+  expect text_of(tab, "#total") == "50 min"
+}
+
+test "so does a mouse, on a larger site" {
+  tab = with_sign_moved_twice(Plan { ..usual_lawn(), width: 300, depth: 200 })
+  expect corners_of(tab, "Sign 1") == [feet(47, 42), feet(53, 42)].list()
+  expect text_of(tab, "#total") == "50 min"
+}
+
+test "a sign's end still stretches it" {
+  tab = with_sign_moved_twice(usual_lawn())
+  drag(tab, (53.0, 42.0), (57.0, 42.0))
+  expect corners_of(tab, "Sign 1") == [feet(47, 42), feet(57, 42)].list()
+  expect text_of(tab, "#total") == "55 min"
+}
+
+test "a finger moves the sample's Front bed and its sign whole" {
+  tab = open_on_phone(starters.sample())
+  tap_at(tab, 59.0, 61.0)
+  swipe(tab, (59.0, 61.0), (59.0, 71.0))
+  expect corners_of(tab, "Front bed")
+    == [feet(44, 68), feet(72, 68), feet(72, 74), feet(48, 74)].list()
+  expect text_of(tab, "#total") == "22 h 03 min"
+  tab.tap("Undo")
+  tap_at(tab, 116.0, 123.0)
+  swipe(tab, (116.0, 123.0), (126.0, 113.0))
+  expect corners_of(tab, "Entrance sign") == [feet(123, 110), feet(129, 116)].list()
+}
