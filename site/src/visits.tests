@@ -25,7 +25,9 @@ pub fn text_of(tab: BrowserTab, selector: Str) -> Text { tab.texts(css(selector)
 pub fn point_at(tab: BrowserTab, x: F64, y: F64) { tab.point_at(css("#map"), x * 12.0, y * 12.0) }
 
 // The finger is left down.
-pub fn touch_at(tab: BrowserTab, x: F64, y: F64) { tab.finger_down(css("#map"), x * 12.0, y * 12.0) }
+pub fn touch_at(tab: BrowserTab, x: F64, y: F64) {
+  tab.finger_down(css("#map"), x * 12.0, y * 12.0)
+}
 
 pub fn click_at(tab: BrowserTab, x: F64, y: F64) {
   point_at(tab, x, y)

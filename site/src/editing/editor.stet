@@ -88,6 +88,9 @@ pub fn Editor.drag_to(edit self, at: Point) {
 // Returns the new plan, if the gesture has made one.
 pub fn Editor.release(edit self, plan: Plan, slack: F64) -> Plan? {
   claim if plan.is_sound() and result is some(next) { next.is_sound() }
+  claim if old @tool is :select and old @gesture is :moving(_, _) and result is some(next) {
+    edits.keeps_every_shape(plan, next)
+  }
 
   previewed = @preview(plan)
   (gesture, is_click) = (copy @gesture, not @is_dragging)

@@ -1,4 +1,6 @@
 import json
+import random
+import ../plan/curves { Vector, direction_of, full_turn, vector_of }
 import ../plan/sketches { box, disc, feet, open_lawn }
 
 data Desk { plan: Plan, editor: Editor = Editor {} }
@@ -157,4 +159,84 @@ test "no order of gestures makes a plan that couldn't be read back" (steps: List
 
   expect plan.from_json(json.encode(desk.plan)) == desk.plan
   expect desk.shapes().all(drawn => drawn.has_area())
+}
+
+// A thing of any form and size, turned any way, and the place where a person would take it. That's
+// near (50, 30), and is the middle of an arm if the thing is an L or a U.
+fn thing_and_middle(edit dice: random.Rng) -> (Kind, Shape, Point) {
+  (long, wide) = (F64(12 + dice.below(60)), F64(4 + dice.below(8) + dice.below(2) * dice.below(40)))
+  arm = [(long, -wide), (long, wide), (-long, wide)]
+  forms: List<(Kind, Int, List<(F64, F64)>)> = [
+    (:tree, 9, [(0.0, 0.0)]),
+    (:sign, 6, [(-long, 0.0), (long, 0.0)]),
+    (:fence, 3, [(-long, 0.0), (long, 0.0)]),
+    (:bank, 1 + dice.below(54), [(-long, 0.0), (long, 0.0)]),
+    (:lawn, 0, arm + [(-long, -wide)]),
+    (:bed, dice.below(2) * 24, arm + [(-long, -wide)]),
+    (:pond, dice.below(2) * 24, [(-long, -wide), (long, -wide), (0.0, 2.0 * wide)]),
+    (
+      :building,
+      0,
+      arm + [
+        (-long, 2.0 * long + wide),
+        (-long - 2.0 * wide, 2.0 * long + wide),
+        (-long - 2.0 * wide, -wide),
+      ],
+    ),
+    (
+      :bed,
+      0,
+      [
+        (-long, wide), (-long, 3.0 * wide), (-long - 20.0, 3.0 * wide), (-long - 20.0, -wide),
+        (long + 20.0, -wide), (long + 20.0, 3.0 * wide), (long, 3.0 * wide), (long, wide),
+      ],
+    ),
+  ]
+
+  (kind, radius, places) = forms[dice.below(forms.size)]
+  heading = direction_of(F64(dice.below(2)) * dice.float() * full_turn)
+  middle = Point { x: 600 + dice.below(6), y: 360 + dice.below(6) }
+  corners = places.map(((along, aside)) => {
+    nearest(vector_of(middle).moved(heading, along).moved(heading.turned_left(), aside))
+  })
+
+  (kind, Shape { corners, radius }, middle)
+}
+
+fn nearest(place: Vector) -> Point { place.pegs_round()[0].point() else panic("it's on the site") }
+
+// The slack is from a mouse's at the closest zoom to a finger's on the largest site.
+test "a drag from a selected thing's middle moves it whole, at any zoom, whatever is near" (
+  seed: u32,
+) {
+  var dice = random.new(seed), plan = open_lawn()
+  (kind, shape, middle) = thing_and_middle(edit dice)
+  slack = 0.3 * 2000.0.pow(dice.float())
+  id = plan.add(kind, shape)
+  if dice.chance(0.5) { plan.add(:bank, box(45, 25, 55, 35)) }
+  if dice.chance(0.5) {
+    plan.add(:post, disc(if kind.is_surface() { 58 } else { 50 }, 30, 3))
+  }
+
+  // The pointer misses the very middle by a few pixels.
+  miss = min(slack / 4.0, 36.0) * dice.float()
+  from = nearest(vector_of(middle).moved(direction_of(dice.float() * full_turn), miss))
+  var editor = Editor { selection: [id] }, expected = copy plan
+  editor.press(plan, from, slack)
+  editor.drag_to(Point { x: from.x + 120, y: from.y - 24 })
+  for edit corner in expected.items[2].shape.corners {
+    corner = Point { x: corner.x + 120, y: corner.y - 24 }
+  }
+
+  expect editor.release(plan, slack) == expected
+}
+
+test "each handle reshapes its thing, once the map is zoomed in" (seed: u32) {
+  var dice = random.new(seed), plan = open_lawn()
+  (kind, shape, _) = thing_and_middle(edit dice)
+  var editor = Editor { selection: [plan.add(kind, shape)] }
+  for handle in picking.handles_of(plan.items[2]) {
+    editor.press(plan, handle.at, 0.5)
+    expect editor.gesture is :reshaping(taken) and taken.at == handle.at
+  }
 }

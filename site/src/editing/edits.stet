@@ -14,10 +14,24 @@ pub fn snapped(inches: Int) -> Int {
 
 pub fn snapped_point(point: Point) -> Point { Point { x: snapped(point.x), y: snapped(point.y) } }
 
+// Whether each item keeps its radius and its corners, and they all lie as they did from its first.
+pub spec fn keeps_every_shape(plan: Plan, next: Plan) -> Bool {
+  next.items.size == plan.items.size and every at, item in plan.items {
+    (before, after) = (item.shape.corners, next.items[at].shape.corners)
+    next.items[at].shape.radius == item.shape.radius
+      and after.size == before.size
+      and every corner in 0..before.size {
+        after[corner].x - after[0].x == before[corner].x - before[0].x
+          and after[corner].y - after[0].y == before[corner].y - before[0].y
+      }
+  }
+}
+
 // Moves the items together, as far as they can go with every corner still on the site.
 pub fn moved(plan: Plan, ids: [Int], right: Int, down: Int) -> Plan {
   claim if plan.is_sound() { result.is_sound() }
   claim every at, item in plan.items { ids.has(item.id) or result.items.get(at) == item }
+  claim keeps_every_shape(plan, result)
 
   corners = plan.items.filter(item => ids.has(item.id)).flat_map(item => item.shape.corners)
   if corners.is_empty() { return plan }
