@@ -2,6 +2,7 @@ import json
 import random
 import ../plan/curves { Vector, direction_of, full_turn, vector_of }
 import ../plan/sketches { box, disc, feet, open_lawn }
+import ./middles
 
 data Desk { plan: Plan, editor: Editor = Editor {} }
 
@@ -66,6 +67,26 @@ test "a lawn moves once it's been clicked, and leaves its trees behind" {
   desk.click(feet(70, 30))
   desk.drag(feet(70, 30), feet(72, 33))
   expect desk.shapes() == [box(32, 13, 92, 53), disc(10, 30, 48), disc(40, 20, 9), disc(50, 20, 9)]
+}
+
+test "a tree in the middle of a selected lawn is dragged, and one in a selected bed is only clicked" {
+  var desk = desk_with(:select)
+  desk.plan.add(:tree, disc(60, 30, 9))
+  desk.click(feet(70, 30))
+  desk.drag(feet(60, 30), feet(62, 30))
+  expect desk.shapes()[0] == box(30, 10, 90, 50) and desk.shapes()[4] == disc(62, 30, 9)
+  desk.plan.add(:bed, box(59, 27, 65, 33))
+  desk.click(feet(60, 28))
+  desk.click(feet(62, 30))
+  expect desk.editor.selection == [5]
+}
+
+test "a strip gains a corner from the handle on its rim" {
+  var desk = desk_with(:select)
+  desk.plan.add(:bed, Shape { corners: [feet(60, 40), feet(80, 40)], radius: 24 })
+  desk.click(feet(70, 40))
+  desk.drag(feet(70, 38), feet(70, 30))
+  expect desk.shapes()[4].corners == [feet(60, 40), feet(70, 30), feet(80, 40)]
 }
 
 test "a fence keeps its thickness when an end is moved, and its ends can't meet" {
@@ -164,7 +185,8 @@ test "no order of gestures makes a plan that couldn't be read back" (steps: List
 // A thing of any form and size, turned any way, and the place where a person would take it. That's
 // near (50, 30), and is the middle of an arm if the thing is an L or a U.
 fn thing_and_middle(edit dice: random.Rng) -> (Kind, Shape, Point) {
-  (long, wide) = (F64(12 + dice.below(60)), F64(4 + dice.below(8) + dice.below(2) * dice.below(40)))
+  wide = F64(4 + dice.below(8) + dice.below(2) * dice.below(40))
+  long = max(wide, F64(12 + dice.below(60)))
   arm = [(long, -wide), (long, wide), (-long, wide)]
   forms: List<(Kind, Int, List<(F64, F64)>)> = [
     (:tree, 9, [(0.0, 0.0)]),
@@ -229,6 +251,13 @@ test "a drag from a selected thing's middle moves it whole, at any zoom, whateve
   }
 
   expect editor.release(plan, slack) == expected
+}
+
+// Its arms are under 8 inches thick, so rounding to whole inches nearly hides the middle of one.
+test "a thin, slanted L has a middle in its arm" {
+  corners = [(625, 355), (622, 348), (577, 369), (556, 323), (549, 326), (573, 379)]
+  shape = Shape { corners: corners.map(((x, y)) => Point { x, y }) }
+  expect middles.inches_from_middle(shape, Point { x: 601, y: 362 }) < 2.0
 }
 
 test "each handle reshapes its thing, once the map is zoomed in" (seed: u32) {

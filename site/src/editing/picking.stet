@@ -1,7 +1,9 @@
 // What the pointer is on. `slack` is how many inches it may miss by, which depends on the zoom.
+import ../plan/curves { vector_of }
 import ../plan/item { Item }
 import ../plan/plan { Plan }
-import ../plan/shape { Bounds, Point, dot }
+import ../plan/shape { Bounds, Point, Shape, dot, longest_side_feet }
+import ./middles { inches_from_middle }
 
 // A corner of an item, or else the middle of an edge, where dragging inserts a corner at `index`.
 pub data Handle { id: Int, index: Size, at: Point, is_new: Bool }
@@ -14,6 +16,23 @@ pub fn item_at(plan: Plan, point: Point, slack: F64) -> Item? {
   areas = plan.items.filter(item => item.shape.distance_to(point) == 0.0)
   areas.sorted_by(item => layer(item)).last()
 }
+
+// The one of these whose middle the pointer is on. `under` is what it would pick otherwise, which
+// comes first only if it stands on the middle of a lawn, a bank or paving.
+pub fn middle_at(items: [Item], point: Point, slack: F64, under: Item?) -> Item? {
+  items.first_where(item => {
+    miss = inches_from_middle(item.shape, point)
+    is_stood_on = item.kind.is_surface()
+      and under is some(other)
+      and not other.kind.is_surface()
+      and other.shape.distance_to(point) <= miss
+
+    // The pointer and the corners are on whole inches, which is coarser than a close zoom's slack.
+    is_on_middle(miss - 2.0, slack) and not is_stood_on
+  })
+}
+
+fn is_on_middle(inches_off: F64, slack: F64) -> Bool { inches_off <= slack / 2.0 }
 
 // Lawns and paving lie in the order that they were drawn, and the other kinds are shown above them.
 fn layer(item: Item) -> Int {
@@ -39,13 +58,25 @@ pub fn handles_of(item: Item) -> List<Handle> {
       handles.push(Handle {
         id: item.id,
         index: index + 1,
-        at: corner.halfway_to(next),
+        at: middle_of_edge(item.shape, corner, next),
         is_new: true,
       })
     }
   }
 
   handles
+}
+
+// Both edges of a strip run through its middle, which is for moving it. So theirs are on its rim.
+fn middle_of_edge(shape: Shape, from: Point, to: Point) -> Point {
+  halfway = from.halfway_to(to)
+  if shape.corners.size > 2 or from == to { return halfway }
+  outward = vector_of(from).direction_to(vector_of(to)).turned_left()
+  rim = vector_of(halfway).moved(outward, F64(shape.radius))
+  Point {
+    x: rim.east.round().to_int_clamped(0, longest_side_feet * 12),
+    y: rim.south.round().to_int_clamped(0, longest_side_feet * 12),
+  }
 }
 
 // A curve is many gentle corners that are close together. Its handles show only where they're
@@ -87,7 +118,12 @@ fn turns_gently(corners: [Point], at: Size) -> Bool {
   F64(dot(corner, before, after)) < -0.5 * corner.distance_to(before) * corner.distance_to(after)
 }
 
+// A handle has to be nearer than the thing's middle, and one that's on it needs a closer zoom.
 pub fn handle_at(item: Item, point: Point, slack: F64, spacing: F64 = 0.0) -> Handle? {
-  near = shown_handles(item, spacing).filter(handle => handle.at.distance_to(point) <= slack)
-  near.min_by(handle => handle.at.distance_to(point))
+  miss = inches_from_middle(item.shape, point)
+  if is_on_middle(miss, slack) { return none }
+  near =
+    shown_handles(item, spacing).filter(handle => handle.at.distance_to(point) <= min(slack, miss))
+  nearest = try near.min_by(handle => handle.at.distance_to(point))
+  if is_on_middle(inches_from_middle(item.shape, nearest.at), slack) { none } else { nearest }
 }

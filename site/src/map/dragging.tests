@@ -75,3 +75,11 @@ test "a finger moves the sample's Front bed and its sign whole" {
   swipe(tab, (116.0, 123.0), (126.0, 113.0))
   expect corners_of(tab, "Entrance sign") == [feet(123, 110), feet(129, 116)].list()
 }
+
+test "a finger still takes the Front bed's corner" {
+  tab = open_on_phone(starters.sample())
+  tap_at(tab, 59.0, 61.0)
+  swipe(tab, (71.0, 64.0), (72.0, 70.0))
+  expect corners_of(tab, "Front bed")
+    == [feet(44, 58), feet(72, 58), feet(72, 70), feet(48, 64)].list()
+}
