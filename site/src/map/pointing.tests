@@ -1,6 +1,6 @@
 import test_tabs { css }
 import ../plan/plan { Plan }
-import ../plan/sketches { box, disc, feet, open_lawn }
+import ../plan/sketches { box, disc, feet, open_lawn, usual_lawn }
 import ../visits { begin_drag, click_at, enter, open_with, point_at, saved_plan, text_of }
 
 with test_tabs
@@ -61,6 +61,19 @@ test "an outline can be canceled, finished, or left for another tool" {
   tab.click("Finish")
   expect saved_plan(tab).items[2..].map(item => item.shape.corners)
     == [[feet(40, 20), feet(60, 20), feet(60, 40)]]
+}
+
+test "a building that's outlined as a wall across the site stops the mowers, and opens again" {
+  tab = open_with(usual_lawn())
+  tab.click("Building")
+  for (x, y) in [(25.0, 0.0), (25.0, 60.0), (25.0, 30.0), (28.0, 30.0), (25.0, 30.0)] {
+    click_at(tab, x, y)
+  }
+
+  tab.click("Finish")
+  expect text_of(tab, "#total") == "19 h 08 min"
+  tab.reload()
+  expect text_of(tab, "#total") == "19 h 08 min"
 }
 
 test "an outline can't be finished off a site that has shrunk, in this tab or another" {
