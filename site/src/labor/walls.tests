@@ -1,8 +1,11 @@
 // Outlines that double back on themselves, and so have lines with no thickness.
 import json
+import random
+import ../grid/region { Patch }
+import ../plan/item { Kind }
 import ../plan/plan { Plan }
 import ../plan/shape { Point, Shape }
-import ../plan/sketches { usual_lawn }
+import ../plan/sketches { box, disc, usual_lawn }
 import ./estimate { estimate }
 
 test "a wall with no thickness stops every mower, on the patches' sides or off them" {
@@ -19,4 +22,63 @@ test "a wall with no thickness stops every mower, on the patches' sides or off t
   found = estimate(plan.from_json(json.encode(drawn)) else panic("a saved plan opens"))
   expect found.work.hand_area == 2400 * 16
   expect found.work.scraps == 1 and found.labor.total() == 19 * 60 + 8
+}
+
+// A line from the top of a site that's 20 feet square to its bottom, in steps across, down and
+// aslant. It keeps between 8 and 15 feet across, and its corners are often on the patches' sides.
+fn wandering_line(edit dice: random.Rng) -> List<Point> {
+  step = [1, 3, 6][dice.below(3)]
+  var line: List<Point> = [Point { x: 96 + dice.below(84) / step * step, y: 0 }]
+  while line.last() is some(last) and last.y < 240 {
+    (x, y) =
+      (96 + dice.below(84) / step * step, min(240, last.y + 6 + dice.below(90) / step * step))
+    line.push([Point { ..last, x }, Point { ..last, y }, Point { x, y }][dice.below(3)])
+  }
+
+  line
+}
+
+// The outline goes down the line and back, and part of the way it may enclose some ground.
+test "each line of any obstacle's outline stops mowers, and takes only patches that it touches" (
+  seed: u32,
+) {
+  set_time_limit(120s)
+  var dice = random.new(seed)
+  line = wandering_line(edit dice)
+  wall = Shape { corners: line + line.reversed().filter(_ => dice.chance(0.9)) }
+  obstacles = Kind.all.filter(kind => kind.is_obstacle())
+  var plan = Plan { name: "", width: 20, depth: 20, mowers: usual_lawn().mowers }
+  plan.add(:lawn, box(0, 0, 20, 20))
+  plan.add(:trailer, disc(4, 10, 48))
+  plan.add(obstacles[dice.below(obstacles.size)], wall)
+  found = estimate(plan)
+  expect found.shares.by_mower[0].has(Patch { x: 16, y: 40 })
+  for share in found.shares.by_mower { expect share.runs().all(run => run.span.to * 3 <= 180) }
+
+  // On each whole inch of a line across or down, one of the patches round it is taken.
+  for (a, b) in wall.edges() {
+    if a.x != b.x and a.y != b.y { continue }
+    for x in min(a.x, b.x)..=max(a.x, b.x) {
+      for y in min(a.y, b.y)..=max(a.y, b.y) {
+        round = [(x, y), (x - 1, y), (x, y - 1), (x - 1, y - 1)]
+        expect y == 240 or round.any(((left, top)) => found.ground.obstacles.has(Patch {
+          x: left / 3,
+          y: top / 3,
+        }))
+      }
+    }
+  }
+
+  for run in found.ground.obstacles.runs() {
+    for x in run.span.from..run.span.to {
+      expect wall.distance_to(Point { x: x * 3 + 1, y: run.y * 3 + 1 }) < 3.0
+    }
+  }
+}
+
+test "such a line of a lawn or of paving is still no ground" {
+  var plan = usual_lawn()
+  corners = [(60, 0), (60, 60), (60, 5), (63, 5), (60, 5)].map(((x, y)) => sketches.feet(x, y))
+  plan.add(each(Kind.lawn, Kind.paving), Shape { corners })
+  expect estimate(plan).work == estimate(usual_lawn()).work
 }
