@@ -101,7 +101,7 @@ test "so has a tree with one patch of grass beside it, and a bed with a slit tha
   expect has_drawn_length(:bed, slit, 680.0)
 }
 
-test "so has an outline that only doubles back on itself, and takes up no patch" {
+test "so has an outline that only doubles back on itself, and overlaps no patch" {
   tee = [feet(50, 30), feet(50, 32), feet(50, 26), feet(50, 30), feet(52, 30)]
   expect has_drawn_length(:pond, Shape { corners: tee }, 192.0)
 }

@@ -6,11 +6,12 @@ import ./item { Item, Kind }
 import ./plan { Plan }
 import ./raster
 
-// The proofs stop here. Which patches a shape overlaps is only tested, in raster.tests.
+// The proofs stop here. Which patches a thing takes up is only tested, in raster.tests and
+// labor/walls.tests.
 pub spec fn takes_up(item: Item, patch: Patch) -> Bool {
   opaque
 
-  raster.patches_under(item.shape).any(run => run.has(patch))
+  raster.patches_under(item.shape, is_wall: stops_mowers(item.kind)).any(run => run.has(patch))
 }
 
 // A kind that's added later stops mowers, unless it's listed here.

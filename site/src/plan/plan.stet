@@ -69,8 +69,7 @@ pub spec fn Plan.is_sound(self) -> Bool {
     and every item in @items { @offers(item.cut_with) }
 }
 
-// Saving and reading both ask this, so that nothing is saved which wouldn't be read. A fence with
-// no area could lie between two rows of patches, and stop nothing.
+// Saving and reading both ask this, so that nothing is saved which wouldn't be read.
 pub fn Plan.can_be_saved(self) -> Bool {
   claim result == (@is_sound() and @items.all(item => item.shape.has_area()))
 

@@ -10,14 +10,14 @@ const side = F64(patch_inches)
 data Line { x1: F64, y1: F64, x2: F64, y2: F64 }
 
 // A patch is overlapped if the outline passes through it, or else if it's wholly inside. The runs
-// are in the order of their rows.
-pub fn patches_under(shape: Shape) -> List<Run> {
+// are in the order of their rows. A wall also takes a patch beside any line that overlaps none.
+pub fn patches_under(shape: Shape, is_wall: Bool = false) -> List<Run> {
   bounds = shape.bounds()
   first_row = (bounds.top - shape.radius).floor_div(patch_inches)
   end_row = (bounds.bottom + shape.radius).ceil_div(patch_inches)
   edges = shape.edges()
-  var runs = List<Run>()
-  for y in first_row..end_row {
+  var runs = List<Run>(), above = Row()
+  for y in first_row..=end_row {
     top = F64(y) * side
     var row = Row()
     for (a, b) in edges {
@@ -25,10 +25,29 @@ pub fn patches_under(shape: Shape) -> List<Run> {
     }
 
     for pair in shape.crossings(top + side / 2.0).chunks(2) { row.add(span_over(pair)) }
+    if is_wall and shape.radius == 0 {
+      for (a, b) in edges { add_beside(edit row, above, a, b, y * patch_inches) }
+    }
+
     for span in row.spans { runs.push(Run { y, span }) }
+    above = row
   }
 
   runs
+}
+
+// An edge may lie along the patches' sides, with none of the shape on either hand, as where an
+// outline doubles back. It takes the patches to its right or below, where it has none on the other.
+fn add_beside(edit row: Row, above: Row, a: Point, b: Point, top: Int) {
+  if a.y == top and b.y == top {
+    var line = Row()
+    line.add(span_over([F64(a.x), F64(b.x)]))
+    row.add_all(line.without(above).spans)
+  } else if a.x == b.x and a.x % patch_inches == 0 {
+    x = a.x / patch_inches
+    is_in_row = min(a.y, b.y) < top + patch_inches and max(a.y, b.y) > top
+    if is_in_row and not row.has(x - 1) { row.add(Span { from: x, to: x + 1 }) }
+  }
 }
 
 // The columns from the least of these positions to the greatest.

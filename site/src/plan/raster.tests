@@ -83,6 +83,19 @@ test "a small shape has just the patches that it overlaps" (
   for y in -4..17 { expect mistakes(drawn, runs, y, 1) == [] }
 }
 
+type Patches = Int where 1 <= it <= 12
+
+test "a wall that has an inside along every line takes up no more than it overlaps" (
+  corner: (Near, Near),
+  across: Patches,
+  down: Patches,
+) {
+  (a, b) =
+    (Point { x: corner.0, y: corner.1 }, Point { x: corner.0 + 3 * across, y: corner.1 + 3 * down })
+  drawn = each(shape.rectangle(a, b), Shape { corners: [a, b, Point { x: a.x, y: b.y }] })
+  expect patches_under(drawn, is_wall: true) == patches_under(drawn)
+}
+
 type Margin = Int where 0 <= it <= 600
 
 test "so has a shape of any size, in the rows where it turns and some of the rest" (

@@ -15,7 +15,10 @@ pub data Placed { item: Item, runs: List<Run> }
 pub fn place(plan: Plan) -> List<Placed> {
   claim are_placed(plan.items, result)
 
-  plan.items.map(item => Placed { item, runs: raster.patches_under(item.shape) })
+  plan.items.map(item => Placed {
+    item,
+    runs: raster.patches_under(item.shape, is_wall: item.kind.is_obstacle()),
+  })
 }
 
 pub fn patch_at(point: Point) -> Patch {
