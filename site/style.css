@@ -59,6 +59,6 @@ input:user-invalid { border-color: var(--destructive) }
   .top-bar { flex-wrap: wrap; gap: 0; padding-inline: 0.5rem }
   #site-name { flex-basis: 35% }
   .app { height: auto }
-  .app > main { grid-template: auto min(70dvh, 100vw + 2rem) auto / minmax(0, 1fr) }
+  .app > main { grid-template-columns: minmax(0, 1fr) }
   .app aside { border-top: 1px solid var(--border); border-inline-start: 0 }
 }

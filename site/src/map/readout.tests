@@ -23,7 +23,8 @@ fn is_all_shown(tab: BrowserTab, width: Int, height: Int) -> Bool {
     and tab.bounding_boxes(css("#readout li")).all(part => {
       part.x >= strip.x
         and part.x + part.width <= min(strip.x + strip.width, F64(width))
-        and part.y >= map.y + map.height
+        and part.y >= strip.y
+        and not part.overlaps(map)
         and part.y + part.height <= min(strip.y + strip.height, F64(height))
     })
 }
@@ -63,7 +64,8 @@ test "so does any window, with up to six mowers of any name, and the map holds s
     plan.items[at + 2].cut_with = if at % 2 == 0 { at / 2 } else { none }
   }
 
-  tab = open_with(plan)
+  // A touch screen has the larger buttons, which leave the least room.
+  tab = open_on_phone(plan)
   for (width, height) in [(320, 640), (390, 800), (800, 390), (900, 600), (1280, 720)] {
     tab.resize(width, height)
     point_at(tab, 15.0, 5.0)
