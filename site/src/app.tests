@@ -1,6 +1,6 @@
 import test_tabs { css, open_tab }
 import ./plan/item { Kind }
-import ./plan/sketches { box, disc, open_lawn }
+import ./plan/sketches { box, disc, two_mower_lawn }
 import ./visits { open_with, text_of }
 
 with test_tabs
@@ -13,7 +13,7 @@ test "the page opens on the sample site" {
 
 // The times are worked out in labor/estimate.tests.
 test "each job is listed, and they add up to the total" {
-  var plan = open_lawn()
+  var plan = two_mower_lawn()
   plan.add(:building, box(40, 20, 50, 25))
   plan.add(:bed, box(60, 20, 70, 30))
   plan.add(:bank, box(40, 35, 60, 40))
@@ -38,7 +38,7 @@ test "each job is listed, and they add up to the total" {
 }
 
 test "each job's row has its own amount and color" {
-  var plan = open_lawn()
+  var plan = two_mower_lawn()
   plan.add(:bed, box(60, 20, 70, 28))
   for x in [40, 50] { plan.add(:tree, disc(x, 20, 9)) }
   plan.add(:bank, box(40, 35, 60, 40))
@@ -50,7 +50,7 @@ test "each job's row has its own amount and color" {
 }
 
 test "two banks that touch are two trips if their owners differ, and the note says so" {
-  var plan = open_lawn()
+  var plan = two_mower_lawn()
   for x in [40, 50] { plan.add(:bank, box(x, 35, x + 10, 40)) }
   plan.items[3].slope = 26
   tab = open_with(plan)
@@ -62,7 +62,7 @@ test "two banks that touch are two trips if their owners differ, and the note sa
 
 test "each obstacle is drawn where it is, and as thick as it is" {
   kind = each(Kind.all.filter(it => it.is_obstacle()))
-  var plan = open_lawn()
+  var plan = two_mower_lawn()
   plan.add(kind, disc(50, 30, 3))
   tab = open_with(plan)
   body = css(".thing.{kind.name} path:not(.halo)")

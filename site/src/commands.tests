@@ -2,7 +2,7 @@ import json
 import test_tabs { BrowserTab, css }
 import ./plan/plan { Plan }
 import ./plan/shape { Shape }
-import ./plan/sketches { disc, feet, open_lawn }
+import ./plan/sketches { disc, feet, two_mower_lawn }
 import ./plan/starters
 import ./visits { begin_drag, click_at, open_with, point_at, saved_plan, text_of }
 
@@ -12,13 +12,13 @@ with test_tabs
 fn shapes(tab: BrowserTab) -> List<Shape> { saved_plan(tab).items[2..].map(item => item.shape) }
 
 test "the keys plant, move and delete a tree, and each step can be undone" {
-  tab = open_with(open_lawn())
+  tab = open_with(two_mower_lawn())
   tab.press("t")
   click_at(tab, 50.0, 30.0)
   tab.press("escape")
   click_at(tab, 50.0, 30.0)
   for key in ["right", "right", "up", "up", "delete"] { tab.press(key) }
-  expect saved_plan(tab) == open_lawn()
+  expect saved_plan(tab) == two_mower_lawn()
   tab.click("Undo")
   expect saved_plan(tab).items[2].shape == disc(51, 29, 9)
   for _ in 0..5 { tab.click("Undo") }
@@ -28,7 +28,7 @@ test "the keys plant, move and delete a tree, and each step can be undone" {
 }
 
 test "each tool has its key" {
-  tab = open_with(open_lawn())
+  tab = open_with(two_mower_lawn())
   var chosen = List<Text>()
   for key in "h l k a b u o f s t p r v".words() {
     tab.press(key)
@@ -40,7 +40,7 @@ test "each tool has its key" {
 }
 
 test "the keys move, join and delete what's selected with Shift, and undo and redo that" {
-  var plan = open_lawn()
+  var plan = two_mower_lawn()
   for x in [40, 50, 60] { plan.add(:tree, disc(x, 30, 9)) }
   tab = open_with(plan)
   click_at(tab, 40.0, 30.0)
@@ -59,7 +59,7 @@ test "the keys move, join and delete what's selected with Shift, and undo and re
 }
 
 test "Enter finishes an outline" {
-  tab = open_with(open_lawn())
+  tab = open_with(two_mower_lawn())
   tab.press("b")
   for (x, y) in [(40.0, 20.0), (60.0, 20.0), (60.0, 40.0)] { click_at(tab, x, y) }
   tab.press("enter")
@@ -67,7 +67,7 @@ test "Enter finishes an outline" {
 }
 
 test "Enter on Cancel cancels an outline" {
-  tab = open_with(open_lawn())
+  tab = open_with(two_mower_lawn())
   tab.press("b")
   for (x, y) in [(40.0, 20.0), (60.0, 20.0), (60.0, 40.0)] { click_at(tab, x, y) }
   tab.press_in("Cancel", "enter")
@@ -75,18 +75,18 @@ test "Enter on Cancel cancels an outline" {
 }
 
 test "Backspace in an open menu doesn't delete what's selected" {
-  tab = open_with(open_lawn())
+  tab = open_with(two_mower_lawn())
   click_at(tab, 50.0, 30.0)
   tab.click("New")
   tab.press("backspace")
-  expect saved_plan(tab) == open_lawn()
+  expect saved_plan(tab) == two_mower_lawn()
 }
 
 test "halfway through an outline, Enter on a button does what a click on it does" {
   set_time_limit(120s)
   label = each("Finish", "Cancel", "Pond", "Zoom in", "Mowers", "Download")
   screens = [true, false].map(uses_key => {
-    tab = open_with(open_lawn())
+    tab = open_with(two_mower_lawn())
     tab.press("b")
     for (x, y) in [(40.0, 20.0), (60.0, 20.0), (60.0, 40.0)] { click_at(tab, x, y) }
     earlier_downloads = tab.downloads().size
@@ -101,7 +101,7 @@ test "halfway through an outline, Enter on a button does what a click on it does
 }
 
 test "no shortcut acts on the page behind an open menu" {
-  tab = open_with(open_lawn())
+  tab = open_with(two_mower_lawn())
   click_at(tab, 50.0, 30.0)
   tab.press("right")
   before = (saved_plan(tab), text_of(tab, ".inspector h2, .tools [aria-pressed=true]"))
@@ -116,7 +116,7 @@ test "no shortcut acts on the page behind an open menu" {
 }
 
 test "a saved plan that can't be read is reported, and isn't overwritten by a visit" {
-  tab = open_with(open_lawn())
+  tab = open_with(two_mower_lawn())
   expect tab.count(css("[role=alert].warning")) == 0
   tab.store(:local, "plan", "\{}")
   tab.reload()
@@ -125,26 +125,26 @@ test "a saved plan that can't be read is reported, and isn't overwritten by a vi
 }
 
 test "each starting plan is saved so that it reads back, and can be undone" {
-  tab = open_with(open_lawn())
+  tab = open_with(two_mower_lawn())
   (choice, plan) = each(("Blank site", starters.blank()), ("Sample site", starters.sample()))
   tab.click("New")
   tab.click(choice)
   tab.click("Replace")
   expect saved_plan(tab) == plan and tab.count(css(".sidebar .alert")) == 0
   tab.click("Undo")
-  expect saved_plan(tab) == open_lawn()
+  expect saved_plan(tab) == two_mower_lawn()
 }
 
 test "a look at the sample, and a reload, don't lose the plan" {
-  tab = open_with(open_lawn())
+  tab = open_with(two_mower_lawn())
   tab.click("New")
   tab.click("Sample site")
   tab.reload()
-  expect saved_plan(tab) == open_lawn()
+  expect saved_plan(tab) == two_mower_lawn()
 }
 
 test "each way to start another plan asks first, and a no leaves the plan as it was" {
-  tab = open_with(open_lawn())
+  tab = open_with(two_mower_lawn())
   tab.add_file("plan.json", "application/json", json.encode(starters.sample()).bytes)
   way = each("Blank site", "Sample site", "Open")
   for answer in ["Cancel", "Replace"] {
@@ -157,20 +157,20 @@ test "each way to start another plan asks first, and a no leaves the plan as it 
 
     expect tab.is_visible("Replace Test?")
     tab.click(answer)
-    expect (saved_plan(tab) == open_lawn()) == (answer == "Cancel")
+    expect (saved_plan(tab) == two_mower_lawn()) == (answer == "Cancel")
   }
 }
 
 test "Escape puts back what's being dragged" {
-  tab = open_with(open_lawn())
+  tab = open_with(two_mower_lawn())
   begin_drag(tab, (10.0, 30.0), (20.0, 10.0))
   tab.press("escape")
   tab.pointer_up()
-  expect saved_plan(tab) == open_lawn()
+  expect saved_plan(tab) == two_mower_lawn()
 }
 
 test "a downloaded plan can be opened again, and any other file is refused" {
-  tab = open_with(open_lawn())
+  tab = open_with(two_mower_lawn())
   tab.click("Download")
   tab.add_file("plan.json", "application/json", tab.downloads()[0].body)
   tab.add_file("other.json", "application/json", "[]".bytes)
@@ -181,11 +181,11 @@ test "a downloaded plan can be opened again, and any other file is refused" {
   expect tab.is_visible("That file isn't a plan from this page.")
     and text_of(tab, "#total") == "0 min"
   tab.type(css("[type=file]"), "plan.json")
-  expect saved_plan(tab) == open_lawn()
+  expect saved_plan(tab) == two_mower_lawn()
 }
 
 test "a plan in which two things share an id is refused, from storage or from a file" {
-  broken = Plan { ..open_lawn(), items: open_lawn().items + open_lawn().items }
+  broken = Plan { ..two_mower_lawn(), items: two_mower_lawn().items + two_mower_lawn().items }
   tab = open_with(broken)
   expect text_of(tab, "#site-name").starts_with("Alder Court")
   tab.add_file("broken.json", "application/json", json.encode(broken).bytes)
@@ -195,14 +195,14 @@ test "a plan in which two things share an id is refused, from storage or from a 
 
 // The page's first version could save such a plan.
 test "a saved plan with an outline that's off its site opens, on a site that's grown to hold it" {
-  var plan = Plan { ..open_lawn(), width: 90 }
+  var plan = Plan { ..two_mower_lawn(), width: 90 }
   plan.add(:pond, Shape { corners: [feet(80, 20), feet(98, 20), feet(98, 40)] })
   tab = open_with(plan)
   expect text_of(tab, "#site-name") == "Test · 98 by 60 ft" and tab.count(css(".thing.pond")) == 1
 }
 
 test "starting another plan lets go of the selection" {
-  tab = open_with(open_lawn())
+  tab = open_with(two_mower_lawn())
   click_at(tab, 50.0, 30.0)
   expect tab.count(css(".inspector")) == 1
   tab.click("New")
@@ -212,7 +212,7 @@ test "starting another plan lets go of the selection" {
 }
 
 test "Delete removes all that's selected, and Undo skips a drag that went nowhere" {
-  var plan = open_lawn()
+  var plan = two_mower_lawn()
   for x in [40, 50] { plan.add(:tree, disc(x, 30, 9)) }
   tab = open_with(plan)
   begin_drag(tab, (40.0, 30.0), (45.0, 35.0))
@@ -222,21 +222,21 @@ test "Delete removes all that's selected, and Undo skips a drag that went nowher
   begin_drag(tab, (35.0, 25.0), (55.0, 35.0))
   tab.pointer_up()
   tab.press("delete")
-  expect saved_plan(tab) == open_lawn()
+  expect saved_plan(tab) == two_mower_lawn()
 }
 
 test "Undo in the middle of a drag ends the drag" {
-  tab = open_with(open_lawn())
+  tab = open_with(two_mower_lawn())
   click_at(tab, 10.0, 30.0)
   tab.press("right")
   begin_drag(tab, (10.0, 30.0), (20.0, 10.0))
   tab.press("ctrl+z")
   tab.pointer_up()
-  expect saved_plan(tab) == open_lawn()
+  expect saved_plan(tab) == two_mower_lawn()
 }
 
 test "Undo in the middle of an outline takes back its last corner, and nothing else" {
-  tab = open_with(open_lawn())
+  tab = open_with(two_mower_lawn())
   tab.press("t")
   click_at(tab, 50.0, 45.0)
   tab.press("b")
@@ -247,7 +247,7 @@ test "Undo in the middle of an outline takes back its last corner, and nothing e
 }
 
 test "each Undo takes back just the latest click, and Redo costs an outline nothing" {
-  tab = open_with(open_lawn())
+  tab = open_with(two_mower_lawn())
   tab.focus("Site plan")
   var states = List<(Plan, Int)>()
   for tool in each(["b", "b", "b"], ["t", "t", "b", "b", "b", "b"]) {
@@ -266,14 +266,14 @@ test "each Undo takes back just the latest click, and Redo costs an outline noth
 }
 
 test "Undo can't erase what another tab has saved" {
-  tab = open_with(open_lawn())
+  tab = open_with(two_mower_lawn())
   tab.click("Mowers")
   tab.click("Add a mower")
-  tab.store(:local, "plan", json.encode(Plan { ..open_lawn(), name: "Theirs" }))
+  tab.store(:local, "plan", json.encode(Plan { ..two_mower_lawn(), name: "Theirs" }))
   expect text_of(tab, "#site-name") == "Theirs · 100 by 60 ft" and tab.is_disabled("Undo")
 }
 
 test "the page survives random use" {
   set_time_limit(120s)
-  open_with(open_lawn()).run_random_steps(60)
+  open_with(two_mower_lawn()).run_random_steps(60)
 }

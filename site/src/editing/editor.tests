@@ -1,14 +1,14 @@
 import json
 import random
 import ../plan/curves { Vector, direction_of, full_turn, vector_of }
-import ../plan/sketches { box, disc, feet, open_lawn }
+import ../plan/sketches { box, disc, feet, two_mower_lawn }
 import ./middles
 
 data Desk { plan: Plan, editor: Editor = Editor {} }
 
 // The lawn has the id 1, and the trees have 3 and 4.
 fn desk_with(tool: Tool) -> Desk {
-  var plan = open_lawn()
+  var plan = two_mower_lawn()
   plan.add(:tree, disc(40, 20, 9))
   plan.add(:tree, disc(50, 20, 9))
   Desk { plan, editor: Editor { tool } }
@@ -231,7 +231,7 @@ fn nearest(place: Vector) -> Point { place.pegs_round()[0].point() else panic("i
 test "a drag from a selected thing's middle moves it whole, at any zoom, whatever is near" (
   seed: u32,
 ) {
-  var dice = random.new(seed), plan = open_lawn()
+  var dice = random.new(seed), plan = two_mower_lawn()
   (kind, shape, middle) = thing_and_middle(edit dice)
   slack = 0.3 * 2000.0.pow(dice.float())
   id = plan.add(kind, shape)
@@ -261,7 +261,7 @@ test "a thin, slanted L has a middle in its arm" {
 }
 
 test "each handle reshapes its thing, once the map is zoomed in" (seed: u32) {
-  var dice = random.new(seed), plan = open_lawn()
+  var dice = random.new(seed), plan = two_mower_lawn()
   (kind, shape, _) = thing_and_middle(edit dice)
   var editor = Editor { selection: [plan.add(kind, shape)] }
   for handle in picking.handles_of(plan.items[2]) {

@@ -2,12 +2,12 @@ import random
 import ../labor/estimate { estimate }
 import ../plan/item { Kind }
 import ../plan/shape { Bounds, Point }
-import ../plan/sketches { box, disc, feet, open_lawn, usual_lawn }
+import ../plan/sketches { box, disc, feet, three_mower_lawn, two_mower_lawn }
 import ../plan/survey { patch_at }
 import ../plan/tape { inches_outside }
 
 test "the bed goes round the trees, which stay, and can't be made twice" {
-  var plan = open_lawn()
+  var plan = two_mower_lawn()
   trees = [(40, 20), (50, 20), (45, 22), (45, 30)].map(((x, y)) => plan.add(:tree, disc(x, y, 9)))
   next = joined(plan, trees + [1]) else panic("they can be joined")
   expect next.items[..6] == plan.items
@@ -17,7 +17,7 @@ test "the bed goes round the trees, which stay, and can't be made twice" {
 }
 
 test "a bed that's joined with a tree is replaced, and one by itself is left alone" {
-  var plan = open_lawn()
+  var plan = two_mower_lawn()
   (bed, tree) = (plan.add(:bed, box(40, 20, 50, 30)), plan.add(:tree, disc(60, 25, 9)))
   next = joined(plan, [bed, tree]) else panic("they can be joined")
   expect next.items[2..].map(item => item.name) == ["Tree 1", "Bed 1"]
@@ -34,7 +34,7 @@ fn add_bed(edit plan: Plan, name: Str, shape: Shape) -> Int {
 fn beds_of(plan: Plan) -> List<Item> { plan.items.filter(item => item.kind is :bed) }
 
 test "a bed that's joined with a tree keeps its name, and grows only toward the tree" {
-  var plan = usual_lawn()
+  var plan = three_mower_lawn()
   bed = add_bed(edit plan, "Rose bed", box(50, 20, 70, 40))
   tree = plan.add(:tree, disc(76, 30, 9))
   next = joined(plan, [bed, tree]) else panic("they can be joined")
@@ -47,7 +47,7 @@ test "a bed that's joined with a tree keeps its name, and grows only toward the 
 }
 
 test "two beds that are joined keep the name of the larger" {
-  var plan = usual_lawn()
+  var plan = three_mower_lawn()
   small = add_bed(edit plan, "Small", box(40, 20, 50, 30))
   large = add_bed(edit plan, "Large", box(60, 20, 80, 30))
   next = joined(plan, [small, large]) else panic("they can be joined")
@@ -56,7 +56,7 @@ test "two beds that are joined keep the name of the larger" {
 
 test "a tree can be joined with a tree, a post, a sign or a bed, and with nothing else" {
   joinable = Kind.all.filter(kind => {
-    var plan = open_lawn()
+    var plan = two_mower_lawn()
     ids = [plan.add(:tree, disc(40, 20, 9)), plan.add(kind, disc(60, 20, 9))]
     bed = joined(plan, ids)?.items.last() else panic("the tree can be mulched")
     [40, 60].all(x => bed.shape.distance_to(feet(x, 20)) == 0.0)
@@ -72,7 +72,7 @@ test "every trunk has two feet of mulch all round it" (
   first: (Spot, Spot, Trunk),
   others: List<(Spot, Spot, Trunk)>,
 ) {
-  var plan = open_lawn()
+  var plan = two_mower_lawn()
   trunks = others + [first]
   ids = trunks.map(((x, y, radius)) => plan.add(:tree, Shape { corners: [Point { x, y }], radius }))
   bed = joined(plan, ids)?.items.last()?.shape else panic("they can be joined")
@@ -185,7 +185,7 @@ test "a joined bed has all that the rope encloses, and nothing over 3 inches bey
 type Feet = Int where 1 <= it <= 4
 
 test "the name is the largest bed's, or the earlier of equals'" (sizes: [(Feet, Feet); 4]) {
-  var plan = open_lawn(), ids = List<Int>(), largest = 0, name = ""
+  var plan = two_mower_lawn(), ids = List<Int>(), largest = 0, name = ""
   for at, (across, down) in sizes {
     ids.insert(0, add_bed(edit plan, "{at}", box(30 + 5 * at, 20, 30 + 5 * at + across, 20 + down)))
     if across * down > largest { (largest, name) = (across * down, "{at}") }
@@ -201,13 +201,13 @@ test "a bed's size takes in its margin, and leaves out its hollow and what's off
     (disc(100, 30, 72), "Square"),
     (Shape { corners: ell }, "Square"),
   )
-  var plan = open_lawn()
+  var plan = two_mower_lawn()
   ids = [add_bed(edit plan, "Other", shape), add_bed(edit plan, "Square", box(75, 20, 85, 30))]
   expect joined(plan, ids)?.items.last()?.name == name
 }
 
 test "a bed that's inside another, or that's the same, is joined to it" {
-  var plan = open_lawn()
+  var plan = two_mower_lawn()
   outer = add_bed(edit plan, "Outer", box(40, 20, 60, 40))
   inner = add_bed(edit plan, "Inner", each(box(45, 25, 50, 30), box(40, 20, 60, 40)))
   next = joined(plan, [outer, inner]) else panic("they can be joined")
@@ -222,7 +222,7 @@ test "a hollow bed is left alone if it has a thing's two feet, and filled if it'
     (0, Kind.sign, [feet(45, 3), feet(60, 7)].list(), 12),
     (12, Kind.tree, [feet(48, 7)].list(), 36),  // Its mulch just reaches the inside corner.
   )
-  var plan = open_lawn()
+  var plan = two_mower_lawn()
   bed = plan.add(:bed, Shape { corners: ell, radius: margin })
   ids = [bed, plan.add(kind, Shape { corners, radius })]
   expect joined(plan, ids) is none
@@ -233,7 +233,7 @@ test "a hollow bed is left alone if it has a thing's two feet, and filled if it'
 
 test "a bed with a small hole round the trunk doesn't have the tree's two feet" {
   ring = box(40, 20, 60, 40).corners + [feet(40, 20)] + box(49, 29, 51, 31).corners + [feet(49, 29)]
-  var plan = open_lawn()
+  var plan = two_mower_lawn()
   ids = [plan.add(:bed, Shape { corners: ring }), plan.add(:tree, disc(50, 30, 3))]
   expect joined(plan, ids)?.items.last()?.shape == box(40, 20, 60, 40)
 }

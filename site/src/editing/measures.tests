@@ -1,22 +1,14 @@
 import random
 import ../plan/item { Kind }
-import ../plan/sketches { box, disc, feet, fence, open_lawn }
-
-// The new thing has the id 3.
-fn lawn_with(kind: Kind, shape: Shape) -> Plan {
-  var plan = open_lawn()
-  plan.add(kind, shape)
-  plan
-}
+import ../plan/sketches { box, disc, feet, fence, two_mower_lawn, with_things }
 
 fn shape_after(plan: Plan, measure: Measure, inches: Int) -> Shape? {
   with_measure(plan, 3, measure, inches)?.items.last()?.shape
 }
 
 fn measures_of(kind: Kind, corners: List<Point>) -> List<Int> {
-  Measure.all.filter_map(
-    measure => measure.of(lawn_with(kind, Shape { corners, radius: 6 }).items[2])
-  )
+  plan = with_things(two_mower_lawn(), [(kind, Shape { corners, radius: 6 })])
+  Measure.all.filter_map(measure => measure.of(plan.items[2]))
 }
 
 test "each thing has the measures that suit it, which leave out its margin" {
@@ -31,7 +23,7 @@ test "each thing has the measures that suit it, which leave out its margin" {
 }
 
 test "a rectangle keeps its top left corner, whichever it was drawn from" {
-  plan = lawn_with(:bed, box(70, 40, 50, 20))
+  plan = with_things(two_mower_lawn(), [(:bed, box(70, 40, 50, 20))])
   expect shape_after(plan, :width, 120) == box(60, 40, 50, 20)
   expect shape_after(plan, :depth, 480) == box(70, 60, 50, 20)
   expect [0, -120, 481, Int.min_value()].all(inches => shape_after(plan, :depth, inches) is none)
@@ -43,6 +35,7 @@ fn any_point(edit dice: random.Rng) -> Point { Point { x: dice.below(1201), y: d
 test "a thing moves whole to where it's typed, just when it fits there" (seed: u32) {
   var dice = random.new(seed)
   shape = Shape { corners: List.filled_by(1 + dice.below(5), _ => any_point(edit dice)), radius: 9 }
+  plan = with_things(two_mower_lawn(), [(:bed, shape)])
   inches = dice.below(800)
   (across, down) = (
     inches - (shape.corners.map(it => it.x).min() else 0),
@@ -50,8 +43,7 @@ test "a thing moves whole to where it's typed, just when it fits there" (seed: u
   )
   for (measure, x, y) in [(Measure.across, across, 0), (Measure.down, 0, down)] {
     wanted = shape.corners.map(it => (it.x + x, it.y + y))
-    found =
-      shape_after(lawn_with(:bed, shape), measure, inches)?.corners.map(it => (it.x + 0, it.y + 0))
+    found = shape_after(plan, measure, inches)?.corners.map(it => (it.x + 0, it.y + 0))
     expect found == if wanted.all(it => it.0 <= 1200 and it.1 <= 720) { wanted } else { none }
   }
 }
@@ -61,7 +53,7 @@ test "a fence takes any length that fits, and turns no more than it must" (seed:
   var dice = random.new(seed)
   (first, second, inches) = (feet(50, 30), any_point(edit dice), 1 + dice.below(100))
   if first == second { return }
-  plan = lawn_with(:fence, fence(first, second))
+  plan = with_things(two_mower_lawn(), [(:fence, fence(first, second))])
   [start, end] =
     (shape_after(plan, :length, inches) else panic("it fits")).corners else panic("two ends")
   turned = angle_between(first, second, end.x - first.x, end.y - first.y)

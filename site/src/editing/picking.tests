@@ -1,9 +1,9 @@
 import ../plan/shape { Shape }
-import ../plan/sketches { box, disc, feet, fence, open_lawn }
+import ../plan/sketches { box, disc, feet, fence, two_mower_lawn }
 import ./joining
 
 test "the pointer picks what shows on top, and may just miss a small thing" {
-  var plan = open_lawn()
+  var plan = two_mower_lawn()
   plan.add(:post, disc(45, 25, 3))
   plan.add(:bed, box(40, 20, 50, 30))
   plan.add(:paving, box(35, 15, 55, 35))
@@ -13,21 +13,21 @@ test "the pointer picks what shows on top, and may just miss a small thing" {
 }
 
 test "of two small things or two handles in reach, the pointer picks the nearer" {
-  var plan = open_lawn()
+  var plan = two_mower_lawn()
   for x in [40, 43] { plan.add(:post, disc(x, 25, 3)) }
   expect [41, 42].map(x => item_at(plan, feet(x, 25), 36.0)?.name else "") == ["Post 1", "Post 2"]
   expect handle_at(plan.items[0], feet(40, 10), 300.0)?.at == feet(30, 10)
 }
 
 test "between a lawn and paving, the pointer picks the later" {
-  var plan = open_lawn()
+  var plan = two_mower_lawn()
   plan.add(:paving, box(35, 15, 55, 35))
   plan.add(:lawn, box(40, 20, 50, 30))
   expect [37, 45].map(x => item_at(plan, feet(x, 25), 1.0)?.name else "") == ["Paving 1", "Lawn 2"]
 }
 
 test "the handles round a joined tree are thinned, and only those that show can be picked up" {
-  var plan = open_lawn()
+  var plan = two_mower_lawn()
   ids = [plan.add(:bed, box(50, 20, 70, 40)), plan.add(:tree, disc(76, 30, 9))]
   bed = joining.joined(plan, ids)?.items.last() else panic("they join")
   shown = shown_handles(bed, 45.0)
@@ -41,7 +41,7 @@ test "the handles round a joined tree are thinned, and only those that show can 
 }
 
 test "a small rectangle, a short fence and a lone bend keep all their handles" {
-  var plan = open_lawn()
+  var plan = two_mower_lawn()
   plan.add(:bed, box(50, 20, 51, 21))
   plan.add(:fence, fence(feet(60, 20), feet(61, 20)))
   plan.add(:bed, Shape { corners: [feet(40, 20), feet(45, 19), feet(50, 20), feet(45, 30)] })

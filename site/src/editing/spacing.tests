@@ -2,55 +2,54 @@ import random
 import ../labor/estimate { estimate }
 import ../plan/curves { vector_of }
 import ../plan/item { Kind }
-import ../plan/sketches { any_shape, box, disc, feet, fence, open_lawn }
-
-// The things have the ids 3 and 4.
-fn site_with(first: Shape, kind: Kind, second: Shape) -> Plan {
-  var plan = open_lawn()
-  plan.add(:building, first)
-  plan.add(kind, second)
-  plan
+import ../plan/sketches {
+  any_shape, box, disc, feet, fence, outline_in_feet, two_mower_lawn, with_things,
 }
+
+const wall = box(20, 20, 40, 30)
+const end_on = fence(feet(60, 25), feet(50, 25))
 
 fn second_after(plan: Plan, inches: Int) -> Shape? {
   with_gap(plan, 3, 4, inches)?.items.last()?.shape
 }
 
-fn outline(corners: [(Int, Int)]) -> Shape {
-  Shape { corners: corners.map(((x, y)) => feet(x, y)) }
-}
-
 test "a fence's end moves alone, but a sign or a fence that runs alongside moves whole" {
-  (wall, end_on) = (box(20, 20, 40, 30), fence(feet(60, 25), feet(50, 25)))
-  expect second_after(site_with(wall, :fence, end_on), 57) == fence(feet(60, 25), feet(45, 25))
-  expect second_after(site_with(wall, :sign, end_on), 57) == fence(feet(55, 25), feet(45, 25))
-  alongside = site_with(wall, :fence, fence(feet(50, 25), feet(50, 40)))
-  expect second_after(alongside, 57) == fence(feet(45, 25), feet(45, 40))
+  (kind, shape, expected) = each(
+    (Kind.fence, end_on, fence(feet(60, 25), feet(45, 25))),
+    (Kind.sign, end_on, fence(feet(55, 25), feet(45, 25))),
+    (Kind.fence, fence(feet(50, 25), feet(50, 40)), fence(feet(45, 25), feet(45, 40))),
+  )
+  plan = with_things(two_mower_lawn(), [(:building, wall), (kind, shape)])
+  expect second_after(plan, 57) == expected
 }
 
 test "a fence can be cut to an inch, but its ends can't meet or cross" {
-  plan = site_with(box(20, 20, 40, 30), :fence, fence(feet(60, 25), feet(50, 25)))
+  plan = with_things(two_mower_lawn(), [(:building, wall), (:fence, end_on)])
   expect second_after(plan, 236) == fence(feet(60, 25), Point { x: 719, y: 300 })
   expect [237, 238, 300].all(inches => second_after(plan, inches) is none)
 }
 
 test "a gap isn't set to nothing, between things that touch, or off the site" {
-  plan = site_with(box(20, 20, 40, 30), :tree, disc(50, 25, 12))
+  plan = with_things(two_mower_lawn(), [(:building, wall), (:tree, disc(50, 25, 12))])
   expect second_after(plan, 708) == disc(100, 25, 12)
   expect [0, -1, 709, Int.max_value()].all(inches => second_after(plan, inches) is none)
-  expect second_after(site_with(box(20, 20, 40, 30), :tree, disc(41, 25, 12)), 60) is none
+  touching = with_things(two_mower_lawn(), [(:building, wall), (:tree, disc(41, 25, 12))])
+  expect second_after(touching, 60) is none
 }
 
 test "a thing doesn't jump through the far side of a courtyard" {
-  court = outline([(10, 10), (31, 10), (31, 50), (30, 50), (30, 11), (20, 11), (20, 50), (10, 50)])
-  plan = site_with(court, :tree, disc(22, 30, 12))
+  court = outline_in_feet([
+    (10, 10), (31, 10), (31, 50), (30, 50), (30, 11), (20, 11), (20, 50), (10, 50),
+  ])
+  plan = with_things(two_mower_lawn(), [(:building, court), (:tree, disc(22, 30, 12))])
   expect second_after(plan, 48) == disc(25, 30, 12)
   expect [49, 60, 240].all(inches => second_after(plan, inches) is none)
 }
 
 test "a thing goes on along the line where another wall has become the nearest" {
-  corner = outline([(10, 10), (40, 10), (40, 20), (20, 20), (20, 50), (10, 50)])
-  expect second_after(site_with(corner, :tree, disc(22, 23, 12)), 48)?.corners == [feet(44, 23)]
+  corner = outline_in_feet([(10, 10), (40, 10), (40, 20), (20, 20), (20, 50), (10, 50)])
+  plan = with_things(two_mower_lawn(), [(:building, corner), (:tree, disc(22, 23, 12))])
+  expect second_after(plan, 48)?.corners == [feet(44, 23)]
 }
 
 fn far_from_edges(shape: Shape) -> Shape {
@@ -63,7 +62,7 @@ test "a gap reads as typed, and only the second thing moves, within 2 inches of 
   set_time_limit(120s)
   var dice = random.new(seed)
   (a, b) = (far_from_edges(any_shape(edit dice)), far_from_edges(any_shape(edit dice)))
-  plan = site_with(a, [Kind.fence, Kind.bed][dice.below(2)], b)
+  plan = with_things(two_mower_lawn(), [(:building, a), ([Kind.fence, Kind.bed][dice.below(2)], b)])
   large = Plan { ..plan, width: 300, depth: 300 }
   gap = clearance(a, b) else return
   moves_whole = moving_end(plan.items[3], gap) is none
@@ -92,7 +91,7 @@ test "a gap reads as typed, and only the second thing moves, within 2 inches of 
 test "no mower gets through a gate that's been typed an inch narrower than its deck" (seed: u32) {
   set_time_limit(120s)
   var dice = random.new(seed)
-  var plan = open_lawn()
+  var plan = two_mower_lawn()
   plan.items[0].shape = box(60, 10, 90, 50)
   (near, far) =
     (Point { x: 420, y: 240 }, Point { x: 320 + dice.below(200), y: 300 + dice.below(60) })

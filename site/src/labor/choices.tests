@@ -1,7 +1,7 @@
 // Who cuts what, and the labor, once a mower is chosen for a lawn.
 import ../plan/plan { Plan }
 import ../plan/shape { Point, Shape, rectangle }
-import ../plan/sketches { box, disc, feet, fence, usual_lawn }
+import ../plan/sketches { box, disc, feet, fence, three_mower_lawn }
 import ../plan/starters
 import ./costs { costs_of }
 import ./estimate { estimate }
@@ -25,13 +25,13 @@ test "the chosen mower has the lawn, and it's no trip" {
     (some(push_mower), "0 0 2400 0, 0, 233"),
     (some(zero_turn), "2400 0 0 0, 0, 28"),
   )
-  var plan = usual_lawn()
+  var plan = three_mower_lawn()
   plan.items[0].cut_with = cut_with
   expect figures(plan) == expected
 }
 
 test "the lawn on top decides, even if it says Widest" {
-  var plan = usual_lawn()
+  var plan = three_mower_lawn()
   plan.add(:lawn, box(40, 20, 60, 40))
   plan.items[2].cut_with = push_mower
   expect figures(plan) == "2000 0 400 0, 1, 91"
@@ -44,7 +44,7 @@ test "the lawn on top decides, even if it says Widest" {
 }
 
 test "a wider mower still drives across a lawn that's chosen for another" {
-  var plan = usual_lawn()
+  var plan = three_mower_lawn()
   plan.add(:lawn, box(20, 0, 28, 60))
   plan.items[2].cut_with = walk_behind
   expect figures(plan) == "2400 480 0 0, 1, 75"
@@ -52,7 +52,7 @@ test "a wider mower still drives across a lawn that's chosen for another" {
 
 test "a bank that's too steep for the chosen mower goes to the widest that can climb it" {
   (slope, expected) = each((15, "2400 0 0 0"), (16, "2000 400 0 0"), (26, "2000 0 0 400"))
-  var plan = usual_lawn()
+  var plan = three_mower_lawn()
   plan.add(:bank, box(70, 10, 80, 50))
   plan.items[2].slope = slope
   plan.items[2].cut_with = zero_turn
@@ -60,7 +60,7 @@ test "a bank that's too steep for the chosen mower goes to the widest that can c
 }
 
 test "a bank under a later lawn keeps its slope, and loses its say" {
-  var plan = usual_lawn()
+  var plan = three_mower_lawn()
   plan.add(:bank, box(70, 10, 80, 50))
   plan.items[2].cut_with = push_mower
   expect figures(plan).starts_with("2000 0 400 0,")
@@ -70,7 +70,7 @@ test "a bank under a later lawn keeps its slope, and loses its say" {
 
 // The gate is 54 inches wide.
 test "a lawn behind a gate that's too narrow for the chosen mower goes to the widest that fits" {
-  var plan = usual_lawn()
+  var plan = three_mower_lawn()
   plan.add(:fence, fence(feet(25, 0), feet(25, 28)))
   plan.add(:fence, fence(feet(25, 33), feet(25, 60)))
   plan.items[0].cut_with = zero_turn
@@ -78,7 +78,7 @@ test "a lawn behind a gate that's too narrow for the chosen mower goes to the wi
 }
 
 test "a wider mower takes a bank that's too steep for the narrower one that was chosen" {
-  var plan = usual_lawn()
+  var plan = three_mower_lawn()
   plan.mowers[2].slope_limit = 10
   plan.add(:bank, box(70, 10, 80, 50))
   plan.items[2].slope = 12
@@ -88,7 +88,7 @@ test "a wider mower takes a bank that's too steep for the narrower one that was 
 
 // At 34 ft 6 in, the 60-inch deck covers four patches between the trees that the 48 just misses.
 test "a speck that a wider mower takes from a chosen lawn adds no trip" {
-  var plan = usual_lawn()
+  var plan = three_mower_lawn()
   plan.mowers[0].width = 60
   plan.mowers[1].width = 48
   plan.items[0].cut_with = walk_behind
@@ -103,7 +103,7 @@ test "a speck that a wider mower takes from a chosen lawn adds no trip" {
 
 test "a mower is the widest at work once it has a piece of 5 square feet" {
   (right, expected) = each((264, "4 2400 0 0, 0, 97"), (270, "5 2400 0 0, 1, 125"))
-  var plan = usual_lawn()
+  var plan = three_mower_lawn()
   plan.items[0].cut_with = walk_behind
   plan.add(:lawn, rectangle(feet(20, 0), Point { x: right, y: 24 }))
   expect figures(plan) == expected

@@ -2,7 +2,7 @@ import random
 import ../plan/item { Kind }
 import ../plan/plan { Plan }
 import ../plan/shape { Point, Shape }
-import ../plan/sketches { box, disc, feet, fence, usual_lawn }
+import ../plan/sketches { box, disc, feet, fence, three_mower_lawn, with_things }
 import ../plan/starters
 import ../plan/tape { Mark, inches_outside, jumble, marks_round }
 import ./estimate { estimate }
@@ -13,15 +13,9 @@ fn inches_of(plan: Plan) -> (F64, F64) {
   (F64(work.trimmed_length) / 10.0, F64(work.edged_length) / 10.0)
 }
 
-fn lawn_with(things: [(Kind, Shape)]) -> Plan {
-  var plan = usual_lawn()
-  for (kind, shape) in things { plan.add(kind, shape) }
-  plan
-}
-
 // The feet of trimming and of edging, to a tenth.
 fn feet_round(things: [(Kind, Shape)]) -> (F64, F64) {
-  (trimmed, edged) = inches_of(lawn_with(things))
+  (trimmed, edged) = inches_of(with_things(three_mower_lawn(), things))
   ((trimmed / 12.0).round_to(1), (edged / 12.0).round_to(1))
 }
 
@@ -49,7 +43,7 @@ test "the sample has 575 feet of trimming and 31 of edging" {
 const obstacles: List<Kind> = [:bed, :building, :pond, :fence, :sign, :tree, :post]
 
 fn has_drawn_length(kind: Kind, shape: Shape, drawn: F64) -> Bool {
-  (trimmed, edged) = inches_of(lawn_with([(kind, shape)]))
+  (trimmed, edged) = inches_of(with_things(three_mower_lawn(), [(kind, shape)]))
   (own, other) = if kind is :bed { (edged, trimmed) } else { (trimmed, edged) }
   own.is_near(drawn, drawn * 0.02) and other == 0.0
 }
@@ -149,7 +143,7 @@ test "a stretch that two things share counts once, and one between them doesn't 
 test "a wall that's drawn an inch from the lawn's edge is trimmed where the map shows grass" {
   hair = each(-1, 0, 1)
   wall = [Point { x: 480 + hair, y: 180 }, Point { x: 960 + hair, y: 540 }]
-  var plan = usual_lawn().without([1])
+  var plan = three_mower_lawn().without([1])
   plan.add(:lawn, Shape { corners: [feet(40, 15), feet(80, 45), feet(40, 45)] })
   beside = plan.add(:building, Shape { corners: wall + [feet(80, 15)] })
   expect (inches_of(plan).0 / 12.0).is_near(50.0, 1.0)

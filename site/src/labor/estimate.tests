@@ -1,18 +1,18 @@
 import ../plan/item { Kind }
 import ../plan/plan { Rates }
 import ../plan/shape { Point, Shape, rectangle }
-import ../plan/sketches { box, disc, feet, open_lawn }
+import ../plan/sketches { box, disc, feet, two_mower_lawn }
 import ../plan/survey { patch_at }
 
 test "an open lawn is all the rider's" {
   // 5 feet at 440 feet a minute and 75% is 1,650 square feet a minute, and 28 × 2,400 ÷ 1,650 is
   // 40.7.
-  labor = estimate(open_lawn()).labor
+  labor = estimate(two_mower_lawn()).labor
   expect labor.mowing == [41, 0] and labor.total() == 41
 }
 
 test "each job's time is as worked out by hand" {
-  var plan = open_lawn()
+  var plan = two_mower_lawn()
   plan.add(:building, box(40, 20, 50, 25))
   plan.add(:bed, box(60, 20, 70, 30))
   plan.add(:bank, box(40, 35, 60, 40))
@@ -30,7 +30,7 @@ test "each job's time is as worked out by hand" {
 }
 
 test "a tree in a bed or on the pavement needs no trimming" {
-  var plan = open_lawn()
+  var plan = two_mower_lawn()
   plan.add(:bed, box(60, 20, 70, 30))
   before = estimate(plan).labor.by_hand()
   plan.add(:tree, disc(65, 25, 9))
@@ -40,7 +40,7 @@ test "a tree in a bed or on the pavement needs no trimming" {
 
 test "the largest site is estimated at the slowest rates" {
   set_time_limit(120s)
-  var plan = Plan { name: "", width: 1000, depth: 1000, mowers: open_lawn().mowers[..1] }
+  var plan = Plan { name: "", width: 1000, depth: 1000, mowers: two_mower_lawn().mowers[..1] }
   plan.mowers[0].speed = 0.5
   plan.rates = Rates { visits: 365, efficiency: 10, hand_square_feet_a_minute: 1 }
   plan.add(:lawn, box(10, 10, 990, 990))
@@ -57,7 +57,7 @@ test "an empty plan takes no time" {
 
 // A fence shuts off the right half of the lawn. Its gate is 54 inches wide, and the rider is 60.
 fn lawn_with_gate() -> Plan {
-  var plan = open_lawn()
+  var plan = two_mower_lawn()
   plan.add(:fence, Shape { corners: [feet(60, 0), feet(60, 28)], radius: 3 })
   plan.add(:fence, Shape { corners: [feet(60, 33), feet(60, 60)], radius: 3 })
   plan
@@ -76,7 +76,7 @@ test "a mower that's too wide for a gate cuts up to the middle of it" {
 
 // The gate is 66 inches wide, and the rider is 72.
 test "a small lawn behind a gate goes to the mower that fits through it" {
-  var plan = open_lawn().without([1])
+  var plan = two_mower_lawn().without([1])
   plan.mowers[0].width = 72
   plan.add(:fence, Shape { corners: [feet(60, 0), feet(60, 27)], radius: 3 })
   plan.add(:fence, Shape { corners: [feet(60, 33), feet(60, 60)], radius: 3 })
@@ -104,7 +104,7 @@ test "a gap at any angle stops a wider mower, and not one with 13 inches to spar
   width: DeckWidth,
 ) {
   set_time_limit(120s)
-  var plan = Plan { name: "", width: 30, depth: 20, mowers: open_lawn().mowers[..1] }
+  var plan = Plan { name: "", width: 30, depth: 20, mowers: two_mower_lawn().mowers[..1] }
   plan.mowers[0].width = width
   upper = Point { x: 130 + shift % 7, y: 80 + shift / 7 }
   lower = Point { x: upper.x + across, y: upper.y + down }

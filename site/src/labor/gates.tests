@@ -9,13 +9,15 @@ import ../plan/curves { Vector, full_turn, vector_of }
 import ../plan/item { Kind }
 import ../plan/plan { Plan }
 import ../plan/shape { Point, Shape }
-import ../plan/sketches { box, disc, feet, fence, open_lawn, usual_lawn }
+import ../plan/sketches {
+  box, disc, feet, fence, outline_in_inches, three_mower_lawn, two_mower_lawn,
+}
 import ../plan/survey { patch_at }
 import ./estimate { Estimate, estimate }
 
 // A site that's all lawn, 50 feet by 40, with one mower and a trailer at the left.
 fn field(width: Width) -> Plan {
-  var plan = Plan { name: "", width: 50, depth: 40, mowers: open_lawn().mowers[..1] }
+  var plan = Plan { name: "", width: 50, depth: 40, mowers: two_mower_lawn().mowers[..1] }
   plan.mowers[0].width = width
   plan.add(:lawn, box(0, 0, 50, 40))
   plan.add(:trailer, disc(5, 20, 48))
@@ -92,10 +94,10 @@ test "a mower's grass goes up to a line of narrow gaps, and never past it" (seed
 
 // The gate is 47.7 inches wide.
 test "a mower has nothing behind a gate that's a fraction of an inch too narrow" {
-  var plan = open_lawn().without([1])
+  var plan = two_mower_lawn().without([1])
   plan.mowers[0].width = 48
   plan.mowers[1].width = 21
-  plan.add(:lawn, outline([
+  plan.add(:lawn, outline_in_inches([
     (306, 120), (1080, 120), (1080, 600), (330, 600), (330, 288), (306, 240),
   ]))
   plan.add(:fence, fence(feet(25, 0), feet(25, 20)))
@@ -116,11 +118,11 @@ test "a gap that's too narrow by however little ends a mower's grass" (seed: u32
   while (width + 2 * radius).pow(2) <= across * across + down * down { width += 1 }
 
   var plan = field(width)
-  plan.add(:fence, outline([(near.x, 0), (near.x, near.y)], radius: radius))
-  plan.add(:fence, outline([(far.x, far.y), (far.x, 480)], radius: radius))
+  plan.add(:fence, outline_in_inches([(near.x, 0), (near.x, near.y)], radius: radius))
+  plan.add(:fence, outline_in_inches([(far.x, far.y), (far.x, 480)], radius: radius))
   if dice.chance(0.5) {
     side = [(far.x - down, far.y + across), (far.x + down, far.y - across)]
-    plan.add(:fence, outline(side, radius: radius))
+    plan.add(:fence, outline_in_inches(side, radius: radius))
   }
 
   beyond = ends_of(estimate(plan).shares.by_mower[0]).filter(patch => {
@@ -139,7 +141,7 @@ test "no gap takes from a mower the ground that it drives on" (seed: u32) {
   for _ in 0..dice.below(25) {
     (x, y) = (dice.below(501), dice.below(381))
     corners = List.filled_by(1 + dice.below(5), _ => (x + dice.below(100), y + dice.below(100)))
-    shape = outline(corners, radius: dice.below(10))
+    shape = outline_in_inches(corners, radius: dice.below(10))
 
     // The page won't draw or open a thing that has no area.
     if not shape.has_area() { continue }
@@ -162,11 +164,14 @@ fn ring_of_posts(edit dice: random.Rng) -> Plan {
     angle = turn + step * F64(at)
     x = 297 + (size * angle.cos()).to_int_clamped() + dice.below(7)
     y = 237 + (size * angle.sin()).to_int_clamped() + dice.below(7)
-    plan.add(:post, outline([(x, y)], radius: radius))
+    plan.add(:post, outline_in_inches([(x, y)], radius: radius))
   }
 
   if dice.chance(0.5) {
-    plan.add(:trailer, outline([(270 + dice.below(61), 210 + dice.below(61))], radius: 48))
+    plan.add(
+      :trailer,
+      outline_in_inches([(270 + dice.below(61), 210 + dice.below(61))], radius: 48),
+    )
   }
 
   plan
@@ -229,10 +234,6 @@ test "a mower has just the grass that it reaches through no narrow gap, whatever
   }
 }
 
-fn outline(inches: [(Int, Int)], radius: Int = 0) -> Shape {
-  Shape { corners: inches.map(((x, y)) => Point { x, y }), radius }
-}
-
 // The furthest that the mower's grass goes to the right, between two heights, in inches.
 fn extent(plan: Plan, top: Int, bottom: Int) -> Int? {
   rows = estimate(plan).shares.by_mower[0].rows[top / 3..bottom / 3]
@@ -246,16 +247,16 @@ test "an alley is a mower's only if it's as wide as the mower, whatever its side
   bottom = top + inches
   below = [(600, bottom), (300, bottom), (300, 480), (600, 480)]
   if top > 0 {
-    plan.add(:building, outline([(300, 0), (600, 0), (600, top), (300, top)]))
+    plan.add(:building, outline_in_inches([(300, 0), (600, 0), (600, top), (300, top)]))
   }
 
-  plan.add(each(Kind.building, Kind.bank), outline(below))
+  plan.add(each(Kind.building, Kind.bank), outline_in_inches(below))
   expect extent(plan, top, bottom) == expected
 }
 
 test "a notch in one building is a gap too" {
   var plan = field(60)
-  plan.add(:building, outline([
+  plan.add(:building, outline_in_inches([
     (300, 0), (600, 0), (600, 480), (300, 480), (300, 267), (500, 260), (500, 217), (300, 210),
   ]))
   expect extent(plan, 210, 267) == 300
@@ -271,7 +272,7 @@ test "a bank makes no gap for a mower that can climb it" {
 
 test "an inside corner or curve isn't a gap, and nor is one that's open from both sides" {
   var plan = field(72)
-  plan.add(:building, outline([
+  plan.add(:building, outline_in_inches([
     (400, 0), (600, 0), (600, 480), (400, 480), (520, 360), (400, 240), (430, 232), (452, 210),
     (460, 180), (452, 150), (430, 128), (400, 120),
   ]))
@@ -289,7 +290,7 @@ fn behind_gate(plan: Plan) -> (Int, Int?, Int, Int) {
 
 // The gate is 66 inches wide, and the zero-turn is 72.
 test "a trailer behind a narrow gate gives a mower grass only if it can unload there" {
-  var plan = usual_lawn()
+  var plan = three_mower_lawn()
   plan.add(:fence, fence(feet(30, 0), feet(30, 27)))
   plan.add(:fence, fence(feet(30, 33), feet(30, 60)))
   expect behind_gate(plan) == (0, 1, 0, 144)
@@ -301,7 +302,7 @@ test "a trailer behind a narrow gate gives a mower grass only if it can unload t
 
 // The lower gate is 72 inches wide, but its ends don't lie on the patches' sides.
 test "a gate that the map keeps a mower out of gives it no grass behind a narrower one" {
-  var plan = usual_lawn()
+  var plan = three_mower_lawn()
   plan.add(:fence, fence(feet(30, 0), feet(30, 27)))
   plan.add(:fence, fence(feet(30, 33), Point { x: 360, y: 625 }))
   plan.add(:fence, fence(Point { x: 360, y: 703 }, feet(30, 60)))

@@ -5,7 +5,7 @@ import ../grid/region { Patch }
 import ../plan/item { Kind }
 import ../plan/plan { Plan }
 import ../plan/shape { Point, Shape }
-import ../plan/sketches { box, disc, usual_lawn }
+import ../plan/sketches { box, disc, outline_in_feet, three_mower_lawn }
 import ./estimate { estimate }
 
 test "a wall with no thickness stops every mower, on the patches' sides or off them" {
@@ -14,7 +14,7 @@ test "a wall with no thickness stops every mower, on the patches' sides or off t
     [(20, 0), (25, 0), (25, 60), (25, 5), (20, 5)],
   )
   inches = each(0, 1)
-  var drawn = usual_lawn()
+  var drawn = three_mower_lawn()
   drawn.add(:building, Shape {
     corners: feet.map(((x, y)) => Point { x: x * 12 + inches, y: y * 12 }),
   })
@@ -47,7 +47,7 @@ test "each line of any obstacle's outline stops mowers, and takes only patches t
   line = wandering_line(edit dice)
   wall = Shape { corners: line + line.reversed().filter(_ => dice.chance(0.9)) }
   obstacles = Kind.all.filter(kind => kind.is_obstacle())
-  var plan = Plan { name: "", width: 20, depth: 20, mowers: usual_lawn().mowers }
+  var plan = Plan { name: "", width: 20, depth: 20, mowers: three_mower_lawn().mowers }
   plan.add(:lawn, box(0, 0, 20, 20))
   plan.add(:trailer, disc(4, 10, 48))
   plan.add(obstacles[dice.below(obstacles.size)], wall)
@@ -77,8 +77,8 @@ test "each line of any obstacle's outline stops mowers, and takes only patches t
 }
 
 test "such a line of a lawn or of paving is still no ground" {
-  var plan = usual_lawn()
-  corners = [(60, 0), (60, 60), (60, 5), (63, 5), (60, 5)].map(((x, y)) => sketches.feet(x, y))
-  plan.add(each(Kind.lawn, Kind.paving), Shape { corners })
-  expect estimate(plan).work == estimate(usual_lawn()).work
+  var plan = three_mower_lawn()
+  line = outline_in_feet([(60, 0), (60, 60), (60, 5), (63, 5), (60, 5)])
+  plan.add(each(Kind.lawn, Kind.paving), line)
+  expect estimate(plan).work == estimate(three_mower_lawn()).work
 }

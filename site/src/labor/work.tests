@@ -3,7 +3,7 @@ import ../plan/geometry { overlaps }
 import ../plan/item { Item, Kind }
 import ../plan/plan { Plan }
 import ../plan/shape { Bounds, Point, Shape, rectangle }
-import ../plan/sketches { box, disc, feet, fence, open_lawn, usual_lawn }
+import ../plan/sketches { box, disc, feet, fence, three_mower_lawn, two_mower_lawn }
 import ./estimate { estimate }
 
 // A bank that's too steep for the rider, with its sides in inches.
@@ -14,13 +14,13 @@ fn steep_patch(edit plan: Plan, across: Int, down: Int) {
 test "a scrap counts from 5 square feet" {
   // The first has 80 patches, and the second has 79.
   (across, down, scraps) = each((30, 24, 1), (237, 3, 0))
-  var plan = open_lawn()
+  var plan = two_mower_lawn()
   steep_patch(edit plan, across, down)
   expect estimate(plan).work.scraps == scraps
 }
 
 test "scraps are what the widest mower leaves, wherever it's listed" {
-  var plan = open_lawn()
+  var plan = two_mower_lawn()
   plan.add(:bank, box(40, 20, 50, 30))
   plan.add(:bank, box(60, 20, 70, 30))
   if each(true, false) { plan.mowers.reverse() }
@@ -28,7 +28,7 @@ test "scraps are what the widest mower leaves, wherever it's listed" {
 }
 
 test "a mower that can't be unloaded doesn't make the scraps into one" {
-  var plan = open_lawn()
+  var plan = two_mower_lawn()
   for x in [40, 55, 70] { plan.add(:bank, box(x, 20, x + 10, 30)) }
   plan.add(:post, disc(15, 30, 3))
   plan.mowers.push(Mower { ..plan.mowers[0], id: 3, name: "Gang", width: 144 })
@@ -37,7 +37,7 @@ test "a mower that can't be unloaded doesn't make the scraps into one" {
 }
 
 test "with no mowers, each lawn is a scrap" {
-  var plan = Plan { ..open_lawn(), mowers: [] }
+  var plan = Plan { ..two_mower_lawn(), mowers: [] }
   plan.add(:paving, box(40, 0, 42, 60))
   expect estimate(plan).work.scraps == 2
 }
@@ -48,7 +48,7 @@ fn scraps_and_minutes(plan: Plan) -> (Int, Int) {
 }
 
 test "a mower that gets only a corner of the site hides no trip" {
-  var plan = usual_lawn()
+  var plan = three_mower_lawn()
   plan.add(:fence, fence(feet(25, 0), feet(25, 25)))
   plan.add(:fence, fence(feet(25, 33), feet(25, 60)))
   corner = plan.add(:lawn, box(7, 7, 17, 17))
@@ -65,7 +65,7 @@ test "a mower that gets only a corner of the site hides no trip" {
 }
 
 test "pieces that touch are counted apart if their owners differ" {
-  var plan = usual_lawn()
+  var plan = three_mower_lawn()
   for (x, slope) in [(60, 18), (70, 24), (80, 30)] {
     plan.add(:bank, box(x, 10, x + 10, 50))
     plan.items[plan.items.size - 1].slope = slope
@@ -230,7 +230,7 @@ test "a mower that's given no grass makes no difference to the labor" (seed: u32
 // to far more than 5 square feet. The others fit all round the banks, so it takes nothing there.
 test "a mower whose pieces are all under 5 square feet adds no trip" (seed: u32) {
   set_time_limit(120s)
-  var dice = random.new(seed), plan = usual_lawn()
+  var dice = random.new(seed), plan = three_mower_lawn()
   plan.items[0].cut_with = 1 + dice.below(3)
   for x in [33, 53, 73] {
     plan.add(:bank, box(x, 20, x + 1 + dice.below(12), 21 + dice.below(12)))
@@ -261,7 +261,7 @@ test "each change of owner across a slope is a trip, unless it's to the widest a
   stripes: [Stripe; 6],
 ) {
   set_time_limit(120s)
-  var plan = usual_lawn(), trips = 0
+  var plan = three_mower_lawn(), trips = 0
   for at, stripe in stripes {
     plan.add(:bank, box(30 + 10 * at, 10, 40 + 10 * at, 50))
     plan.items[plan.items.size - 1].slope = [0, 18, 24, 30][stripe]

@@ -2,7 +2,7 @@
 import test_tabs { BrowserTab, css }
 import ../plan/plan { Plan }
 import ../plan/shape { Point }
-import ../plan/sketches { feet, usual_lawn }
+import ../plan/sketches { feet, three_mower_lawn }
 import ../plan/starters
 import ../visits { begin_drag, click_at, open_on_phone, open_with, saved_plan, text_of, touch_at }
 
@@ -40,7 +40,7 @@ fn with_sign_moved_twice(plan: Plan) -> BrowserTab {
 }
 
 test "a finger moves a selected sign by its middle" {
-  tab = open_on_phone(usual_lawn())
+  tab = open_on_phone(three_mower_lawn())
   tab.tap("Sign")
   tap_at(tab, 60.0, 30.0)
   tab.tap("Select")
@@ -51,13 +51,13 @@ test "a finger moves a selected sign by its middle" {
 }
 
 test "so does a mouse, on a larger site" {
-  tab = with_sign_moved_twice(Plan { ..usual_lawn(), width: 300, depth: 200 })
+  tab = with_sign_moved_twice(Plan { ..three_mower_lawn(), width: 300, depth: 200 })
   expect corners_of(tab, "Sign 1") == [feet(47, 42), feet(53, 42)].list()
   expect text_of(tab, "#total") == "50 min"
 }
 
 test "a sign's end still stretches it" {
-  tab = with_sign_moved_twice(usual_lawn())
+  tab = with_sign_moved_twice(three_mower_lawn())
   drag(tab, (53.0, 42.0), (57.0, 42.0))
   expect corners_of(tab, "Sign 1") == [feet(47, 42), feet(57, 42)].list()
   expect text_of(tab, "#total") == "55 min"

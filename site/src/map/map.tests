@@ -1,6 +1,6 @@
 import test_tabs { BrowserTab, css }
 import ../plan/shape { Shape }
-import ../plan/sketches { box, disc, feet, open_lawn }
+import ../plan/sketches { box, disc, feet, two_mower_lawn }
 import ../visits { begin_drag, click_at, open_with, point_at, saved_plan, text_of }
 
 with test_tabs
@@ -11,7 +11,7 @@ fn view_box(tab: BrowserTab) -> List<F64> {
 }
 
 test "pointing at grass says who cuts it, and why no wider mower does" {
-  var plan = open_lawn()
+  var plan = two_mower_lawn()
   plan.add(:bank, box(32, 40, 42, 48))
   plan.add(:building, box(40, 12, 50, 30))
   plan.add(:building, box(53, 12, 60, 30))
@@ -33,7 +33,7 @@ test "pointing at grass says who cuts it, and why no wider mower does" {
 }
 
 test "the map zooms in and back out" {
-  tab = open_with(open_lawn())
+  tab = open_with(two_mower_lawn())
   tab.click("Zoom in")
   expect tab.attribute(css("#map"), "viewBox") == "270.0 162.0 660.0 396.0"
   tab.click("Zoom out")
@@ -41,13 +41,13 @@ test "the map zooms in and back out" {
 }
 
 test "the wheel zooms the map" {
-  tab = open_with(open_lawn())
+  tab = open_with(two_mower_lawn())
   tab.scroll_by(css("#map"), 0.0, -200.0)
   expect view_box(tab)[2] < 1320.0
 }
 
 test "the map, the jobs and the readout all follow a bank while it's drawn" {
-  tab = open_with(open_lawn())
+  tab = open_with(two_mower_lawn())
   tab.click("Bank")
   begin_drag(tab, (60.0, 40.0), (40.0, 35.0))
   expect tab.attribute(css(".mower-1 .share"), "d") == "M480 420H720V480H480Z"
@@ -56,7 +56,7 @@ test "the map, the jobs and the readout all follow a bank while it's drawn" {
 }
 
 test "a drag with the pan tool moves the map, and not what's under it" {
-  tab = open_with(open_lawn())
+  tab = open_with(two_mower_lawn())
   tab.click("Zoom in")
   tab.click("Pan")
   begin_drag(tab, (50.0, 30.0), (60.0, 25.0))
@@ -72,7 +72,7 @@ test "a drag with the pan tool moves the map, and not what's under it" {
 }
 
 test "a joined tree's handles come back as the map is zoomed in" {
-  var plan = open_lawn()
+  var plan = two_mower_lawn()
   plan.add(:bed, box(30, 20, 44, 40))
   plan.add(:tree, disc(50, 30, 9))
   tab = open_with(plan)

@@ -1,42 +1,38 @@
 import test_tabs { css }
 import ../plan/plan { Plan }
-import ../plan/sketches { box, disc, feet, open_lawn, usual_lawn }
+import ../plan/sketches { box, disc, feet, three_mower_lawn, two_mower_lawn, with_things }
 import ../visits { begin_drag, click_at, enter, open_with, point_at, saved_plan, text_of }
 
 with test_tabs
 
 // A tree takes 14 minutes of stops, and 3 to trim the 4.7 feet round it. The lawn alone takes 41.
-fn lawn_with_tree() -> Plan {
-  var plan = open_lawn()
-  plan.add(:tree, disc(50, 30, 9))
-  plan
-}
+const one_tree = with_things(two_mower_lawn(), [(:tree, disc(50, 30, 9))])
 
 test "a new tree's cost is shown before it's planted" {
-  tab = open_with(open_lawn())
+  tab = open_with(two_mower_lawn())
   tab.click("Tree")
   point_at(tab, 20.0, 10.0)
   expect text_of(tab, "#price") == "A tree here: 0 min of hand trimming a season, 0 min in all"
   point_at(tab, 50.0, 30.0)
   expect text_of(tab, "#price") == "A tree here: +17 min of hand trimming a season, +17 min in all"
   tab.hover("Tree")
-  expect text_of(tab, "#total") == "41 min" and saved_plan(tab) == open_lawn()
+  expect text_of(tab, "#total") == "41 min" and saved_plan(tab) == two_mower_lawn()
   click_at(tab, 50.0, 30.0)
-  expect text_of(tab, "#total") == "58 min" and saved_plan(tab) == lawn_with_tree()
+  expect text_of(tab, "#total") == "58 min" and saved_plan(tab) == one_tree
 }
 
 test "the labor follows a tree while it's dragged, and the move is kept" {
-  tab = open_with(lawn_with_tree())
+  tab = open_with(one_tree)
   begin_drag(tab, (50.0, 30.0), (20.0, 10.0))
   expect text_of(tab, "#price b, #total") == "−17 min | −17 min | 41 min"
-  expect saved_plan(tab) == lawn_with_tree()
+  expect saved_plan(tab) == one_tree
   tab.pointer_up()
   tab.reload()
   expect tab.attribute(css(".tree .body"), "d") == "M240 120Z"
 }
 
 test "a bed shows its sides and its cost while it's drawn" {
-  tab = open_with(open_lawn())
+  tab = open_with(two_mower_lawn())
   tab.click("Bed")
   begin_drag(tab, (50.0, 20.0), (70.0, 30.0))
   expect text_of(tab, ".length") == "20 ft | 10 ft | 20 ft | 10 ft"
@@ -48,7 +44,7 @@ test "a bed shows its sides and its cost while it's drawn" {
 }
 
 test "an outline can be canceled, finished, or left for another tool" {
-  tab = open_with(open_lawn())
+  tab = open_with(two_mower_lawn())
   tab.click("Bank")
   click_at(tab, 35.0, 15.0)
   tab.click("Cancel")
@@ -64,7 +60,7 @@ test "an outline can be canceled, finished, or left for another tool" {
 }
 
 test "a building that's outlined as a wall across the site stops the mowers, and opens again" {
-  tab = open_with(usual_lawn())
+  tab = open_with(three_mower_lawn())
   tab.click("Building")
   for (x, y) in [(25.0, 0.0), (25.0, 60.0), (25.0, 30.0), (28.0, 30.0), (25.0, 30.0)] {
     click_at(tab, x, y)
@@ -77,7 +73,7 @@ test "a building that's outlined as a wall across the site stops the mowers, and
 }
 
 test "an outline can't be finished off a site that has shrunk, in this tab or another" {
-  tab = open_with(open_lawn())
+  tab = open_with(two_mower_lawn())
   tab.click("Pond")
   for (x, y) in [(80.0, 20.0), (98.0, 20.0), (98.0, 40.0)] { click_at(tab, x, y) }
   expect not tab.is_disabled("Finish")
@@ -87,11 +83,11 @@ test "an outline can't be finished off a site that has shrunk, in this tab or an
   expect test_tabs.becomes_true(5s, () => tab.is_disabled("Finish"))
   click_at(tab, 80.0, 20.0)
   tab.reload()
-  expect saved_plan(tab) == Plan { ..open_lawn(), width: 90 }
+  expect saved_plan(tab) == Plan { ..two_mower_lawn(), width: 90 }
 }
 
 test "a finger's drag comes to nothing if it's canceled, or turns into a pinch" {
-  tab = open_with(lawn_with_tree())
+  tab = open_with(one_tree)
   map = css("#map")
   tab.finger_down(map, 600.0, 360.0)
   tab.finger_move(map, 240.0, 120.0)
@@ -105,7 +101,7 @@ test "a finger's drag comes to nothing if it's canceled, or turns into a pinch" 
     tab.finger_up()
   }
 
-  expect text_of(tab, "#total") == "58 min" and saved_plan(tab) == lawn_with_tree()
+  expect text_of(tab, "#total") == "58 min" and saved_plan(tab) == one_tree
 }
 
 test "planting a row of trees on the sample site" {

@@ -3,13 +3,13 @@ import test_tabs { BrowserTab, css }
 import ../mowing/ground { Degrees }
 import ../mowing/mower { Mower }
 import ../plan/plan { Plan }
-import ../plan/sketches { box, usual_lawn }
+import ../plan/sketches { box, three_mower_lawn }
 import ../visits { open_on_phone, open_with, point_at, text_of, touch_at }
 
 with test_tabs
 
 fn with_bank(slope: Degrees, cut_with: Int) -> Plan {
-  var plan = usual_lawn()
+  var plan = three_mower_lawn()
   plan.add(:bank, box(40, 20, 60, 40))
   plan.items[2].slope = slope
   plan.items[2].cut_with = cut_with
@@ -53,7 +53,7 @@ test "a laptop shows hand trimming and all three reasons" {
 test "so does any window, with up to six mowers of any name, and the map holds still" {
   set_time_limit(300s)
   (count, name) = each((1, "A"), (4, "Walk-behind"), (6, "Stand-on mower"), (6, "W".repeat(24)))
-  var plan = usual_lawn()
+  var plan = three_mower_lawn()
   plan.mowers = List.filled_by(count, at => {
     Mower { id: at, name, width: 105 - at, speed: 5.0, slope_limit: 10 + at }
   })

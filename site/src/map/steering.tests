@@ -4,7 +4,7 @@ import ../editing/editor { Editor }
 import ../plan/item { Kind }
 import ../plan/plan { Plan }
 import ../plan/shape { Shape }
-import ../plan/sketches { box, disc, feet, open_lawn }
+import ../plan/sketches { box, disc, feet, two_mower_lawn }
 import ../visits { open_with, saved_plan, text_of }
 import ./tools
 
@@ -28,7 +28,7 @@ fn walk(tab: BrowserTab, across: Int, down: Int) {
 }
 
 test "the keyboard reaches the map, and prices and plants a tree there" {
-  tab = open_with(open_lawn())
+  tab = open_with(two_mower_lawn())
   tab.press_in("Trailer", "tab")
   expect tab.is_focused("Site plan")
   for key in ["t", "right", "down"] { tab.press(key) }
@@ -38,8 +38,8 @@ test "the keyboard reaches the map, and prices and plants a tree there" {
 }
 
 test "each tool draws with the keys what it draws with clicks" {
-  tab = at_map(open_lawn())
-  var clicked = open_lawn(), x = 50, y = 30
+  tab = at_map(two_mower_lawn())
+  var clicked = two_mower_lawn(), x = 50, y = 30
   for kind in Kind.all {
     var clicker = Editor { tool: :draw(kind) }
     tab.press(tools.keys(clicker.tool))
@@ -58,7 +58,7 @@ test "each tool draws with the keys what it draws with clicks" {
 
 test "the keys select a thing of any kind, and move it" {
   kind = each(Kind.all)
-  var plan = open_lawn()
+  var plan = two_mower_lawn()
   plan.add(kind, disc(52, 30, 9))
   tab = at_map(plan)
   walk(tab, 2, 0)
@@ -67,7 +67,7 @@ test "the keys select a thing of any kind, and move it" {
 }
 
 test "the keys select two trees, and join them" {
-  var plan = open_lawn()
+  var plan = two_mower_lawn()
   for x in [50, 54] { plan.add(:tree, disc(x, 30, 9)) }
   tab = at_map(plan)
   tab.press("space")
@@ -77,7 +77,7 @@ test "the keys select two trees, and join them" {
 }
 
 test "Space picks up a corner and puts it down, unless the focus leaves first" {
-  var plan = open_lawn()
+  var plan = two_mower_lawn()
   plan.add(:bed, box(48, 28, 52, 32))
   tab = at_map(plan)
   tab.press("space")
@@ -89,7 +89,7 @@ test "Space picks up a corner and puts it down, unless the focus leaves first" {
 }
 
 test "the keys' pointer shows where it is, and who cuts the grass there" {
-  var plan = open_lawn()
+  var plan = two_mower_lawn()
   plan.add(:bank, box(51, 20, 60, 40))
   tab = at_map(plan)
   walk(tab, 2, 0)
@@ -98,7 +98,7 @@ test "the keys' pointer shows where it is, and who cuts the grass there" {
 }
 
 test "a map that's zoomed in has finer steps, and follows the pointer to the site's edge" {
-  tab = at_map(open_lawn())
+  tab = at_map(two_mower_lawn())
   tab.click("Zoom in")
   tab.focus("Site plan")
   walk(tab, 0, -1)

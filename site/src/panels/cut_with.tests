@@ -1,7 +1,7 @@
 // The Cut with field, and all that follows it on the page.
 import test_tabs { BrowserTab, becomes_true, css, open_tab, wait }
 import ../plan/item { Kind }
-import ../plan/sketches { box, usual_lawn }
+import ../plan/sketches { box, three_mower_lawn }
 import ../visits { begin_drag, click_at, enter, open_with, point_at, saved_plan, text_of }
 
 with test_tabs
@@ -11,7 +11,7 @@ const walk_behind = "Walk-behind (36 in)"
 const push_mower = "Push mower (21 in)"
 
 fn with_lawn_selected() -> BrowserTab {
-  tab = open_with(usual_lawn())
+  tab = open_with(three_mower_lawn())
   click_at(tab, 80.0, 45.0)
   tab
 }
@@ -56,7 +56,7 @@ test "the labor and the map follow each choice, and each is one Undo" {
 
 test "pointing at grass says that its mower was chosen, or why the chosen one was passed over" {
   set_time_limit(120s)
-  var plan = usual_lawn()
+  var plan = three_mower_lawn()
   plan.items[0].cut_with = 2
   plan.mowers[2].slope_limit = 10
 
@@ -90,7 +90,7 @@ test "pointing at grass says that its mower was chosen, or why the chosen one wa
 
 test "only a lawn or a bank has the field" {
   set_time_limit(120s)
-  var plan = usual_lawn()
+  var plan = three_mower_lawn()
   for at, kind in Kind.all { plan.add(kind, box(2 + at * 9, 52, 8 + at * 9, 58)) }
   tab = open_with(plan)
   for at, kind in Kind.all {
@@ -102,7 +102,7 @@ test "only a lawn or a bank has the field" {
 
 test "a new lawn says Widest, and decides for its grass until the other is brought to the front" {
   set_time_limit(120s)
-  tab = open_with(usual_lawn())
+  tab = open_with(three_mower_lawn())
   draw_lawn(tab, (40.0, 20.0), (60.0, 40.0))
   expect choice_and_total(tab) == "Widest, 28 min"
   tab.type("Cut with", push_mower)
@@ -136,7 +136,7 @@ test "a tree on a chosen lawn costs what its price said" {
 
 test "a post that shuts out the zero-turn costs nothing if the walk-behind is chosen" {
   (cut_with, price) = each((none, "+1 h 09 min"), (some(2), "0 min"))
-  var plan = usual_lawn()
+  var plan = three_mower_lawn()
   plan.items[0].cut_with = cut_with
   plan.add(:building, box(20, 0, 22, 25))
   plan.add(:building, box(20, 35, 22, 60))
@@ -183,7 +183,7 @@ test "a choice stays when its lawn is moved, resized and renamed, and its mower 
 }
 
 test "the keys choose a mower and undo that, and don't act on the map meanwhile" {
-  tab = open_with(usual_lawn())
+  tab = open_with(three_mower_lawn())
   tab.focus("Site plan")
   tab.press("space")
   tab.press_in("Margin (in)", "tab")
@@ -200,7 +200,7 @@ test "the keys choose a mower and undo that, and don't act on the map meanwhile"
 }
 
 test "a finger chooses a mower on a phone, where the longest name fits" {
-  var plan = usual_lawn()
+  var plan = three_mower_lawn()
   plan.mowers[1].name = "W".repeat(24)
   tab = open_with(plan)
   tab.resize(320, 700)

@@ -1,11 +1,14 @@
 import test_tabs { BrowserTab, css }
 import ../plan/plan { Plan }
 import ../plan/shape { Point }
-import ../plan/sketches { disc, feet, fence, usual_lawn }
+import ../plan/sketches { disc, feet, fence, three_mower_lawn, with_things }
 import ../plan/starters
 import ../visits { begin_drag, click_at, enter, open_with, saved_plan, text_of }
 
 with test_tabs
+
+const one_tree = with_things(three_mower_lawn(), [(:tree, disc(50, 30, 9))])
+const two_trees = with_things(one_tree, [(:tree, disc(56, 38, 9))])
 
 fn with_two_selected(plan: Plan, first: (F64, F64), second: (F64, F64)) -> BrowserTab {
   tab = open_with(plan)
@@ -14,13 +17,6 @@ fn with_two_selected(plan: Plan, first: (F64, F64), second: (F64, F64)) -> Brows
   click_at(tab, second.0, second.1)
   tab.key_up("shift")
   tab
-}
-
-fn lawn_with_trees(x: Int, y: Int) -> Plan {
-  var plan = usual_lawn()
-  plan.add(:tree, disc(50, 30, 9))
-  plan.add(:tree, disc(x, y, 9))
-  plan
 }
 
 test "the sample's gate is drawn and measured, and each mower is judged by it" {
@@ -34,13 +30,13 @@ test "the sample's gate is drawn and measured, and each mower is judged by it" {
 }
 
 test "the line follows a thing's pair while they're dragged" {
-  tab = with_two_selected(lawn_with_trees(56, 38), (50.0, 30.0), (56.0, 38.0))
+  tab = with_two_selected(two_trees, (50.0, 30.0), (56.0, 38.0))
   begin_drag(tab, (50.0, 30.0), (60.0, 30.0))
   expect tab.attribute(css(".tape path:first-child"), "d") == "M725.4 367.2L786.6 448.8"
 }
 
 test "trees that touch have no gap" {
-  tab = open_with(lawn_with_trees(51, 30))
+  tab = open_with(with_things(one_tree, [(:tree, disc(51, 30, 9))]))
   begin_drag(tab, (45.0, 25.0), (55.0, 35.0))
   tab.pointer_up()
   expect text_of(tab, "#gap") == "Tree 1 and Tree 2 touch."
@@ -48,7 +44,7 @@ test "trees that touch have no gap" {
 }
 
 test "a trailer or a lawn has no gap to a tree" {
-  tab = with_two_selected(lawn_with_trees(56, 38), (50.0, 30.0), each((10.0, 30.0), (80.0, 20.0)))
+  tab = with_two_selected(two_trees, (50.0, 30.0), each((10.0, 30.0), (80.0, 20.0)))
   expect text_of(tab, ".inspector h2") == "2 things" and tab.count(css("#gap, .tape")) == 0
 }
 
@@ -68,7 +64,7 @@ test "a typed gate moves just the end of the fence that was selected second" {
 }
 
 test "the map keeps a tight mower out of one gate, and lets it through the next" {
-  var plan = usual_lawn()
+  var plan = three_mower_lawn()
   plan.mowers[0].width = 61
   plan.add(:fence, fence(feet(25, 0), feet(25, 20)))
   plan.add(:fence, fence(Point { x: 300, y: 306 }, feet(25, 60)))
@@ -82,7 +78,7 @@ test "the map keeps a tight mower out of one gate, and lets it through the next"
 }
 
 test "a tree moves along the line until the gap reads as typed" {
-  tab = with_two_selected(lawn_with_trees(56, 38), (50.0, 30.0), (56.0, 38.0))
+  tab = with_two_selected(two_trees, (50.0, 30.0), (56.0, 38.0))
   expect text_of(tab, "#gap b, #mover") == "102 inches | Typing a gap moves Tree 2."
   enter(tab, "Gap (in)", "60")
   trees = saved_plan(tab).items[2..].map(item => item.shape.corners[0])
@@ -96,14 +92,14 @@ test "a gap that can't be read or met is refused, with what to enter" {
     ("0", "which is as far as Tree 2 can go on the site"),
     ("wide", "written like 63, 5 ft 3 in or 5.25 ft"),
   )
-  tab = with_two_selected(lawn_with_trees(56, 38), (50.0, 30.0), (56.0, 38.0))
+  tab = with_two_selected(two_trees, (50.0, 30.0), (56.0, 38.0))
   enter(tab, "Gap (in)", entry)
   expect text_of(tab, ".toast").starts_with("Gap: Enter from 1 to 433 inches, {advice}.")
   expect tab.value("Gap (in)") == "102" and tab.is_disabled("Undo")
 }
 
 test "the one that moves is the second that was clicked, or the later drawn if both were boxed" {
-  tab = with_two_selected(lawn_with_trees(56, 38), (56.0, 38.0), (50.0, 30.0))
+  tab = with_two_selected(two_trees, (56.0, 38.0), (50.0, 30.0))
   expect text_of(tab, "#mover") == "Typing a gap moves Tree 1."
   enter(tab, "Gap (in)", "42")
   expect saved_plan(tab).items[2..].map(item => item.shape) == [disc(53, 34, 9), disc(56, 38, 9)]
@@ -130,9 +126,10 @@ test "a finger selects two fences in order, and the gap fits a phone" {
 }
 
 test "the keys select two trees and type their gap" {
-  tab = open_with(lawn_with_trees(54, 30))
+  tab = open_with(with_things(one_tree, [(:tree, disc(54, 30, 9))]))
   tab.focus("Site plan")
   for key in ["space"][..] + List.filled(4, "shift+right") + ["shift+space"] { tab.press(key) }
   enter(tab, "Gap (in)", "54")
-  expect saved_plan(tab) == lawn_with_trees(56, 30) and tab.is_focused("Gap (in)")
+  expect saved_plan(tab) == with_things(one_tree, [(:tree, disc(56, 30, 9))])
+    and tab.is_focused("Gap (in)")
 }

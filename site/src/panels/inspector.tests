@@ -1,13 +1,13 @@
 import test_tabs { css }
 import ../plan/item { Kind }
 import ../plan/shape { Shape }
-import ../plan/sketches { box, disc, open_lawn, usual_lawn }
+import ../plan/sketches { box, disc, three_mower_lawn, two_mower_lawn }
 import ../visits { begin_drag, click_at, enter, open_with, point_at, saved_plan, text_of }
 
 with test_tabs
 
 test "joining trees saves what its button said" {
-  var plan = open_lawn()
+  var plan = two_mower_lawn()
   for x in [50, 54, 58] { plan.add(:tree, disc(x, 30, 9)) }
   tab = open_with(plan)
   begin_drag(tab, (45.0, 25.0), (65.0, 35.0))
@@ -25,7 +25,7 @@ test "joining trees saves what its button said" {
 }
 
 test "a bed keeps its name when a tree is joined to it, and one Undo brings back its outline" {
-  var plan = usual_lawn()
+  var plan = three_mower_lawn()
   plan.add(:bed, box(50, 20, 70, 40))
   plan.items[2].name = "Rose bed"
   plan.add(:tree, disc(76, 30, 9))
@@ -50,7 +50,7 @@ test "a bed keeps its name when a tree is joined to it, and one Undo brings back
 }
 
 test "a bank goes to the rider once it's gentle enough, and a bad slope is refused" {
-  var plan = open_lawn()
+  var plan = two_mower_lawn()
   plan.add(:bank, box(40, 35, 60, 40))
   tab = open_with(plan)
   click_at(tab, 50.0, 37.0)
@@ -63,7 +63,7 @@ test "a bank goes to the rider once it's gentle enough, and a bad slope is refus
 }
 
 test "a half-finished entry goes to the thing that it was typed for" {
-  var plan = open_lawn()
+  var plan = two_mower_lawn()
   for x in [40, 60] { plan.add(:tree, disc(x, 30, 9)) }
   tab = open_with(plan)
   click_at(tab, 40.0, 30.0)
@@ -74,7 +74,7 @@ test "a half-finished entry goes to the thing that it was typed for" {
 }
 
 test "a name that's been typed is kept when a finger picks another tree" {
-  var plan = open_lawn()
+  var plan = two_mower_lawn()
   for x in [40, 60] { plan.add(:tree, disc(x, 30, 9)) }
   tab = open_with(plan)
   click_at(tab, 40.0, 30.0)
@@ -93,7 +93,7 @@ test "an entry in any field is kept, whatever a finger then does on the map" {
     (Kind.bank, "Margin (in)"),
     (Kind.sign, "Thickness (in)"),
   )
-  var plan = open_lawn()
+  var plan = two_mower_lawn()
   plan.add(kind, Shape { ..box(40, 20, 50, 30), radius: 3 })
   plan.add(:tree, disc(60, 30, 9))
   tab = open_with(plan)
@@ -113,7 +113,7 @@ test "an entry in any field is kept, whatever a finger then does on the map" {
 
 // The paving takes half of the lawn, and 28 × 1,200 ÷ 1,650 is 20.4.
 test "a lawn that's brought to the front covers the paving that was over it" {
-  var plan = open_lawn()
+  var plan = two_mower_lawn()
   plan.add(:paving, box(60, 0, 95, 60))
   tab = open_with(plan)
   click_at(tab, 45.0, 30.0)
@@ -124,7 +124,7 @@ test "a lawn that's brought to the front covers the paving that was over it" {
 }
 
 test "a thing can be renamed and given a margin, but not left without a name" {
-  var plan = open_lawn()
+  var plan = two_mower_lawn()
   plan.add(:bed, box(50, 20, 70, 30))
   tab = open_with(plan)
   click_at(tab, 60.0, 25.0)
@@ -140,7 +140,7 @@ test "a thing can be renamed and given a margin, but not left without a name" {
 // A bed 5.5 feet across takes 6 minutes to edge where the trunk took 3 to trim, and 2 to weed.
 // There's a minute less of mowing.
 test "the offer says so when mulch would add labor" {
-  var plan = open_lawn()
+  var plan = two_mower_lawn()
   plan.add(:tree, disc(50, 30, 9))
   tab = open_with(plan)
   click_at(tab, 50.0, 30.0)
@@ -151,7 +151,7 @@ test "the offer says so when mulch would add labor" {
 
 // The figures are worked out in map/pointing.tests.
 test "a selection's cost has its hand trimming first, and then its total" {
-  var plan = open_lawn()
+  var plan = two_mower_lawn()
   plan.add(:bed, box(50, 20, 70, 30))
   tab = open_with(plan)
   click_at(tab, 60.0, 25.0)
@@ -169,7 +169,7 @@ test "a thickness or a margin reads back as typed, or is refused with what to en
     (Kind.tree, "Thickness (in)", "0", "Thickness: Enter an even number of inches, from 2 to 600."),
     (Kind.bed, "Margin (in)", "0", "Margin: Enter from 1 to 600 inches."),
   )
-  var plan = open_lawn()
+  var plan = two_mower_lawn()
   plan.add(kind, disc(50, 30, 9))
   tab = open_with(plan)
   click_at(tab, 50.0, 30.0)
@@ -181,7 +181,7 @@ test "a thickness or a margin reads back as typed, or is refused with what to en
 
 test "a bank's slope refuses what it can't take, and says what to enter" {
   set_time_limit(120s)
-  var plan = open_lawn()
+  var plan = two_mower_lawn()
   plan.add(:bank, box(40, 20, 60, 40))
   tab = open_with(plan)
   click_at(tab, 50.0, 30.0)

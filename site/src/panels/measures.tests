@@ -1,6 +1,6 @@
 import test_tabs { BrowserTab, css }
 import ../plan/shape { Point, Shape, rectangle }
-import ../plan/sketches { box, disc, feet, fence, usual_lawn }
+import ../plan/sketches { box, disc, feet, fence, three_mower_lawn }
 import ../visits { begin_drag, click_at, enter, open_with, saved_plan, text_of }
 
 with test_tabs
@@ -8,7 +8,7 @@ with test_tabs
 fn shape_of_last(tab: BrowserTab) -> Shape? { saved_plan(tab).items.last()?.shape }
 
 fn with_tree_selected() -> BrowserTab {
-  var plan = usual_lawn()
+  var plan = three_mower_lawn()
   plan.add(:tree, disc(60, 30, 9))
   tab = open_with(plan)
   click_at(tab, 60.0, 30.0)
@@ -48,7 +48,7 @@ test "a tree that's been typed into place is still dragged in steps of 6 inches"
 }
 
 test "a bed takes a typed width and depth, and the labor follows" {
-  var plan = usual_lawn()
+  var plan = three_mower_lawn()
   plan.add(:bed, box(50, 20, 70, 40))
   tab = open_with(plan)
   click_at(tab, 60.0, 30.0)
@@ -63,7 +63,7 @@ test "a bed takes a typed width and depth, and the labor follows" {
 }
 
 test "a fence takes a typed length, and keeps its first end and its direction" {
-  var plan = usual_lawn()
+  var plan = three_mower_lawn()
   plan.add(:fence, fence(feet(40, 15), feet(80, 45)))
   tab = open_with(plan)
   click_at(tab, 60.0, 30.0)

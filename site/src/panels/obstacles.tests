@@ -1,11 +1,11 @@
 import test_tabs { css, wait }
 import ../plan/item { Kind }
-import ../plan/sketches { box, disc, open_lawn }
+import ../plan/sketches { box, disc, two_mower_lawn }
 import ../visits { open_with, text_of }
 
 // The figures are worked out in map/pointing.tests.
 test "obstacles are listed with the dearest first, and the list follows the plan" with test_tabs {
-  var plan = open_lawn()
+  var plan = two_mower_lawn()
   plan.add(:tree, disc(40, 40, 9))
   plan.add(:bed, box(50, 20, 70, 30))
   tab = open_with(plan)
@@ -20,7 +20,7 @@ test "obstacles are listed with the dearest first, and the list follows the plan
 }
 
 test "every kind of obstacle is listed, and no other thing is" with test_tabs {
-  var plan = open_lawn()
+  var plan = two_mower_lawn()
   for at, kind in Kind.all { plan.add(kind, box(32 + at * 5, 20, 33 + at * 5, 21 + at)) }
 
   tab = open_with(plan)
@@ -33,7 +33,7 @@ test "every kind of obstacle is listed, and no other thing is" with test_tabs {
 // The post shuts the rider out of a 6-foot way between two buildings. The push mower then takes 203
 // minutes where the rider took 41.
 test "a post that shuts out the rider ranks by all that it adds" with test_tabs {
-  var plan = open_lawn()
+  var plan = two_mower_lawn()
   plan.add(:tree, disc(40, 40, 9))
   plan.add(:building, box(20, 0, 22, 27))
   plan.add(:building, box(20, 33, 22, 60))

@@ -1,12 +1,12 @@
 import test_tabs { css }
 import ../plan/plan { Plan, Rates }
-import ../plan/sketches { box, disc, open_lawn }
+import ../plan/sketches { box, disc, two_mower_lawn }
 import ../visits { enter, open_with, saved_plan, text_of }
 
 with test_tabs
 
 test "the labor follows the mowers" {
-  var plan = open_lawn()
+  var plan = two_mower_lawn()
   plan.add(:bank, box(40, 35, 60, 40))
   tab = open_with(plan)
   tab.click("Mowers")
@@ -26,7 +26,7 @@ test "the labor follows the mowers" {
 }
 
 test "the page says when a mower can't start" {
-  var plan = open_lawn()
+  var plan = two_mower_lawn()
   plan.add(:post, disc(12, 30, 3))
   expect text_of(open_with(plan), ".alert").starts_with("There's no room to unload Rider. ")
   plan.add(:post, disc(10, 30, 3))
@@ -35,7 +35,7 @@ test "the page says when a mower can't start" {
 }
 
 test "each rate is saved, and the site can't shrink past its lawn" {
-  tab = open_with(open_lawn())
+  tab = open_with(two_mower_lawn())
   tab.click("Settings")
   enter(tab, "Cuts a season", "33")
   for at in 1..=7 {
@@ -60,16 +60,16 @@ test "each rate is saved, and the site can't shrink past its lawn" {
 }
 
 test "the site's name and depth are saved, and it can't shrink past its lawn that way either" {
-  tab = open_with(open_lawn())
+  tab = open_with(two_mower_lawn())
   tab.click("Settings")
   for name in [" North lot ", " "] { enter(tab, "Site name", name) }
   for depth in ["50", "49"] { enter(tab, "Down (ft)", depth) }
   expect tab.is_visible("That would leave something off the site. Move it first.")
-  expect saved_plan(tab) == Plan { ..open_lawn(), name: "North lot", depth: 50 }
+  expect saved_plan(tab) == Plan { ..two_mower_lawn(), name: "North lot", depth: 50 }
 }
 
 test "a change to the second mower leaves the first alone, and can give it the lawn" {
-  var plan = open_lawn()
+  var plan = two_mower_lawn()
   tab = open_with(plan)
   tab.click("Mowers")
   enter(tab, "Name of Push", "Gang")
@@ -94,7 +94,7 @@ test "a mower's field refuses what it can't take, and says what to enter" {
     ("slope", ["-1", "61", "7.5", "steep", ""], "a slope limit in whole degrees, from 0 to 60"),
   )
   for entry in entries {
-    tab = open_with(open_lawn())
+    tab = open_with(two_mower_lawn())
     tab.click("Mowers")
     input = css(".mower-0 [name={field}]")
     before = tab.value(input)
@@ -105,7 +105,7 @@ test "a mower's field refuses what it can't take, and says what to enter" {
 }
 
 test "a mower's field takes each end of its range, and a decimal comma" {
-  tab = open_with(open_lawn())
+  tab = open_with(two_mower_lawn())
   tab.click("Mowers")
   for (field, entry) in [("width", " 192 "), ("speed", "0,5"), ("slope", "0")] {
     enter(tab, css(".mower-0 [name={field}]"), entry)
@@ -120,7 +120,7 @@ test "a mower's field takes each end of its range, and a decimal comma" {
 }
 
 test "a side of the site that can't be read or met is refused, with what to enter" {
-  tab = open_with(open_lawn())
+  tab = open_with(two_mower_lawn())
   tab.click("Settings")
   enter(tab, "Down (ft)", each("deep", "19", "1001", "70.5"))
   expect tab.is_visible("Down: Enter whole feet, from 20 to 1,000.") and tab.is_disabled("Undo")
@@ -140,7 +140,7 @@ test "each rate refuses what it can't take, with the numbers that it can, and ta
     ("A trip to a scrap (seconds)", 0, 1000, " "),
     ("Care of 100 sq ft of bed (min a season)", 0, 1000, "99999999999999999999"),
   )
-  tab = open_with(open_lawn())
+  tab = open_with(two_mower_lawn())
   tab.click("Settings")
   before = tab.value(field)
   enter(tab, field, each("{entry}", "{least - 1}", "{most + 1}"))

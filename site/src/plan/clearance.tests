@@ -2,7 +2,7 @@ import random
 import ../mowing/deck
 import ./gaps { gaps_of }
 import ./plan { Plan }
-import ./sketches { any_shape, box, disc, feet, fence, open_lawn }
+import ./sketches { any_shape, box, disc, feet, fence, two_mower_lawn }
 import ./survey
 
 fn inches_between(a: Shape, b: Shape) -> Int? { clearance(a, b)?.inches() }
@@ -88,7 +88,7 @@ test "a gap that reads narrower than a mower is one that the map shuts to it" (s
   var dice = random.new(seed)
   (a, b) = (any_shape(edit dice), any_shape(edit dice))
   found = clearance(a, b) else return
-  var plan = Plan { ..open_lawn(), width: 200, depth: 200 }
+  var plan = Plan { ..two_mower_lawn(), width: 200, depth: 200 }
   plan.mowers[0].width = deck.Width.of(found.inches() + 1) else return
   for shape in [a, b] { plan.add(:building, shape) }
   middle = found.from.moved(found.heading, found.length / 2.0)

@@ -1,11 +1,11 @@
-import ./sketches { open_lawn }
+import ./sketches { two_mower_lawn }
 
 type Offset = Int where 0 <= it <= 120
 type Radius = Int where 1 <= it <= 12
 
 // The widths of the gaps between two things that are far from the site's edge.
 fn widths_between(a: Shape, b: Shape) -> List<Int> {
-  var plan = Plan { ..open_lawn(), width: 200, depth: 200 }
+  var plan = Plan { ..two_mower_lawn(), width: 200, depth: 200 }
   plan.mowers[0].width = 192
   for shape in [a, b] { plan.add(:fence, shape) }
   gaps_of(plan).map(gap => gap.inches)

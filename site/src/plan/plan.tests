@@ -1,8 +1,8 @@
 import ./shape { Point }
-import ./sketches { disc, feet, open_lawn }
+import ./sketches { disc, feet, two_mower_lawn }
 
 test "a new item takes the first name and id that are free" {
-  var plan = open_lawn()
+  var plan = two_mower_lawn()
   first = plan.add(:tree, disc(40, 20, 9))
   plan.add(:tree, disc(50, 20, 9))
   plan = plan.without([first])
@@ -12,8 +12,8 @@ test "a new item takes the first name and id that are free" {
 }
 
 test "a plan reads back, unless it's been damaged" {
-  text = json.encode(open_lawn())
-  expect from_json(text) == open_lawn()
+  text = json.encode(two_mower_lawn())
+  expect from_json(text) == two_mower_lawn()
   expect from_json(text.replace(`"id":2`, `"id":1`)) is none
   expect from_json(text.replace(`"width":60`, `"width":0`)) is none
   expect from_json(text.replace(`"width":100`, `"width":19`)) is none
@@ -21,7 +21,7 @@ test "a plan reads back, unless it's been damaged" {
 }
 
 test "a plan reads back with six mowers, but not with seven, or with two that share an id" {
-  var plan = open_lawn()
+  var plan = two_mower_lawn()
   for _ in 0..9 { plan.add_mower() }
   expect plan.mowers.size == 6 and from_json(json.encode(plan)) == plan
   plan.mowers.push(Mower { ..plan.mowers[0], id: 7 })
@@ -31,7 +31,7 @@ test "a plan reads back with six mowers, but not with seven, or with two that sh
 }
 
 test "a file is refused if something in it has no area, which the page would never draw" {
-  var plan = open_lawn()
+  var plan = two_mower_lawn()
   plan.add(:fence, Shape { corners: [feet(60, 0), feet(60, 60)], radius: 1 })
   plan.add(:tree, disc(40, 20, 1))
   expect from_json(json.encode(plan)) == plan
@@ -44,7 +44,7 @@ test "a plan of any size reads back whole, and its site grows only as far as it 
   depth: Side,
   trunks: List<Point>,
 ) {
-  var plan = Plan { ..open_lawn(), width, depth }
+  var plan = Plan { ..two_mower_lawn(), width, depth }
   for trunk in trunks { plan.add(:tree, Shape { corners: [trunk], radius: 9 }) }
   read = from_json(json.encode(plan))
   expect read is not none
@@ -57,7 +57,7 @@ test "a plan of any size reads back whole, and its site grows only as far as it 
 }
 
 test "a choice reads back, unless its mower isn't in the plan" {
-  var plan = open_lawn()
+  var plan = two_mower_lawn()
   plan.items[0].cut_with = 2
   expect from_json(json.encode(plan)) == plan
   plan.items[0].cut_with = 3
@@ -65,7 +65,7 @@ test "a choice reads back, unless its mower isn't in the plan" {
 }
 
 test "a removed mower's lawns go back to Widest, and a new mower with its id doesn't get them" {
-  var plan = open_lawn()
+  var plan = two_mower_lawn()
   for kind in [Kind.bank, Kind.lawn] { plan.add(kind, disc(40, 20, 24)) }
   for (at, mower) in [(0, 1), (2, 1), (3, 2)] { plan.items[at].cut_with = mower }
   plan.remove_mower(1)

@@ -1,6 +1,7 @@
-// Helpers for drawing a plan in a test. Positions are in feet.
+// Helpers for drawing a plan in a test. Positions are in feet, unless a name says otherwise.
 import random
 import ../mowing/mower { Mower }
+import ./item { Kind }
 import ./plan { Plan }
 import ./shape { Inches, Point, Shape, rectangle }
 import ./starters
@@ -13,8 +14,19 @@ pub fn box(left: Int, top: Int, right: Int, bottom: Int) -> Shape {
 
 pub fn disc(x: Int, y: Int, radius: Inches) -> Shape { Shape { corners: [feet(x, y)], radius } }
 
+// A fence that's 6 inches thick.
+pub fn fence(from: Point, to: Point) -> Shape { Shape { corners: [from, to], radius: 3 } }
+
+pub fn outline_in_feet(corners: [(Int, Int)]) -> Shape {
+  Shape { corners: corners.map(((x, y)) => feet(x, y)) }
+}
+
+pub fn outline_in_inches(corners: [(Int, Int)], radius: Inches = 0) -> Shape {
+  Shape { corners: corners.map(((x, y)) => Point { x, y }), radius }
+}
+
 // A lawn of 60 by 40 feet with pavement all round it, a trailer, a rider and a push mower.
-pub fn open_lawn() -> Plan {
+pub fn two_mower_lawn() -> Plan {
   var plan = Plan {
     name: "Test",
     width: 100,
@@ -31,10 +43,14 @@ pub fn open_lawn() -> Plan {
 }
 
 // The same site, with the three mowers that a blank one has.
-pub fn usual_lawn() -> Plan { Plan { ..open_lawn(), mowers: starters.blank().mowers } }
+pub fn three_mower_lawn() -> Plan { Plan { ..two_mower_lawn(), mowers: starters.blank().mowers } }
 
-// A fence that's 6 inches thick.
-pub fn fence(from: Point, to: Point) -> Shape { Shape { corners: [from, to], radius: 3 } }
+// Draws the things in order. On either lawn above, their ids begin at 3.
+pub fn with_things(take plan: Plan, things: [(Kind, Shape)]) -> Plan {
+  var drawn = plan
+  for (kind, shape) in things { drawn.add(kind, shape) }
+  drawn
+}
 
 // A post, a fence or a polygon that may cross itself, some 8 feet across and near (30, 30).
 pub fn any_shape(edit dice: random.Rng) -> Shape {
