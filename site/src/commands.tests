@@ -4,7 +4,9 @@ import ./plan/plan { Plan }
 import ./plan/shape { Shape }
 import ./plan/sketches { disc, feet, two_mower_lawn }
 import ./plan/starters
-import ./visits { begin_drag, click_at, open_with, point_at, saved_plan, text_of }
+import ./visits {
+  begin_drag, click_at, drag, open_with, point_at, saved_plan, shift_click_at, text_of,
+}
 
 with test_tabs
 
@@ -44,9 +46,7 @@ test "the keys move, join and delete what's selected with Shift, and undo and re
   for x in [40, 50, 60] { plan.add(:tree, disc(x, 30, 9)) }
   tab = open_with(plan)
   click_at(tab, 40.0, 30.0)
-  tab.key_down("shift")
-  click_at(tab, 50.0, 30.0)
-  tab.key_up("shift")
+  shift_click_at(tab, 50.0, 30.0)
   for key in ["left", "left", "down", "down", "j"] { tab.press(key) }
   bed = Shape { corners: [feet(39, 31), feet(49, 31)], radius: 33 }
   expect shapes(tab) == [disc(39, 31, 9), disc(49, 31, 9), disc(60, 30, 9), bed]
@@ -219,8 +219,7 @@ test "Delete removes all that's selected, and Undo skips a drag that went nowher
   point_at(tab, 40.0, 30.0)
   tab.pointer_up()
   expect tab.is_disabled("Undo")
-  begin_drag(tab, (35.0, 25.0), (55.0, 35.0))
-  tab.pointer_up()
+  drag(tab, (35.0, 25.0), (55.0, 35.0))
   tab.press("delete")
   expect saved_plan(tab) == two_mower_lawn()
 }

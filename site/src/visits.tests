@@ -29,10 +29,27 @@ pub fn touch_at(tab: BrowserTab, x: F64, y: F64) {
   tab.finger_down(css("#map"), x * 12.0, y * 12.0)
 }
 
+pub fn tap_at(tab: BrowserTab, x: F64, y: F64) {
+  touch_at(tab, x, y)
+  tab.finger_up()
+}
+
+pub fn swipe(tab: BrowserTab, from: (F64, F64), to: (F64, F64)) {
+  touch_at(tab, from.0, from.1)
+  tab.finger_move(css("#map"), to.0 * 12.0, to.1 * 12.0)
+  tab.finger_up()
+}
+
 pub fn click_at(tab: BrowserTab, x: F64, y: F64) {
   point_at(tab, x, y)
   tab.pointer_down()
   tab.pointer_up()
+}
+
+pub fn shift_click_at(tab: BrowserTab, x: F64, y: F64) {
+  tab.key_down("shift")
+  click_at(tab, x, y)
+  tab.key_up("shift")
 }
 
 // The pointer is left down, so that a test can look at the page in the middle of a drag.
@@ -40,6 +57,11 @@ pub fn begin_drag(tab: BrowserTab, from: (F64, F64), to: (F64, F64)) {
   point_at(tab, from.0, from.1)
   tab.pointer_down()
   point_at(tab, to.0, to.1)
+}
+
+pub fn drag(tab: BrowserTab, from: (F64, F64), to: (F64, F64)) {
+  begin_drag(tab, from, to)
+  tab.pointer_up()
 }
 
 pub fn saved_plan(tab: BrowserTab) -> Plan {

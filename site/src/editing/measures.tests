@@ -1,6 +1,6 @@
 import random
 import ../plan/item { Kind }
-import ../plan/sketches { box, disc, feet, fence, two_mower_lawn, with_things }
+import ../plan/sketches { box, feet, fence, two_mower_lawn, with_things }
 
 fn shape_after(plan: Plan, measure: Measure, inches: Int) -> Shape? {
   with_measure(plan, 3, measure, inches)?.items.last()?.shape

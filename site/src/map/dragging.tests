@@ -4,25 +4,9 @@ import ../plan/plan { Plan }
 import ../plan/shape { Point }
 import ../plan/sketches { feet, three_mower_lawn }
 import ../plan/starters
-import ../visits { begin_drag, click_at, open_on_phone, open_with, saved_plan, text_of, touch_at }
+import ../visits { click_at, drag, open_on_phone, open_with, saved_plan, swipe, tap_at, text_of }
 
 with test_tabs
-
-fn tap_at(tab: BrowserTab, x: F64, y: F64) {
-  touch_at(tab, x, y)
-  tab.finger_up()
-}
-
-fn swipe(tab: BrowserTab, from: (F64, F64), to: (F64, F64)) {
-  touch_at(tab, from.0, from.1)
-  tab.finger_move(css("#map"), to.0 * 12.0, to.1 * 12.0)
-  tab.finger_up()
-}
-
-fn drag(tab: BrowserTab, from: (F64, F64), to: (F64, F64)) {
-  begin_drag(tab, from, to)
-  tab.pointer_up()
-}
 
 fn corners_of(tab: BrowserTab, name: Str) -> List<Point>? {
   saved_plan(tab).items.first_where(item => item.name == name)?.shape.corners

@@ -1,7 +1,7 @@
 import test_tabs { BrowserTab, css }
 import ../plan/shape { Shape }
-import ../plan/sketches { box, disc, feet, two_mower_lawn }
-import ../visits { begin_drag, click_at, open_with, point_at, saved_plan, text_of }
+import ../plan/sketches { box, disc, two_mower_lawn }
+import ../visits { begin_drag, click_at, drag, open_with, point_at, saved_plan, text_of }
 
 with test_tabs
 
@@ -59,8 +59,7 @@ test "a drag with the pan tool moves the map, and not what's under it" {
   tab = open_with(two_mower_lawn())
   tab.click("Zoom in")
   tab.click("Pan")
-  begin_drag(tab, (50.0, 30.0), (60.0, 25.0))
-  tab.pointer_up()
+  drag(tab, (50.0, 30.0), (60.0, 25.0))
   corner = view_box(tab)
   expect (corner[0] - 150.0).abs() < 2.0 and (corner[1] - 222.0).abs() < 2.0
 
@@ -76,8 +75,7 @@ test "a joined tree's handles come back as the map is zoomed in" {
   plan.add(:bed, box(30, 20, 44, 40))
   plan.add(:tree, disc(50, 30, 9))
   tab = open_with(plan)
-  begin_drag(tab, (25.0, 15.0), (60.0, 45.0))
-  tab.pointer_up()
+  drag(tab, (25.0, 15.0), (60.0, 45.0))
   tab.press("j")
   corners = saved_plan(tab).items[3].shape.corners.size
   var counts: List<Int> = [tab.count(css(".dot"))]

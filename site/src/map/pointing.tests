@@ -1,7 +1,7 @@
 import test_tabs { css }
 import ../plan/plan { Plan }
 import ../plan/sketches { box, disc, feet, three_mower_lawn, two_mower_lawn, with_things }
-import ../visits { begin_drag, click_at, enter, open_with, point_at, saved_plan, text_of }
+import ../visits { begin_drag, click_at, enter, open_with, point_at, saved_plan, text_of, touch_at }
 
 with test_tabs
 
@@ -89,7 +89,7 @@ test "an outline can't be finished off a site that has shrunk, in this tab or an
 test "a finger's drag comes to nothing if it's canceled, or turns into a pinch" {
   tab = open_with(one_tree)
   map = css("#map")
-  tab.finger_down(map, 600.0, 360.0)
+  touch_at(tab, 50.0, 30.0)
   tab.finger_move(map, 240.0, 120.0)
   expect text_of(tab, "#total") == "41 min"
   if each(true, false) {

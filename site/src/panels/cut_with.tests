@@ -2,7 +2,7 @@
 import test_tabs { BrowserTab, becomes_true, css, open_tab, wait }
 import ../plan/item { Kind }
 import ../plan/sketches { box, three_mower_lawn }
-import ../visits { begin_drag, click_at, enter, open_with, point_at, saved_plan, text_of }
+import ../visits { click_at, drag, enter, open_with, point_at, saved_plan, tap_at, text_of }
 
 with test_tabs
 
@@ -23,8 +23,7 @@ fn select_at(tab: BrowserTab, x: F64, y: F64) {
 
 fn draw_lawn(tab: BrowserTab, from: (F64, F64), to: (F64, F64)) {
   tab.click("Lawn")
-  begin_drag(tab, from, to)
-  tab.pointer_up()
+  drag(tab, from, to)
 }
 
 fn choice_and_total(tab: BrowserTab) -> Text {
@@ -172,8 +171,7 @@ test "a choice follows its mower's name, and goes when the mower does, in the sa
 test "a choice stays when its lawn is moved, resized and renamed, and its mower is changed" {
   tab = with_lawn_selected()
   tab.type("Cut with", walk_behind)
-  begin_drag(tab, (70.0, 40.0), (72.0, 42.0))
-  tab.pointer_up()
+  drag(tab, (70.0, 40.0), (72.0, 42.0))
   enter(tab, "Width", "30")
   enter(tab, "Name", "Front lawn")
   tab.click("Mowers")
@@ -204,8 +202,7 @@ test "a finger chooses a mower on a phone, where the longest name fits" {
   plan.mowers[1].name = "W".repeat(24)
   tab = open_with(plan)
   tab.resize(320, 700)
-  tab.finger_down(css("#map"), 720.0, 360.0)
-  tab.finger_up()
+  tap_at(tab, 60.0, 30.0)
   tab.type("Cut with", plan.mowers[1].title())
   expect text_of(tab, "#total") == "1 h 37 min" and not tab.overflows_horizontally(css("html"))
 }

@@ -3,7 +3,9 @@ import ../plan/plan { Plan }
 import ../plan/shape { Point }
 import ../plan/sketches { disc, feet, fence, three_mower_lawn, with_things }
 import ../plan/starters
-import ../visits { begin_drag, click_at, enter, open_with, saved_plan, text_of }
+import ../visits {
+  begin_drag, click_at, drag, enter, open_with, saved_plan, shift_click_at, tap_at, text_of,
+}
 
 with test_tabs
 
@@ -13,9 +15,7 @@ const two_trees = with_things(one_tree, [(:tree, disc(56, 38, 9))])
 fn with_two_selected(plan: Plan, first: (F64, F64), second: (F64, F64)) -> BrowserTab {
   tab = open_with(plan)
   click_at(tab, first.0, first.1)
-  tab.key_down("shift")
-  click_at(tab, second.0, second.1)
-  tab.key_up("shift")
+  shift_click_at(tab, second.0, second.1)
   tab
 }
 
@@ -37,8 +37,7 @@ test "the line follows a thing's pair while they're dragged" {
 
 test "trees that touch have no gap" {
   tab = open_with(with_things(one_tree, [(:tree, disc(51, 30, 9))]))
-  begin_drag(tab, (45.0, 25.0), (55.0, 35.0))
-  tab.pointer_up()
+  drag(tab, (45.0, 25.0), (55.0, 35.0))
   expect text_of(tab, "#gap") == "Tree 1 and Tree 2 touch."
   expect tab.count(css(".tape, #fits, .inspector input")) == 0
 }
@@ -103,25 +102,21 @@ test "the one that moves is the second that was clicked, or the later drawn if b
   expect text_of(tab, "#mover") == "Typing a gap moves Tree 1."
   enter(tab, "Gap (in)", "42")
   expect saved_plan(tab).items[2..].map(item => item.shape) == [disc(53, 34, 9), disc(56, 38, 9)]
-  begin_drag(tab, (65.0, 45.0), (45.0, 25.0))
-  tab.pointer_up()
+  drag(tab, (65.0, 45.0), (45.0, 25.0))
   expect text_of(tab, "#mover") == "Typing a gap moves Tree 2."
 }
 
 test "a finger selects two fences in order, and the gap fits a phone" {
   tab = open_with(starters.sample())
   tab.resize(390, 800)
-  tab.finger_down(css("#map"), 240.0, 648.0)
-  tab.finger_up()
+  tap_at(tab, 20.0, 54.0)
   tab.tap("Select more")
-  tab.finger_down(css("#map"), 400.0, 648.0)
-  tab.finger_up()
+  tap_at(tab, 34.0, 54.0)
   expect text_of(tab, "#gap b, #mover")
     == "42 inches | Typing a gap moves the near end of Gate fence."
   expect not tab.overflows_horizontally(css("html"))
   tab.tap("Select more")
-  tab.finger_down(css("#map"), 400.0, 648.0)
-  tab.finger_up()
+  tap_at(tab, 34.0, 54.0)
   expect text_of(tab, ".inspector h2") == "Gate fence"
 }
 

@@ -2,7 +2,7 @@ import test_tabs { css }
 import ../plan/item { Kind }
 import ../plan/shape { Shape }
 import ../plan/sketches { box, disc, three_mower_lawn, two_mower_lawn }
-import ../visits { begin_drag, click_at, enter, open_with, point_at, saved_plan, text_of }
+import ../visits { click_at, drag, enter, open_with, point_at, saved_plan, swipe, tap_at, text_of }
 
 with test_tabs
 
@@ -10,8 +10,7 @@ test "joining trees saves what its button said" {
   var plan = two_mower_lawn()
   for x in [50, 54, 58] { plan.add(:tree, disc(x, 30, 9)) }
   tab = open_with(plan)
-  begin_drag(tab, (45.0, 25.0), (65.0, 35.0))
-  tab.pointer_up()
+  drag(tab, (45.0, 25.0), (65.0, 35.0))
 
   // The trees take 42 minutes of stops, and 8 to trim 14 feet. The bed is 13.5 by 5.5 feet, so it
   // takes 14 of stops, 12 to edge 33 feet and 6 to weed round the trunks, and there's a minute less
@@ -30,8 +29,7 @@ test "a bed keeps its name when a tree is joined to it, and one Undo brings back
   plan.items[2].name = "Rose bed"
   plan.add(:tree, disc(76, 30, 9))
   tab = open_with(plan)
-  begin_drag(tab, (45.0, 15.0), (85.0, 45.0))
-  tab.pointer_up()
+  drag(tab, (45.0, 15.0), (85.0, 45.0))
   tab.click("Join into one bed")
   expect text_of(tab, ".inspector h2") == "Rose bed" and tab.count(css(".thing.bed")) == 1
   area = text_of(tab, "tbody tr:last-child > :nth-child(2)")
@@ -40,8 +38,7 @@ test "a bed keeps its name when a tree is joined to it, and one Undo brings back
   expect text_of(tab, "#readout li") == "Zero-turn (72 in)"
 
   joined = saved_plan(tab)
-  begin_drag(tab, (45.0, 15.0), (85.0, 45.0))
-  tab.pointer_up()
+  drag(tab, (45.0, 15.0), (85.0, 45.0))
   expect text_of(tab, ".inspector h2") == "2 things" and not tab.is_visible("Join into one bed")
   tab.press("j")
   expect saved_plan(tab) == joined
@@ -79,8 +76,7 @@ test "a name that's been typed is kept when a finger picks another tree" {
   tab = open_with(plan)
   click_at(tab, 40.0, 30.0)
   tab.type("Name", "Oak")
-  tab.finger_down(css("#map"), 720.0, 360.0)
-  tab.finger_up()
+  tap_at(tab, 60.0, 30.0)
   expect text_of(tab, ".inspector h2") == "Tree 2"
   expect saved_plan(tab).items[2..].map(item => item.name) == ["Oak", "Tree 2"]
 }
@@ -100,11 +96,9 @@ test "an entry in any field is kept, whatever a finger then does on the map" {
   click_at(tab, 45.0, 25.0)
 
   // It taps the tree, drags the tree, and taps the pavement.
-  for (entry, from, to) in [("30", 720.0, 720.0), ("32", 720.0, 800.0), ("34", 1150.0, 1150.0)] {
+  for (entry, from, to) in [("30", 60.0, 60.0), ("32", 60.0, 67.0), ("34", 96.0, 96.0)] {
     tab.type(field, entry)
-    tab.finger_down(css("#map"), from, 360.0)
-    if to != from { tab.finger_move(css("#map"), to, 360.0) }
-    tab.finger_up()
+    if to == from { tap_at(tab, from, 30.0) } else { swipe(tab, (from, 30.0), (to, 30.0)) }
     tab.press("escape")
     click_at(tab, 45.0, 25.0)
     expect tab.value(field) == entry

@@ -1,7 +1,7 @@
 import test_tabs { BrowserTab, css }
 import ../plan/shape { Point, Shape, rectangle }
 import ../plan/sketches { box, disc, feet, fence, three_mower_lawn }
-import ../visits { begin_drag, click_at, enter, open_with, saved_plan, text_of }
+import ../visits { click_at, drag, enter, open_with, saved_plan, text_of }
 
 with test_tabs
 
@@ -42,8 +42,7 @@ test "a measure that can't be read or is off the site is refused, and leaves not
 test "a tree that's been typed into place is still dragged in steps of 6 inches" {
   tab = with_tree_selected()
   enter(tab, "Down", "361 in")
-  begin_drag(tab, (60.0, 30.0), (60.0, 32.1))
-  tab.pointer_up()
+  drag(tab, (60.0, 30.0), (60.0, 32.1))
   expect tab.value("Down") == "32 ft 1 in"
 }
 

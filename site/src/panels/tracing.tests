@@ -2,7 +2,8 @@ import test_tabs { BrowserTab, becomes_true, css }
 import ../plan/plan { Plan }
 import ../plan/starters
 import ../visits {
-  begin_drag, choose_picture, click_at, enter, open_with, picture_on_map, png, saved_plan, text_of,
+  begin_drag, choose_picture, click_at, enter, open_with, picture_on_map, png, saved_plan, swipe,
+  tap_at, text_of,
 }
 
 with test_tabs
@@ -124,18 +125,12 @@ test "a finger scales and moves the picture on a phone" {
   tab = tracing(starters.blank())
   tab.resize(390, 800)
   tab.tap("Set scale")
-  for x in [300.0, 900.0] {
-    tab.finger_down(css("#map"), x, 600.0)
-    tab.finger_up()
-  }
-
+  for x in [25.0, 75.0] { tap_at(tab, x, 50.0) }
   tab.type("Real distance", "100")
   expect not tab.overflows_horizontally(css("html"))
   tab.tap("Resize")
   tab.tap("Move picture")
-  tab.finger_down(css("#map"), 300.0, 300.0)
-  tab.finger_move(css("#map"), 420.0, 240.0)
-  tab.finger_up()
+  swipe(tab, (25.0, 25.0), (35.0, 20.0))
   expect picture_on_map(tab) == [10, -5, 250, 200]
 }
 
