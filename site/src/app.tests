@@ -69,3 +69,8 @@ test "each obstacle is drawn where it is, and as thick as it is" {
   expect tab.attribute(body, "d") == "M600 360Z" and tab.attribute(body, "stroke-width") == "6"
   expect tab.attribute(css(".taken"), "d") == "M597 357H603V363H597Z"
 }
+
+test "the page survives random use" {
+  set_time_limit(120s)
+  open_with(two_mower_lawn()).run_random_steps(60)
+}

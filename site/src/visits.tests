@@ -2,6 +2,7 @@
 import json
 import test_tabs { BrowserTab, becomes_true, css, open_blank_tab }
 import ./plan/plan { Plan }
+import ./plan/shape { Shape }
 
 pub fn open_with(plan: Plan) -> BrowserTab {
   tab = open_blank_tab()
@@ -66,6 +67,11 @@ pub fn drag(tab: BrowserTab, from: (F64, F64), to: (F64, F64)) {
 
 pub fn saved_plan(tab: BrowserTab) -> Plan {
   plan.from_json(tab.stored(:local, "plan") else "") else panic("no plan is saved")
+}
+
+// The saved shapes, apart from the lawn and the trailer.
+pub fn added_shapes(tab: BrowserTab) -> List<Shape> {
+  saved_plan(tab).items[2..].map(item => item.shape)
 }
 
 pub fn enter(tab: BrowserTab, field: Str, text: Str) {

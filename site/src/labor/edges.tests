@@ -73,7 +73,7 @@ test "a thing that's clear in the grass has its drawn length, wherever and howev
   expect has_drawn_length(obstacles[dice.below(obstacles.size)], shape, drawn)
 }
 
-test "so has one that's hollow, or that crosses itself" (seed: u32) {
+test "a thing that's hollow, or that crosses itself, has its drawn length" (seed: u32) {
   set_time_limit(120s)
   var dice = random.new(seed)
   for shape in jumble(edit dice, 1) {
@@ -90,12 +90,12 @@ const slit = Shape {
   ].map(((x, y)) => Point { x, y }),
 }
 
-test "so has a tree with one patch of grass beside it, and a bed with a slit that holds none" {
+test "a tree beside one patch of grass, and a bed whose slit holds none, have their drawn lengths" {
   expect has_drawn_length(:tree, disc(31, 11, 9), 56.5)
   expect has_drawn_length(:bed, slit, 680.0)
 }
 
-test "so has an outline that only doubles back on itself, and overlaps no patch" {
+test "an outline that only doubles back on itself, and overlaps no patch, has its drawn length" {
   tee = [feet(50, 30), feet(50, 32), feet(50, 26), feet(50, 30), feet(52, 30)]
   expect has_drawn_length(:pond, Shape { corners: tee }, 192.0)
 }

@@ -199,7 +199,7 @@ test "the work is what's counted a patch at a time" (seed: u32) {
   expect found.work == Work { ..work_by_patches(plan, found.shares), trimmed_length, edged_length }
 }
 
-test "so are the lengths of edges that run along the patches' sides" (seed: u32) {
+test "edges along the patches' sides are as long as what's counted a patch at a time" (seed: u32) {
   set_time_limit(120s)
   var plan = cluttered_site(seed)
   for edit item in plan.items {

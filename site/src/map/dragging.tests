@@ -34,7 +34,7 @@ test "a finger moves a selected sign by its middle" {
   expect text_of(tab, "#total") == "50 min"
 }
 
-test "so does a mouse, on a larger site" {
+test "a mouse moves a selected sign by its middle, on a site of 300 by 200 feet" {
   tab = with_sign_moved_twice(Plan { ..three_mower_lawn(), width: 300, depth: 200 })
   expect corners_of(tab, "Sign 1") == [feet(47, 42), feet(53, 42)].list()
   expect text_of(tab, "#total") == "50 min"

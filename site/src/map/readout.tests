@@ -50,7 +50,7 @@ test "a laptop shows hand trimming and all three reasons" {
 
 // Each mower is narrower than the last and climbs more, so each bank passes over one more of them.
 // The longest name that can be typed has 24 letters, and W is the widest.
-test "so does any window, with up to six mowers of any name, and the map holds still" {
+test "any window shows every reason, with up to six mowers of any name, and the map holds still" {
   set_time_limit(300s)
   (count, name) = each((1, "A"), (4, "Walk-behind"), (6, "Stand-on mower"), (6, "W".repeat(24)))
   var plan = three_mower_lawn()

@@ -98,7 +98,7 @@ test "a wall that has an inside along every line takes up no more than it overla
 
 type Margin = Int where 0 <= it <= 600
 
-test "so has a shape of any size, in the rows where it turns and some of the rest" (
+test "a shape of any size has just the patches that it overlaps, where it turns and in other rows" (
   seed: u32,
   margin: Margin,
 ) {

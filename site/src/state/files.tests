@@ -1,5 +1,6 @@
 import test_tabs { BrowserTab, becomes_true, css, open_tab }
 import ../editing/placing
+import ../plan/sketches { two_mower_lawn }
 import ../visits { choose_picture, click_at, open_with, picture_on_map, png, saved_plan, text_of }
 
 with test_tabs
@@ -26,6 +27,68 @@ fn downloaded(tab: BrowserTab) -> Text {
 fn open_file(tab: BrowserTab, contents: Str) {
   tab.add_file("plan.json", "application/json", contents.bytes)
   tab.type(css(".top-bar [type=file]"), "plan.json")
+}
+
+test "each starting plan is saved so that it reads back, and can be undone" {
+  tab = open_with(two_mower_lawn())
+  (choice, plan) = each(("Blank site", starters.blank()), ("Sample site", starters.sample()))
+  tab.click("New")
+  tab.click(choice)
+  tab.click("Replace")
+  expect saved_plan(tab) == plan and tab.count(css(".sidebar .alert")) == 0
+  tab.click("Undo")
+  expect saved_plan(tab) == two_mower_lawn()
+}
+
+test "a look at the sample, and a reload, don't lose the plan" {
+  tab = open_with(two_mower_lawn())
+  tab.click("New")
+  tab.click("Sample site")
+  tab.reload()
+  expect saved_plan(tab) == two_mower_lawn()
+}
+
+test "each way to start another plan asks first, and a no leaves the plan as it was" {
+  tab = open_with(two_mower_lawn())
+  tab.add_file("plan.json", "application/json", json.encode(starters.sample()).bytes)
+  way = each("Blank site", "Sample site", "Open")
+  for answer in ["Cancel", "Replace"] {
+    if way == "Open" {
+      tab.type(css("[type=file]"), "plan.json")
+    } else {
+      tab.click("New")
+      tab.click(way)
+    }
+
+    expect tab.is_visible("Replace Test?")
+    tab.click(answer)
+    expect (saved_plan(tab) == two_mower_lawn()) == (answer == "Cancel")
+  }
+}
+
+test "a downloaded plan can be opened again, and any other file is refused" {
+  tab = open_with(two_mower_lawn())
+  tab.click("Download")
+  tab.add_file("plan.json", "application/json", tab.downloads()[0].body)
+  tab.add_file("other.json", "application/json", "[]".bytes)
+  tab.click("New")
+  tab.click("Blank site")
+  tab.click("Replace")
+  tab.type(css("[type=file]"), "other.json")
+  expect tab.is_visible("That file isn't a plan from this page.")
+    and text_of(tab, "#total") == "0 min"
+  tab.type(css("[type=file]"), "plan.json")
+  expect saved_plan(tab) == two_mower_lawn()
+}
+
+test "starting another plan lets go of the selection" {
+  tab = open_with(two_mower_lawn())
+  click_at(tab, 50.0, 30.0)
+  expect tab.count(css(".inspector")) == 1
+  tab.click("New")
+  tab.click("Sample site")
+  tab.click("Replace")
+  expect tab.count(css(".inspector")) == 0
 }
 
 test "one file takes the plan and its picture to a browser that has never seen the page" {
