@@ -1,10 +1,16 @@
 // Who cuts what, and the labor, once a mower is chosen for a lawn.
+import random
+import ../grid/region { Patch }
+import ../plan/geometry { overlaps }
+import ../plan/item { Item }
 import ../plan/plan { Plan }
 import ../plan/shape { Point, Shape, rectangle }
 import ../plan/sketches { box, disc, feet, fence, three_mower_lawn }
 import ../plan/starters
 import ./costs { costs_of }
 import ./estimate { estimate }
+import ./tally { cluttered_site, patches_a_side, work_by_patches }
+import ./work { Work }
 
 // These are the ids of a blank site's mowers.
 const zero_turn = 1
@@ -111,4 +117,48 @@ test "a mower is the widest at work once it has a piece of 5 square feet" {
 
 test "the sample has 6 trips, and takes 21 h 37 min" {
   expect figures(starters.sample()).ends_with(", 6, 1297")
+}
+
+// A cluttered site with more lawns and banks, most of which have a mower chosen.
+fn site_with_choices(seed: u32) -> Plan {
+  var plan = cluttered_site(seed), dice = random.new(seed +% 1)
+  for _ in 0..dice.below(4) {
+    (x, y) = (dice.below(200), dice.below(200))
+    far = Point { x: min(240, x + 1 + dice.below(150)), y: min(240, y + 1 + dice.below(150)) }
+    plan.add(if dice.below(2) == 0 { :lawn } else { :bank }, rectangle(Point { x, y }, far))
+  }
+
+  dice.shuffle(edit plan.items)
+  for edit item in plan.items {
+    item.cut_with = plan.mowers.get(dice.below(plan.mowers.size + 1))?.id
+  }
+
+  plan
+}
+
+// The model finds where each mower can cut by making it the only one, with nothing chosen.
+test "each patch goes to its top lawn's mower if that can cut it, and else as if none were chosen" (
+  seed: u32,
+) {
+  set_time_limit(120s)
+  plan = site_with_choices(seed)
+  plain = Plan { ..plan, items: plan.items.map(item => Item { ..item, cut_with: none }) }
+  alone = plan.mowers.map(mower => estimate(Plan { ..plain, mowers: [mower] }).shares.by_mower[0])
+  (found, by_width) = (estimate(plan), estimate(plain).shares)
+  expect found.shares.by_hand == by_width.by_hand
+  for spot in 0..patches_a_side * patches_a_side {
+    patch = Patch { x: spot % patches_a_side, y: spot / patches_a_side }
+    top = plan.items.last_where(item => item.kind is :lawn | :bank and overlaps(item.shape, patch))
+    chosen = plan.mowers.find_where(mower => top?.cut_with == mower.id)
+    for at, share in found.shares.by_mower {
+      if chosen is some(first) and alone[first].has(patch) {
+        expect share.has(patch) == (at == first)
+      } else {
+        expect share.has(patch) == by_width.by_mower[at].has(patch)
+      }
+    }
+  }
+
+  Work { trimmed_length, edged_length, .. } = found.work
+  expect found.work == Work { ..work_by_patches(plan, found.shares), trimmed_length, edged_length }
 }

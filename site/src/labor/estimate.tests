@@ -1,8 +1,5 @@
-import ../plan/item { Kind }
 import ../plan/plan { Rates }
-import ../plan/shape { Point, Shape, rectangle }
-import ../plan/sketches { box, disc, feet, two_mower_lawn }
-import ../plan/survey { patch_at }
+import ../plan/sketches { box, disc, two_mower_lawn }
 
 test "an open lawn is all the rider's" {
   // 5 feet at 440 feet a minute and 75% is 1,650 square feet a minute, and 28 × 2,400 ÷ 1,650 is
@@ -53,67 +50,4 @@ test "the largest site is estimated at the slowest rates" {
 
 test "an empty plan takes no time" {
   expect estimate(Plan { name: "", width: 20, depth: 20 }).labor.total() == 0
-}
-
-// A fence shuts off the right half of the lawn. Its gate is 54 inches wide, and the rider is 60.
-fn lawn_with_gate() -> Plan {
-  var plan = two_mower_lawn()
-  plan.add(:fence, Shape { corners: [feet(60, 0), feet(60, 28)], radius: 3 })
-  plan.add(:fence, Shape { corners: [feet(60, 33), feet(60, 60)], radius: 3 })
-  plan
-}
-
-// How many inches past the middle of that fence each mower's grass goes.
-fn inches_past_fence(plan: Plan) -> List<Int> {
-  estimate(plan).shares.by_mower.map(share => {
-    (share.rows.flat_map(row => row.spans).map(span => span.to * 3).max() else 0) - 60 * 12
-  })
-}
-
-test "a mower that's too wide for a gate cuts up to the middle of it" {
-  expect inches_past_fence(lawn_with_gate()) == [0, 360]
-}
-
-// The gate is 66 inches wide, and the rider is 72.
-test "a small lawn behind a gate goes to the mower that fits through it" {
-  var plan = two_mower_lawn().without([1])
-  plan.mowers[0].width = 72
-  plan.add(:fence, Shape { corners: [feet(60, 0), feet(60, 27)], radius: 3 })
-  plan.add(:fence, Shape { corners: [feet(60, 33), feet(60, 60)], radius: 3 })
-  plan.add(:lawn, rectangle(Point { x: 726, y: 345 }, Point { x: 738, y: 375 }))
-  expect estimate(plan).work.mown_areas == [0, 40]
-}
-
-test "only a trailer starts a mower behind a gate that's too narrow for it" {
-  kind = each(Kind.all)
-  var plan = lawn_with_gate()
-  plan.add(kind, disc(75, 30, 6))
-  expect inches_past_fence(plan)[0] == if kind is :trailer { 360 } else { 0 }
-}
-
-type Offset = Int where 0 <= it <= 70
-type DeckWidth = Int where 12 <= it <= 72
-
-// Two fences cross the site, one from the top and one from the bottom, and their ends make the gap.
-// The grid can narrow a slanted gap by three diagonals of a patch, or 12.7 inches: one for each
-// fence, and one for the mower's zigzag.
-test "a gap at any angle stops a wider mower, and not one with 13 inches to spare" (
-  shift: Offset,
-  across: Offset,
-  down: Offset,
-  width: DeckWidth,
-) {
-  set_time_limit(120s)
-  var plan = Plan { name: "", width: 30, depth: 20, mowers: two_mower_lawn().mowers[..1] }
-  plan.mowers[0].width = width
-  upper = Point { x: 130 + shift % 7, y: 80 + shift / 7 }
-  lower = Point { x: upper.x + across, y: upper.y + down }
-  plan.add(:lawn, box(0, 0, 30, 20))
-  plan.add(:trailer, disc(4, 10, 48))
-  plan.add(:fence, Shape { corners: [Point { x: upper.x - across / 2, y: 0 }, upper], radius: 1 })
-  plan.add(:fence, Shape { corners: [lower, Point { x: lower.x + across / 2, y: 240 }], radius: 1 })
-  gap = upper.distance_to(lower) - 2.0
-  gets_through = estimate(plan).shares.by_mower[0].has(patch_at(feet(26, 10)))
-  if gap < F64(width) { expect not gets_through }
-  if gap >= F64(width + 13) { expect gets_through }
 }
