@@ -2,9 +2,12 @@ import random
 import ../labor/estimate { estimate }
 import ../plan/item { Kind }
 import ../plan/shape { Bounds, Point }
-import ../plan/sketches { box, disc, feet, three_mower_lawn, two_mower_lawn }
+import ../plan/sketches {
+  box, disc, feet, outline_in_feet, outline_in_inches, three_mower_lawn, two_mower_lawn,
+}
 import ../plan/survey { patch_at }
 import ../plan/tape { inches_outside }
+import ../words
 
 test "the bed goes round the trees, which stay, and can't be made twice" {
   var plan = two_mower_lawn()
@@ -204,6 +207,17 @@ test "a bed's size takes in its margin, and leaves out its hollow and what's off
   var plan = two_mower_lawn()
   ids = [add_bed(edit plan, "Other", shape), add_bed(edit plan, "Square", box(75, 20, 85, 30))]
   expect joined(plan, ids)?.items.last()?.name == name
+}
+
+test "a bed's size leaves out a line with no thickness, though that's weeded" {
+  spur = outline_in_feet([(40, 20), (50, 20), (50, 45), (50, 30), (40, 30)])
+  plain = outline_in_inches([(720, 240), (843, 240), (843, 360), (720, 360)])
+  var plan = three_mower_lawn()
+  ids = [add_bed(edit plan, "Spur", spur), add_bed(edit plan, "Plain", plain)]
+  alone = [ids[1], ids[0]].map(other => words.area(estimate(plan.without([other])).work.bed_area))
+  expect alone == ["104 sq ft", "103 sq ft"]
+  next = joined(plan, ids) else panic("they can be joined")
+  expect beds_of(next).map(item => item.name) == ["Plain"] and estimate(next).labor.total() == 123
 }
 
 test "a bed that's inside another, or that's the same, is joined to it" {

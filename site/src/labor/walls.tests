@@ -5,7 +5,9 @@ import ../grid/region { Patch }
 import ../plan/item { Kind }
 import ../plan/plan { Plan }
 import ../plan/shape { Point, Shape }
-import ../plan/sketches { box, disc, outline_in_feet, three_mower_lawn }
+import ../plan/sketches { box, disc, outline_in_feet, three_mower_lawn, with_things }
+import ../plan/survey { patch_at }
+import ../words
 import ./estimate { estimate }
 
 test "a wall with no thickness stops every mower, on the patches' sides or off them" {
@@ -22,6 +24,15 @@ test "a wall with no thickness stops every mower, on the patches' sides or off t
   found = estimate(plan.from_json(json.encode(drawn)) else panic("a saved plan opens"))
   expect found.work.hand_area == 2400 * 16
   expect found.work.scraps == 1 and found.labor.total() == 19 * 60 + 8
+}
+
+test "a wall that lies between two rows of patches takes the lower, and is trimmed on both sides" {
+  wall = outline_in_feet([(40, 30), (80, 30), (60, 30), (60, 33), (60, 30)])
+  found = estimate(with_things(three_mower_lawn(), [(:building, wall)]))
+  expect found.shares.by_mower[0].has(patch_at(Point { x: 600, y: 358 }))
+  expect not found.ground.grass.has(patch_at(Point { x: 600, y: 361 }))
+  expect words.length(found.work.trimmed_length) == "86 ft"
+  expect found.work.stops == 1 and found.work.scraps == 0 and found.labor.total() == 90
 }
 
 // A line from the top of a site that's 20 feet square to its bottom, in steps across, down and

@@ -2,9 +2,12 @@
 import test_tabs { BrowserTab, css }
 import ../plan/plan { Plan }
 import ../plan/shape { Point }
-import ../plan/sketches { feet, three_mower_lawn }
+import ../plan/sketches { box, disc, feet, three_mower_lawn, with_things }
 import ../plan/starters
-import ../visits { click_at, drag, open_on_phone, open_with, saved_plan, swipe, tap_at, text_of }
+import ../visits {
+  added_shapes, click_at, drag, open_on_phone, open_with, saved_plan, shift_click_at, swipe, tap_at,
+  text_of,
+}
 
 with test_tabs
 
@@ -66,4 +69,15 @@ test "a finger still takes the Front bed's corner" {
   swipe(tab, (71.0, 64.0), (72.0, 70.0))
   expect corners_of(tab, "Front bed")
     == [feet(44, 58), feet(72, 58), feet(72, 70), feet(48, 64)].list()
+}
+
+test "a drag from a selected lawn's middle takes the selected tree too, and a click there doesn't" {
+  tab = open_with(with_things(three_mower_lawn(), [(:tree, disc(40, 20, 9))]))
+  click_at(tab, 80.0, 45.0)
+  shift_click_at(tab, 40.0, 20.0)
+  drag(tab, (60.0, 30.0), (65.0, 35.0))
+  expect corners_of(tab, "Lawn 1") == box(35, 15, 95, 55).corners
+  expect added_shapes(tab) == [disc(45, 25, 9)] and text_of(tab, "#total") == "45 min"
+  click_at(tab, 65.0, 35.0)
+  expect text_of(tab, ".inspector h2") == "Lawn 1"
 }

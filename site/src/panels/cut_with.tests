@@ -87,6 +87,33 @@ test "pointing at grass says that its mower was chosen, or why the chosen one wa
   }
 }
 
+test "pointing says when a narrow gate leaves the chosen mower no way in" {
+  tab = with_lawn_selected()
+  tab.type("Cut with", zero_turn)
+  tab.click("Fence")
+  drag(tab, (30.0, 0.0), (30.0, 27.0))
+  drag(tab, (30.0, 33.0), (30.0, 60.0))
+  point_at(tab, 60.0, 30.0)
+  expect text_of(tab, "#readout li")
+    == "{walk_behind} | {zero_turn}: chosen for this lawn, but no way in"
+  expect text_of(tab, "#total") == "2 h 24 min"
+}
+
+test "pointing says when an alley leaves the chosen mower no room" {
+  tab = with_lawn_selected()
+  tab.type("Cut with", zero_turn)
+  for left in [40.0, 54.0] {
+    tab.click("Building")
+    drag(tab, (left, 20.0), (left + 10.0, 40.0))
+  }
+
+  point_at(tab, 52.0, 30.0)
+  expect text_of(tab, "#readout li")
+    == "{walk_behind} | {zero_turn}: chosen for this lawn, but no room"
+  expect amounts(tab).ends_with("| 80 sq ft | 0 sq ft | 1")
+  expect text_of(tab, "#total") == "2 h 29 min"
+}
+
 test "only a lawn or a bank has the field" {
   set_time_limit(120s)
   var plan = three_mower_lawn()

@@ -1,7 +1,7 @@
 import test_tabs { BrowserTab, css }
 import ../plan/plan { Plan }
 import ../plan/shape { Point }
-import ../plan/sketches { disc, feet, fence, three_mower_lawn, with_things }
+import ../plan/sketches { disc, feet, fence, outline_in_inches, three_mower_lawn, with_things }
 import ../plan/starters
 import ../visits {
   begin_drag, click_at, drag, enter, open_with, saved_plan, shift_click_at, tap_at, text_of,
@@ -95,6 +95,15 @@ test "a gap that can't be read or met is refused, with what to enter" {
   enter(tab, "Gap (in)", entry)
   expect text_of(tab, ".toast").starts_with("Gap: Enter from 1 to 433 inches, {advice}.")
   expect tab.value("Gap (in)") == "102" and tab.is_disabled("Undo")
+}
+
+test "a gap is refused if the second thing has no room to move at all" {
+  first = outline_in_inches([(1182, 357)], radius: 9)
+  plan = with_things(three_mower_lawn(), [(:tree, first), (:tree, disc(100, 30, 9))])
+  tab = with_two_selected(plan, (98.5, 29.75), (100.0, 30.0))
+  expect text_of(tab, "#gap b") == "0 inches"
+  enter(tab, "Gap (in)", "12")
+  expect tab.is_visible("Gap: Tree 2 has no room to move.") and saved_plan(tab) == plan
 }
 
 test "the one that moves is the second that was clicked, or the later drawn if both were boxed" {

@@ -187,3 +187,14 @@ test "a bank's slope refuses what it can't take, and says what to enter" {
     expect saved_plan(tab).items[2].slope == end
   }
 }
+
+test "a bed's margin can be typed in feet, up to 600 inches, and the labor follows" {
+  tab = open_with(three_mower_lawn())
+  tab.click("Bed")
+  drag(tab, (50.0, 20.0), (70.0, 40.0))
+  expect text_of(tab, "#total") == "1 h 46 min"
+  enter(tab, "Margin (in)", "51 ft")
+  expect tab.is_visible("Margin: Enter from 0 to 600 inches.")
+  enter(tab, "Margin (in)", "1 ft")
+  expect tab.value("Margin (in)") == "12" and text_of(tab, "#total") == "1 h 55 min"
+}

@@ -1,7 +1,7 @@
 import test_tabs { css }
 import ../plan/plan { Plan, Rates }
-import ../plan/sketches { box, disc, two_mower_lawn }
-import ../visits { enter, open_with, saved_plan, text_of }
+import ../plan/sketches { box, disc, three_mower_lawn, two_mower_lawn }
+import ../visits { enter, open_with, point_at, saved_plan, text_of }
 
 with test_tabs
 
@@ -150,4 +150,28 @@ test "each rate refuses what it can't take, with the numbers that it can, and ta
     enter(tab, field, end.with_commas())
     expect tab.value(field) == "{end}"
   }
+}
+
+test "a mower's width takes no unit, and a side of the site takes any that makes whole feet" {
+  tab = open_with(three_mower_lawn())
+  tab.click("Mowers")
+  enter(tab, css(".mower-0 [name=width]"), each("5 ft", "60 in"))
+  expect tab.is_visible("Zero-turn: Enter a width in whole inches, from 12 to 192.")
+  enter(tab, css(".mower-0 [name=width]"), "60")
+  expect text_of(tab, "#total") == "34 min"
+  tab.click("Settings")
+  enter(tab, "Across (ft)", "1,440 in")
+  expect tab.value("Across (ft)") == "120"
+  enter(tab, "Across (ft)", "120 ft 6 in")
+  expect tab.is_visible("Across: Enter whole feet, from 20 to 1,000.")
+}
+
+test "with no mowers, the page says that all the grass is cut by hand" {
+  tab = open_with(three_mower_lawn())
+  tab.click("Mowers")
+  for name in ["Zero-turn", "Walk-behind", "Push mower"] { tab.click("Remove {name}") }
+  expect tab.is_visible("With no mowers, all the grass is cut by hand.")
+  point_at(tab, 60.0, 30.0)
+  expect text_of(tab, "#readout li") == "Hand trimming"
+  expect text_of(tab, "#total, #by-hand") == "19 h 08 min | 18 h 40 min"
 }
