@@ -1,5 +1,5 @@
 // Lengths as they're typed and read back. They're kept in whole inches.
-import unicode
+import ./counts { whole_number }
 
 pub const examples = "63 in, 5 ft 3 in or 5.25 ft"
 
@@ -38,27 +38,6 @@ fn inches_in(number: Str, unit: Unit) -> Int? {
   }
 
   (try (try whole_number(whole)).checked_mul(unit.inches)).checked_add((half_inches + 1) / 2)
-}
-
-// Reads a whole number that has no unit, such as "1,000", in the digits of any keypad.
-pub fn count_from_text(typed: Str) -> Int? {
-  var text = ""
-  for letter in typed.trim().chars {
-    if unicode.digit_value(letter) is some(digit) {
-      text.add("{digit}")
-    } else {
-      text.push_char(letter)
-    }
-  }
-
-  if text.has(',') { whole_number(text) } else { text.to_int() }
-}
-
-// A comma has to be between thousands, since "5,25" may have been meant as a fraction.
-fn whole_number(digits: Str) -> Int? {
-  if digits.is_empty() { return 0 }
-  number = try digits.replace(",", "").parse_digits(10)
-  if digits.has(',') and digits != number.with_commas() { none } else { number }
 }
 
 pub fn to_text(inches: Int) -> Text {

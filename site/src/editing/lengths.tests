@@ -55,10 +55,3 @@ test "each length that fits on the largest site can be typed as it's written" {
   bare = each(Unit.all)
   for inches in 0..=17_000 { expect from_text(to_text(inches), bare) == inches }
 }
-
-test "a count is a whole number, in any keypad's digits" {
-  expect ["1,000", " 50 ", "+51", "５２", "٥٦", "0"].filter_map(typed => count_from_text(typed))
-    == [1000, 50, 51, 52, 56, 0]
-  expect count_from_text(each("", " ", ",", "abc", "50.0", "1,0", "5 3", "9".repeat(30)[..]))
-    is none
-}

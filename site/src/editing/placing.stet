@@ -1,11 +1,9 @@
 // Changes to a plan's picture. Each gives a new plan, in which all that's drawn has stayed put.
 import ../plan/picture { Offset, Picture, Pixels, Thousandths }
-import ../plan/plan { Plan, Side }
+import ../plan/plan { Plan, Side, side_limits }
 import ../plan/raster { whole }
-import ../plan/shape { Point, longest_side_feet }
+import ../plan/shape { Point }
 import ./edits { snap_inches }
-
-const shortest_side_feet = 20
 
 // The picture lies at the site's top left corner, as large as fits.
 pub fn with_picture(plan: Plan, file: Str, columns: Pixels, rows: Pixels) -> Plan {
@@ -68,5 +66,5 @@ pub fn fitted(plan: Plan) -> Plan? {
 }
 
 fn side_to(inches: Int) -> Side {
-  inches.ceil_div(12).clamp(shortest_side_feet, longest_side_feet)
+  inches.ceil_div(12).clamp(side_limits.least, side_limits.most)
 }

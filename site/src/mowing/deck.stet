@@ -6,8 +6,10 @@
 import ../grid/region { Patch, Run, patch_inches }
 import ../grid/row { Row, Span }
 import ../grid/sweep { paints }
+import ../limits { Limits }
 
-pub type Width = Int where 12 <= it <= 192, "A mower is from 12 to 192 inches wide."
+pub const width_limits = Limits { least: 12, most: 192 }
+pub type Width = Int where width_limits.least <= it <= width_limits.most
 
 const patch_side = 2 * patch_inches
 

@@ -1,8 +1,10 @@
 // The site as a mower sees it.
 import ../grid/region { Patch, Region, Run }
 import ../grid/row { Span }
+import ../limits { Limits }
 
-pub type Degrees = Int where 0 <= it <= 60, "A slope is from 0 to 60 degrees."
+pub const slope_limits = Limits { least: 0, most: 60 }
+pub type Degrees = Int where slope_limits.least <= it <= slope_limits.most
 
 pub data Bank { slope: Degrees, region: Region }
 

@@ -6,7 +6,7 @@ import ../editing/spacing { moving_end, with_gap }
 import ../plan/clearance { clearance, fit, inches_in_doubt }
 import ../plan/item { Item }
 import ../state/document
-import ./measures as fields { LengthField }
+import ./fields { LengthField }
 
 pub view Gap(first: Item, second: Item) {
   live found = clearance(first.shape, second.shape)

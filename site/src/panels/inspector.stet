@@ -1,21 +1,16 @@
 // What's selected: what it costs, and what can be done with it.
 import icons { Icon }
-import widgets/toasts
 import ../editing/edits
+import ../editing/entries
 import ../editing/joining
-import ../editing/lengths
 import ../labor/estimate { estimate }
-import ../mowing/ground { Degrees }
 import ../plan/item { Item }
-import ../plan/shape { Shape }
 import ../state/document
 import ../state/session
 import ../words
+import ./fields { LengthField, NumberField, accepted }
 import ./gap { Gap }
-import ./measures { LengthField, Measures }
-
-type Thickness = Int where 1 <= it <= 600
-type Margin = Int where 0 <= it <= 600
+import ./measures { Measures }
 
 pub view Inspector(items: List<Item>) {
   live ids = items.map(item => item.id)
@@ -70,10 +65,7 @@ view Fields(item: Item) {
       "Name" <input maxlength="40" value={item.name} on.change={rename(item.id, value)}/>
     </label>
     if item.kind is :bank {
-      <label>
-        "Slope (°)"
-        <input inputmode="numeric" value="{item.slope}" on.change={set_slope(item.id, value)}/>
-      </label>
+      <NumberField label="Slope (°)" text="{item.slope}" on.enter={set_slope(item.id, value)}/>
     }
     if item.kind.form is :area {
       <LengthField
@@ -125,35 +117,19 @@ fn rename(id: Int, name: Str) {
 }
 
 fn set_slope(id: Int, typed: Str) {
-  if lengths.count_from_text(typed) is some(degrees) and Degrees.of(degrees) is some(slope) {
-    return change_item(id, item => item.slope = slope)
-  }
-
-  toasts.show("Slope: Enter whole degrees, from 0 to 60.", kind: :error)
+  slope = accepted("Slope", () => entries.bank_slope(typed)) else return
+  change_item(id, item => item.slope = slope)
 }
 
-// A shape that's only a point or a line needs a margin, or it would have no area.
 fn set_margin(id: Int, typed: Str) {
   shape = (document.plan.item(id) else return).shape
-  least = if Shape { ..shape, radius: 0 }.has_area() { 0 } else { 1 }
-  if lengths.from_text(typed, :inch) is some(inches)
-      and Margin.of(inches) is some(margin)
-      and margin >= least {
-    return set_radius(id, margin)
-  }
-
-  toasts.show("Margin: Enter from {least} to 600 inches.", kind: :error)
+  margin = accepted("Margin", () => entries.margin(typed, shape)) else return
+  set_radius(id, margin)
 }
 
-// A radius is in whole inches, so an odd thickness wouldn't read back as it was typed.
 fn set_thickness(id: Int, typed: Str) {
-  if lengths.from_text(typed, :inch) is some(inches)
-      and Thickness.of(inches) is some(thickness)
-      and thickness % 2 == 0 {
-    return set_radius(id, thickness / 2)
-  }
-
-  toasts.show("Thickness: Enter an even number of inches, from 2 to 600.", kind: :error)
+  thickness = accepted("Thickness", () => entries.thickness(typed)) else return
+  set_radius(id, thickness / 2)
 }
 
 fn set_radius(id: Int, radius: Int) {

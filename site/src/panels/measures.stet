@@ -4,6 +4,7 @@ import ../editing/lengths
 import ../editing/measures { Measure, range_round, with_measure }
 import ../plan/item { Item }
 import ../state/document
+import ./fields { LengthField }
 
 pub view Measures(item: Item) {
   <div class="fields measures">
@@ -16,21 +17,6 @@ pub view Measures(item: Item) {
       />
     }
   </div>
-}
-
-// A phone shows its whole keyboard for this, since a length may have units.
-pub view LengthField(label: Str, text: Str, on.enter: Text, ...input) {
-  <label>
-    "{label}"
-    <input
-      autocapitalize="off"
-      autocomplete="off"
-      spellcheck="false"
-      value={text}
-      on.change={on.enter(value)}
-      ...
-    />
-  </label>
 }
 
 fn set_measure(id: Int, measure: Measure, typed: Str) {

@@ -1,12 +1,11 @@
 // The list of mowers.
 import icons { Icon }
-import widgets/toasts
-import ../mowing/deck { Width }
-import ../mowing/ground { Degrees }
-import ../mowing/mower { Mower, Mph, Tenths }
+import ../editing/entries
+import ../mowing/mower { Mower }
 import ../mowing/reasons { can_unload }
 import ../plan/plan { most_mowers }
 import ../state/document
+import ./fields { NumberField, accepted }
 
 pub view Mowers() {
   if document.plan.mowers.is_empty() {
@@ -26,20 +25,18 @@ pub view Mowers() {
 view MowerFields(machine: Mower, at: Int) {
   fn change(make_change: fn(edit Mower)) { document.change(it => make_change(edit it.mowers[at])) }
 
-  fn refuse(wanted: Str) { toasts.show("{machine.name}: Enter {wanted}.", kind: :error) }
-
   fn set_width(typed: Str) {
-    width = width_of(typed) else return refuse("a width in whole inches, from 12 to 192")
+    width = accepted(machine.name, () => entries.mower_width(typed)) else return
     change(it => it.width = width)
   }
 
   fn set_speed(typed: Str) {
-    speed = speed_of(typed) else return refuse("a speed from 0.5 to 20 mph, to a tenth at most")
+    speed = accepted(machine.name, () => entries.mower_speed(typed)) else return
     change(it => it.speed = speed)
   }
 
   fn set_slope_limit(typed: Str) {
-    limit = slope_of(typed) else return refuse("a slope limit in whole degrees, from 0 to 60")
+    limit = accepted(machine.name, () => entries.mower_slope_limit(typed)) else return
     change(it => it.slope_limit = limit)
   }
 
@@ -60,43 +57,28 @@ view MowerFields(machine: Mower, at: Int) {
       </button>
     </div>
     <div class="fields">
-      <label>
-        "Width (in)"
-        <input
-          name="width"
-          inputmode="numeric"
-          value="{machine.width}"
-          on.change={set_width(value)}
-        />
-      </label>
-      <label>
-        "Speed (mph)"
-        <input
-          name="speed"
-          inputmode="decimal"
-          value="{machine.speed}"
-          on.change={set_speed(value)}
-        />
-      </label>
-      <label>
-        "Slope limit (°)"
-        <input
-          name="slope"
-          inputmode="numeric"
-          value="{machine.slope_limit}"
-          on.change={set_slope_limit(value)}
-        />
-      </label>
+      <NumberField
+        label="Width (in)"
+        name="width"
+        text="{machine.width}"
+        on.enter={set_width(value)}
+      />
+      <NumberField
+        label="Speed (mph)"
+        name="speed"
+        inputmode="decimal"
+        text="{machine.speed}"
+        on.enter={set_speed(value)}
+      />
+      <NumberField
+        label="Slope limit (°)"
+        name="slope"
+        text="{machine.slope_limit}"
+        on.enter={set_slope_limit(value)}
+      />
     </div>
   </div>
 }
-
-fn width_of(typed: Str) -> Width? { Width.of(try typed.trim().to_int()) }
-
-fn slope_of(typed: Str) -> Degrees? { Degrees.of(try typed.trim().to_int()) }
-
-// Some phones' keypads have a decimal comma, and no point.
-fn speed_of(typed: Str) -> Mph? { Mph.of(try Tenths.read(typed.trim().replace(",", "."))) }
 
 // A mower that can't start cuts nothing, which would be a puzzle without this.
 pub view Stranded() {

@@ -1,7 +1,6 @@
 // The picture that's traced: choosing it, and how it lies.
 import icons { Icon }
 import uploads
-import widgets/toasts
 import ../editing/editor { Tool }
 import ../editing/placing
 import ../map/tools { ToolIcon }
@@ -10,6 +9,7 @@ import ../state/document
 import ../state/pictures
 import ../state/session
 import ../words
+import ./fields { warn_of_leaving_site }
 
 pub view Tracing() {
   <div class="row">
@@ -80,7 +80,7 @@ fn begin(tool: Tool) {
 
 fn fit_site() {
   if placing.fitted(document.plan) is some(next) { return document.commit(next) }
-  toasts.show("That would leave something off the site. Move it first.", kind: :warning)
+  warn_of_leaving_site()
 }
 
 pub view PictureTrouble() {

@@ -1,5 +1,6 @@
 // A plan is all that the foreman has entered, and all that's saved.
 import json { Json }
+import ../limits { Limits }
 import ../mowing/mower { Mower }
 import ./item { Item, Kind }
 import ./picture { Picture }
@@ -9,11 +10,17 @@ import ./shape { Point, Shape, longest_side_feet }
 pub const most_mowers = 6
 const usual_bank_slope = 20
 
-pub type Side = Int where 20 <= it <= longest_side_feet, "A side is from 20 to 1,000 feet."
-pub type Visits = Int where 1 <= it <= 365, "A season has from 1 to 365 cuts."
-pub type Percent = Int where 10 <= it <= 100, "Enter from 10 to 100 percent."
-pub type Pace = Int where 1 <= it <= 1000, "Enter a whole number from 1 to 1,000."
-pub type Allowance = Int where 0 <= it <= 1000, "Enter a whole number from 0 to 1,000."
+pub const side_limits = Limits { least: 20, most: longest_side_feet }
+pub const visit_limits = Limits { least: 1, most: 365 }
+pub const percent_limits = Limits { least: 10, most: 100 }
+pub const pace_limits = Limits { least: 1, most: 1000 }
+pub const allowance_limits = Limits { least: 0, most: 1000 }
+
+pub type Side = Int where side_limits.least <= it <= side_limits.most
+pub type Visits = Int where visit_limits.least <= it <= visit_limits.most
+pub type Percent = Int where percent_limits.least <= it <= percent_limits.most
+pub type Pace = Int where pace_limits.least <= it <= pace_limits.most
+pub type Allowance = Int where allowance_limits.least <= it <= allowance_limits.most
 
 pub data Rates {
   visits: Visits = 28,
