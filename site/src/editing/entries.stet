@@ -4,10 +4,15 @@ import ../limits { Limits }
 import ../mowing/deck { Width, width_limits }
 import ../mowing/ground { Degrees, slope_limits }
 import ../mowing/mower { Mph, Tenths, fastest_mph, slowest_mph }
-import ../plan/plan { Side, side_limits }
-import ../plan/shape { Shape }
+import ../plan/clearance { clearance }
+import ../plan/picture { longest_picture_feet }
+import ../plan/plan { Plan, Side, side_limits }
+import ../plan/shape { Point, Shape }
 import ./counts
-import ./lengths
+import ./lengths { Unit }
+import ./measures { Measure, range_round, with_measure }
+import ./placing
+import ./spacing { with_gap }
 
 const most_margin = 600
 const thickness_limits = Limits { least: 2, most: 600 }
@@ -77,4 +82,50 @@ pub fn thickness(typed: Str) -> Int {
   }
 
   fail asking_for("an even number of inches, {thickness_limits.phrase()}")
+}
+
+// This gives the plan with its picture resized, so that the marks are that far apart.
+pub fn real_distance(typed: Str, plan: Plan, first: Point, second: Point) -> Plan {
+  if lengths.from_text(typed, :foot) is some(inches) and inches > 0 {
+    return placing.scaled(plan, first, second, inches) else fail asking_for(
+      "a length that keeps the picture under {longest_picture_feet.with_commas()} ft"
+    )
+  }
+
+  fail asking_for("a length of 1 in or more, written like {Unit.foot.examples}")
+}
+
+// This gives the plan with that measure, or as it was if the thing has gone or no longer has one.
+pub fn measure(typed: Str, plan: Plan, id: Int, which: Measure) -> Plan {
+  now = which.of(plan.item(id) else return plan) else return plan
+  tried(typed, :foot, now, inches => with_measure(plan, id, which, inches)) catch unmet {
+    range = "from {lengths.to_text(unmet.least)} to {lengths.to_text(unmet.most)}"
+    fail asking_for("a length {range}, {unmet.how_to_write else "which fits on the site"}")
+  }
+}
+
+// This gives the plan with that gap, or as it was if either thing has gone or they now touch.
+pub fn gap(typed: Str, plan: Plan, first_id: Int, second_id: Int) -> Plan {
+  (some(first), some(second)) = (plan.item(first_id), plan.item(second_id)) else return plan
+  now = (clearance(first.shape, second.shape) else return plan).inches()
+  tried(typed, :inch, now, inches => with_gap(plan, first_id, second_id, inches)) catch unmet {
+    if unmet.most == 0 {
+      fail Refusal { advice: "{second.name} has no room to move." }
+    }
+
+    reason = unmet.how_to_write else "which is as far as {second.name} can go on the site"
+    fail asking_for("from {max(unmet.least, 1)} to {unmet.most} inches, {reason}")
+  }
+}
+
+// The inches that could have been met, and how to write a length if the entry wasn't one.
+data Unmet { least: Int, most: Int, how_to_write: Text? }
+
+// A measure or a gap has no fixed limits. They're found by trying others, outward from `now`.
+fn tried(typed: Str, bare: Unit, now: Int, attempt: fn(Int) -> Plan?) -> Plan {
+  entry = lengths.from_text(typed, bare)
+  if entry is some(inches) and attempt(inches) is some(next) { return next }
+  (least, most) = range_round(now, inches => attempt(inches) is not none)
+  how_to_write: Text? = if entry is none { "written like {bare.examples}" } else { none }
+  fail Unmet { least, most, how_to_write }
 }

@@ -1,4 +1,4 @@
-import ../plan/sketches { box, disc }
+import ../plan/sketches { box, disc, two_mower_lawn, with_things }
 
 fn asks_for(wanted: Str, entry: fn() -> Int fails Refusal) -> Bool {
   _ = entry() catch Refusal(refusal) { return refusal.advice == "Enter {wanted}." }
@@ -20,4 +20,10 @@ test "a margin and a thickness take each end of their ranges, and nothing past t
   expect thickness("2") == 2 and thickness("50 ft") == 600
   typed = each("0", "1", "599", "602")
   expect asks_for("an even number of inches, from 2 to 600", () => thickness(typed))
+}
+
+test "an entry for a thing that has gone, or for two that touch, leaves the plan as it was" {
+  plan = with_things(two_mower_lawn(), [(:tree, disc(50, 30, 9)), (:tree, disc(51, 30, 9))])
+  expect measure("wide", plan, 9, :across) == plan and measure("wide", plan, 3, :width) == plan
+  expect gap("wide", plan, 3, each(4, 9)) == plan
 }

@@ -1,11 +1,10 @@
 // Lengths as they're typed and read back. They're kept in whole inches.
 import ./counts { whole_number }
 
-pub const examples = "63 in, 5 ft 3 in or 5.25 ft"
-
-pub table Unit | inches: Int {
-  inch         | 1
-  foot         | 12
+// `examples` are for a field in which a bare number has that unit.
+pub table Unit | inches: Int | examples: Str {
+  inch         | 1           | "63, 5 ft 3 in or 5.25 ft"
+  foot         | 12          | "63 in, 5 ft 3 in or 5.25 ft"
 }
 
 // Reads "63 in", "5 ft 3 in" or "5.25 ft" to the nearest inch. `bare` is the unit of "5.25".

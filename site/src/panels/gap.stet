@@ -1,12 +1,10 @@
 // The gap between two obstacles, and which mowers fit through it.
-import widgets/toasts
-import ../editing/lengths
-import ../editing/measures { range_round }
-import ../editing/spacing { moving_end, with_gap }
+import ../editing/entries
+import ../editing/spacing { moving_end }
 import ../plan/clearance { clearance, fit, inches_in_doubt }
 import ../plan/item { Item }
 import ../state/document
-import ./fields { LengthField }
+import ./fields { LengthField, accepted }
 
 pub view Gap(first: Item, second: Item) {
   live found = clearance(first.shape, second.shape)
@@ -35,27 +33,8 @@ pub view Gap(first: Item, second: Item) {
 }
 
 fn set_gap(first_id: Int, second_id: Int, typed: Str) {
-  plan = document.plan
-  (first, second) = (plan.item(first_id) else return, plan.item(second_id) else return)
-  now = (clearance(first.shape, second.shape) else return).inches()
-  entry = lengths.from_text(typed, :inch)
-  if entry is some(inches) and with_gap(plan, first_id, second_id, inches) is some(next) {
-    return document.commit(next)
-  }
-
-  (least, most) =
-    range_round(now, inches => with_gap(plan, first_id, second_id, inches) is not none)
-  advice = if entry is none {
-    "written like 63, 5 ft 3 in or 5.25 ft"
-  } else {
-    "which is as far as {second.name} can go on the site"
-  }
-
-  if most == 0 {
-    return toasts.show("Gap: {second.name} has no room to move.", kind: :error)
-  }
-
-  toasts.show("Gap: Enter from {max(least, 1)} to {most} inches, {advice}.", kind: :error)
+  next = accepted("Gap", () => entries.gap(typed, document.plan, first_id, second_id)) else return
+  document.commit(next)
 }
 
 view Fits(inches: Int) {
