@@ -63,27 +63,13 @@ pub fn Editor.press(
 }
 
 fn Editor.grab(edit self, plan: Plan, at: Point, slack: F64, adds: Bool, spacing: F64) {
-  if not adds
-      and @selected(plan) is [only]
-      and picking.handle_at(only, at, slack, spacing: spacing) is some(handle) {
-    @gesture = :reshaping(handle)
-    return
-  }
-
-  // A drag from the middle moves the selection, though a click there still picks what's on top.
-  under = picking.item_at(plan, at, slack)
-  if not adds and picking.middle_at(@selected(plan), at, slack, under) is some(held) {
-    clicked = if under is some(item) and not item.kind.is_surface() { item.id } else { held.id }
-    @gesture = :moving(at, clicked)
-    return
-  }
-
-  // Lawns are under everything, so dragging on one draws a box, unless it's been clicked first.
-  if not adds and under is some(item) and (@selection.has(item.id) or not item.kind.is_surface()) {
-    if not @selection.has(item.id) { @selection = [item.id] }
-    @gesture = :moving(at, item.id)
-  } else {
-    @gesture = :boxing(at, under?.id, adds)
+  match picking.grip_at(plan, @selection, at, slack, adds, spacing) {
+    :handle(handle) => @gesture = :reshaping(handle)
+    :things(ids, clicked) => {
+      @selection = ids
+      @gesture = :moving(at, clicked)
+    }
+    :box(under) => @gesture = :boxing(at, under, adds)
   }
 }
 

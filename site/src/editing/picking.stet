@@ -8,7 +8,81 @@ import ./middles { inches_from_middle }
 // A corner of an item, or else the middle of an edge, where dragging inserts a corner at `index`.
 pub data Handle { id: Int, index: Size, at: Point, is_new: Bool }
 
-pub fn item_at(plan: Plan, point: Point, slack: F64) -> Item? {
+// What a press with the Select tool takes hold of.
+pub type Grip =
+  | handle(Handle)
+  | things(ids: List<Int>, clicked: Int)  // A drag moves them all, and a click selects the one.
+  | box(under: Int?)                      // A drag draws a box, and a click is on what's under it.
+
+// The first of these that applies is taken: a handle, a middle, a thing, a box. With `adds`, the
+// press is only for changing the selection, so it's always a box.
+pub fn grip_at(
+  plan: Plan,
+  selection: [Int],
+  point: Point,
+  slack: F64,
+  adds: Bool,
+  spacing: F64,
+) -> Grip {
+  if adds { return :box(item_at(plan, point, slack)?.id) }
+
+  // Handles show only while one thing is selected.
+  selected = plan.items.filter(item => selection.has(item.id))
+  if selected is [only] and handle_at(only, point, slack, spacing: spacing) is some(handle) {
+    return :handle(handle)
+  }
+
+  // A drag from a middle moves the selection, though a click there still picks what's on top.
+  under = item_at(plan, point, slack)
+  if selected.first_where(item => is_held_by_middle(item, point, slack, under)) is some(held) {
+    clicked = if under is some(item) and not item.kind.is_surface() { item.id } else { held.id }
+    return :things(selection, clicked)
+  }
+
+  // Lawns are under everything, so dragging on one draws a box, unless it's been clicked first.
+  if under is some(item) {
+    if selection.has(item.id) { return :things(selection, item.id) }
+    if not item.kind.is_surface() { return :things([item.id], item.id) }
+  }
+
+  :box(under?.id)
+}
+
+// How near a place is to a thing's middle. A press that's on it moves the thing whatever handles
+// are near, and one that's nearly on it does so unless it takes a handle.
+type Aim = on_middle | nearly_on_middle | off_middle
+
+// The pointer and the corners are on whole inches, which is coarser than a close zoom's slack.
+const rounding_inches = 2.0
+
+fn aim_of(inches_off: F64, slack: F64) -> Aim {
+  if inches_off <= slack / 2.0 { return :on_middle }
+  if inches_off - rounding_inches <= slack / 2.0 { :nearly_on_middle } else { :off_middle }
+}
+
+// A handle has to be nearer than the thing's middle, and one that's on it needs a closer zoom.
+fn handle_at(item: Item, point: Point, slack: F64, spacing: F64 = 0.0) -> Handle? {
+  miss = inches_from_middle(item.shape, point)
+  if aim_of(miss, slack) is :on_middle { return none }
+  near =
+    shown_handles(item, spacing).filter(handle => handle.at.distance_to(point) <= min(slack, miss))
+  nearest = try near.min_by(handle => handle.at.distance_to(point))
+  if aim_of(inches_from_middle(item.shape, nearest.at), slack) is :on_middle { return none }
+  nearest
+}
+
+// `under` is what the pointer would pick otherwise. That comes first only if it stands on the
+// middle of a lawn, a bank or paving.
+fn is_held_by_middle(item: Item, point: Point, slack: F64, under: Item?) -> Bool {
+  miss = inches_from_middle(item.shape, point)
+  is_stood_on = item.kind.is_surface()
+    and under is some(other)
+    and not other.kind.is_surface()
+    and other.shape.distance_to(point) <= miss
+  aim_of(miss, slack) is not :off_middle and not is_stood_on
+}
+
+fn item_at(plan: Plan, point: Point, slack: F64) -> Item? {
   small = plan.items.filter(
     item => item.kind.form is not :area and item.shape.distance_to(point) <= slack
   )
@@ -16,23 +90,6 @@ pub fn item_at(plan: Plan, point: Point, slack: F64) -> Item? {
   areas = plan.items.filter(item => item.shape.distance_to(point) == 0.0)
   areas.sorted_by(item => layer(item)).last()
 }
-
-// The one of these whose middle the pointer is on. `under` is what it would pick otherwise, which
-// comes first only if it stands on the middle of a lawn, a bank or paving.
-pub fn middle_at(items: [Item], point: Point, slack: F64, under: Item?) -> Item? {
-  items.first_where(item => {
-    miss = inches_from_middle(item.shape, point)
-    is_stood_on = item.kind.is_surface()
-      and under is some(other)
-      and not other.kind.is_surface()
-      and other.shape.distance_to(point) <= miss
-
-    // The pointer and the corners are on whole inches, which is coarser than a close zoom's slack.
-    is_on_middle(miss - 2.0, slack) and not is_stood_on
-  })
-}
-
-fn is_on_middle(inches_off: F64, slack: F64) -> Bool { inches_off <= slack / 2.0 }
 
 // Lawns and paving lie in the order that they were drawn, and the other kinds are shown above them.
 fn layer(item: Item) -> Int {
@@ -116,14 +173,4 @@ fn turns_gently(corners: [Point], at: Size) -> Bool {
     (corners[(at + corners.size - 1) % corners.size], corners[(at + 1) % corners.size])
   corner = corners[at]
   F64(dot(corner, before, after)) < -0.5 * corner.distance_to(before) * corner.distance_to(after)
-}
-
-// A handle has to be nearer than the thing's middle, and one that's on it needs a closer zoom.
-pub fn handle_at(item: Item, point: Point, slack: F64, spacing: F64 = 0.0) -> Handle? {
-  miss = inches_from_middle(item.shape, point)
-  if is_on_middle(miss, slack) { return none }
-  near =
-    shown_handles(item, spacing).filter(handle => handle.at.distance_to(point) <= min(slack, miss))
-  nearest = try near.min_by(handle => handle.at.distance_to(point))
-  if is_on_middle(inches_from_middle(item.shape, nearest.at), slack) { none } else { nearest }
 }

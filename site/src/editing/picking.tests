@@ -1,5 +1,5 @@
 import ../plan/shape { Shape }
-import ../plan/sketches { box, disc, feet, fence, two_mower_lawn }
+import ../plan/sketches { box, disc, feet, fence, two_mower_lawn, with_things }
 import ./joining
 
 test "the pointer picks what shows on top, and may just miss a small thing" {
@@ -17,6 +17,17 @@ test "of two small things or two handles in reach, the pointer picks the nearer"
   for x in [40, 43] { plan.add(:post, disc(x, 25, 3)) }
   expect [41, 42].map(x => item_at(plan, feet(x, 25), 36.0)?.name else "") == ["Post 1", "Post 2"]
   expect handle_at(plan.items[0], feet(40, 10), 300.0)?.at == feet(30, 10)
+}
+
+// The bed has the id 3, and the post 4. The lawn's middle is at (60, 30).
+test "a press takes a handle, then a selected thing's middle, then a thing, and else a box" {
+  plan = with_things(two_mower_lawn(), [(:bed, box(40, 20, 50, 30)), (:post, disc(45, 25, 3))])
+  expect grip_at(plan, [3], feet(40, 20), 6.0, false, 0.0) is :handle(Handle { id: 3, .. })
+  expect grip_at(plan, [3, 2], feet(40, 20), 6.0, false, 0.0) == :things([3, 2], 3)
+  expect grip_at(plan, [3], feet(45, 25), 6.0, false, 0.0) == :things([3], 4)
+  expect grip_at(plan, [2], feet(45, 25), 6.0, false, 0.0) == :things([4], 4)
+  expect grip_at(plan, [2], feet(60, 30), 6.0, false, 0.0) == :box(1)
+  expect grip_at(plan, [3], feet(40, 20), 6.0, true, 0.0) == :box(3)
 }
 
 test "between a lawn and paving, the pointer picks the later" {
