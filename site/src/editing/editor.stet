@@ -1,8 +1,9 @@
 // What presses, drags and clicks mean. A gesture never changes the plan while it lasts: it has a
 // preview, and gives a new plan when it ends. So one that's interrupted leaves nothing behind.
 import ../plan/item { Item, Kind }
+import ../plan/places { Point }
 import ../plan/plan { Plan }
-import ../plan/shape { Point, Shape, rectangle }
+import ../plan/shape { Shape, rectangle }
 import ./edits { snapped, snapped_point }
 import ./picking { Handle }
 import ./placing

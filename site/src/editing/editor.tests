@@ -1,6 +1,6 @@
 import json
 import random
-import ../plan/curves { Vector, direction_of, full_turn, vector_of }
+import ../plan/places { Vector, direction_of, full_turn, vector_of }
 import ../plan/sketches { box, disc, feet, two_mower_lawn }
 import ./middles
 

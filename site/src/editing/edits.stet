@@ -1,7 +1,8 @@
 // Changes to a plan's items. Each gives a new plan, so that it can be tried before it's kept.
 import ../plan/item { Item, Kind }
+import ../plan/places { Point }
 import ../plan/plan { Plan }
-import ../plan/shape { Point, Shape }
+import ../plan/shape { Shape }
 
 // What's drawn or dragged lands on multiples of this many inches, which are edges of patches.
 pub const snap_inches = 6

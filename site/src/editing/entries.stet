@@ -6,8 +6,9 @@ import ../mowing/ground { Degrees, slope_limits }
 import ../mowing/mower { Mph, Tenths, fastest_mph, slowest_mph }
 import ../plan/clearance { clearance }
 import ../plan/picture { longest_picture_feet }
+import ../plan/places { Point }
 import ../plan/plan { Plan, Side, side_limits }
-import ../plan/shape { Point, Shape }
+import ../plan/shape { Shape }
 import ./counts
 import ./lengths { Unit }
 import ./measures { Measure, range_round, with_measure }

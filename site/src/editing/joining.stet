@@ -2,10 +2,11 @@
 import ../grid/region { patches_per_foot }
 import ../plan/item { Item }
 import ../plan/outline { covers_all }
+import ../plan/places { longest_side_feet }
 import ../plan/plan { Plan }
 import ../plan/raster
 import ../plan/rope { rope_round }
-import ../plan/shape { Shape, hull, longest_side_feet }
+import ../plan/shape { Shape, hull }
 
 // How far the mulch goes beyond a trunk, in inches.
 const mulch_margin = 24

@@ -1,7 +1,8 @@
 import random
 import ../labor/estimate { estimate }
 import ../plan/item { Kind }
-import ../plan/shape { Bounds, Point }
+import ../plan/places { Point }
+import ../plan/shape { Bounds }
 import ../plan/sketches {
   box, disc, feet, outline_in_feet, outline_in_inches, three_mower_lawn, two_mower_lawn,
 }

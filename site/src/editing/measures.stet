@@ -1,8 +1,8 @@
 // The measures of one thing, which can be typed. They go by its corners, and are in inches.
-import ../plan/curves { vector_at, vector_of }
 import ../plan/item { Item }
+import ../plan/places { Peg, Point, longest_side_feet, vector_at, vector_of }
 import ../plan/plan { Plan }
-import ../plan/shape { Peg, Point, Shape, longest_side_feet, rectangle }
+import ../plan/shape { Shape, rectangle }
 import ./edits
 
 // Nothing on a site is this long, or this far from another thing.

@@ -1,7 +1,6 @@
 // The places where a person takes a thing to move it.
-import ../plan/curves { Vector, vector_of }
-import ../plan/raster { whole }
-import ../plan/shape { Point, Shape }
+import ../plan/places { Point, Vector, vector_of, whole }
+import ../plan/shape { Shape }
 
 pub fn inches_from_middle(shape: Shape, point: Point) -> F64 {
   middles_of(shape).map(middle => middle.place.distance_to(vector_of(point))).min()
@@ -44,7 +43,7 @@ fn average_of(shape: Shape, points: [Point]) -> Middle {
     south: F64(points.sum(point => point.y)) / F64(points.size),
   }
 
-  if not shape.encloses(place.east, place.south) { return Middle { place, depth: 0.0 } }
+  if not shape.encloses(place) { return Middle { place, depth: 0.0 } }
   rounded = Point { x: whole(place.east.round()), y: whole(place.south.round()) }
   depth = shape.approaches_to(rounded).map(side => side.1).min() else panic("a side is nearest")
   Middle { place, depth }

@@ -1,8 +1,8 @@
 // What the pointer is on. `slack` is how many inches it may miss by, which depends on the zoom.
-import ../plan/curves { vector_of }
 import ../plan/item { Item }
+import ../plan/places { Point, dot, longest_side_feet, vector_of }
 import ../plan/plan { Plan }
-import ../plan/shape { Bounds, Point, Shape, dot, longest_side_feet }
+import ../plan/shape { Bounds, Shape }
 import ./middles { inches_from_middle }
 
 // A corner of an item, or else the middle of an edge, where dragging inserts a corner at `index`.

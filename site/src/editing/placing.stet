@@ -1,8 +1,7 @@
 // Changes to a plan's picture. Each gives a new plan, in which all that's drawn has stayed put.
 import ../plan/picture { Offset, Picture, Pixels, Thousandths }
+import ../plan/places { Point, whole }
 import ../plan/plan { Plan, Side, side_limits }
-import ../plan/raster { whole }
-import ../plan/shape { Point }
 import ./edits { snap_inches }
 
 // The picture lies at the site's top left corner, as large as fits.

@@ -1,9 +1,9 @@
 // Sets the gap between two things, by moving the second along the shortest line between them.
 import ../plan/clearance { Clearance, clearance }
-import ../plan/curves { Vector, vector_at }
 import ../plan/item { Item }
+import ../plan/places { Peg, Point, Vector, dot, vector_at }
 import ../plan/plan { Plan }
-import ../plan/shape { Peg, Point, Shape, dot }
+import ../plan/shape { Shape }
 import ./edits
 import ./measures { too_long }
 

@@ -1,7 +1,7 @@
 import random
 import ../labor/estimate { estimate }
-import ../plan/curves { vector_of }
 import ../plan/item { Kind }
+import ../plan/places { vector_of }
 import ../plan/sketches {
   any_shape, box, disc, feet, fence, outline_in_feet, two_mower_lawn, with_things,
 }

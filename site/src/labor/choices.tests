@@ -3,8 +3,9 @@ import random
 import ../grid/region { Patch }
 import ../plan/geometry { overlaps }
 import ../plan/item { Item }
+import ../plan/places { Point }
 import ../plan/plan { Plan }
-import ../plan/shape { Point, Shape, rectangle }
+import ../plan/shape { Shape, rectangle }
 import ../plan/sketches { box, disc, feet, fence, three_mower_lawn }
 import ../plan/starters
 import ./costs { costs_of }

@@ -3,10 +3,8 @@
 import ../grid/measure { border }
 import ../grid/region { Patch, patch_inches }
 import ../mowing/ground { Ground }
-import ../plan/curves { Vector }
 import ../plan/outline { Stretch, outline_of }
-import ../plan/raster { whole }
-import ../plan/shape { Point }
+import ../plan/places { Point, Vector, whole }
 import ../plan/survey { Placed }
 
 // Lengths of edge are in tenths of an inch, which is within 2% of the smallest thing's.

@@ -1,7 +1,8 @@
 import random
 import ../plan/item { Kind }
+import ../plan/places { Point }
 import ../plan/plan { Plan }
-import ../plan/shape { Point, Shape }
+import ../plan/shape { Shape }
 import ../plan/sketches { box, disc, feet, fence, three_mower_lawn, with_things }
 import ../plan/starters
 import ../plan/tape { Mark, inches_outside, jumble, marks_round }

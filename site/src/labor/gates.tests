@@ -5,10 +5,10 @@ import ../grid/region { Patch, Region }
 import ../grid/sweep { sweep }
 import ../mowing/deck { Width, footprint }
 import ../mowing/reach { room }
-import ../plan/curves { Vector, full_turn, vector_of }
 import ../plan/item { Kind }
+import ../plan/places { Point, Vector, full_turn, vector_of }
 import ../plan/plan { Plan }
-import ../plan/shape { Point, Shape, rectangle }
+import ../plan/shape { Shape, rectangle }
 import ../plan/sketches {
   box, disc, feet, fence, outline_in_inches, three_mower_lawn, two_mower_lawn,
 }

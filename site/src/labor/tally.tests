@@ -5,8 +5,9 @@ import ../mowing/mower { Mower }
 import ../mowing/shares { Shares }
 import ../plan/geometry { overlaps }
 import ../plan/item { Kind }
+import ../plan/places { Point }
 import ../plan/plan { Plan }
-import ../plan/shape { Point, Shape, rectangle }
+import ../plan/shape { Shape, rectangle }
 import ../plan/sketches { box, disc }
 import ./work { Work }
 

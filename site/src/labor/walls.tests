@@ -3,8 +3,9 @@ import json
 import random
 import ../grid/region { Patch }
 import ../plan/item { Kind }
+import ../plan/places { Point }
 import ../plan/plan { Plan }
-import ../plan/shape { Point, Shape }
+import ../plan/shape { Shape }
 import ../plan/sketches { box, disc, outline_in_feet, three_mower_lawn, with_things }
 import ../plan/survey { patch_at }
 import ../words

@@ -1,6 +1,7 @@
 import random
+import ../plan/places { Point }
 import ../plan/plan { Plan }
-import ../plan/shape { Bounds, Point, Shape, rectangle }
+import ../plan/shape { Bounds, Shape, rectangle }
 import ../plan/sketches { box, disc, feet, fence, three_mower_lawn, two_mower_lawn }
 import ./estimate { estimate }
 import ./tally { cluttered_site, work_by_patches }

@@ -2,8 +2,8 @@
 // and the frame is only measured when there's an event.
 import extra/gestures { Motion }
 import ../editing/edits { snap_inches }
+import ../plan/places { Point }
 import ../plan/plan { Plan }
-import ../plan/shape { Point }
 
 pub const most_zoom = 32.0
 

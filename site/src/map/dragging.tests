@@ -1,7 +1,7 @@
 // Dragging a thing that's selected, by a finger and by a mouse.
 import test_tabs { BrowserTab, css }
+import ../plan/places { Point }
 import ../plan/plan { Plan }
-import ../plan/shape { Point }
 import ../plan/sketches { box, disc, feet, three_mower_lawn, with_things }
 import ../plan/starters
 import ../visits {

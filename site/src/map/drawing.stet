@@ -1,8 +1,8 @@
 // The picture of a plan, in inches. Its colors are in drawing.css.
 import ../labor/estimate { Estimate }
 import ../plan/item { Item, Kind }
+import ../plan/places { Point }
 import ../plan/plan { Plan }
-import ../plan/shape { Point }
 import ./paths
 
 pub view Drawing(plan: Plan, estimate: Estimate) {

@@ -5,8 +5,9 @@ import ../editing/edits { snapped_point }
 import ../editing/lengths
 import ../editing/picking { shown_handles }
 import ../plan/clearance { Clearance, clearance }
+import ../plan/places { Point }
 import ../plan/plan { Plan }
-import ../plan/shape { Point, Shape, rectangle }
+import ../plan/shape { Shape, rectangle }
 import ./paths
 
 // `letter` is the size of the map's lettering and `spacing` that of a curve's handles, in inches.

@@ -1,7 +1,8 @@
 // Writes shapes and regions as SVG paths, in inches.
 import ../grid/region { Region, patch_inches }
 import ../grid/row { Span }
-import ../plan/shape { Point, Shape }
+import ../plan/places { Point }
+import ../plan/shape { Shape }
 
 // The polygon alone. A round stroke of twice the radius then grows it into the whole shape.
 pub fn outline(shape: Shape) -> Text { "{line_through(shape.corners)}Z" }

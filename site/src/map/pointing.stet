@@ -1,7 +1,7 @@
 // Sorts the map's pointer events into those that move the camera and those that edit the plan.
 import browser
 import extra/gestures { Pointers }
-import ../plan/shape { Point }
+import ../plan/places { Point }
 import ../state/document
 import ../state/session
 import ./camera as cameras { Camera, Frame }

@@ -3,7 +3,7 @@
 import ../labor/estimate { Estimate }
 import ../mowing/mower { Mower }
 import ../mowing/reasons { Hindrance, explain }
-import ../plan/shape { Point }
+import ../plan/places { Point }
 import ../plan/survey { patch_at }
 
 pub view Readout(estimate: Estimate, mowers: List<Mower>, pointer: Point?) {

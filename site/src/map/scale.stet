@@ -4,7 +4,7 @@ import widgets/toasts
 import ../editing/entries
 import ../editing/lengths
 import ../panels/fields { accepted }
-import ../plan/shape { Point }
+import ../plan/places { Point }
 import ../state/document
 import ../state/session
 import ../words

@@ -1,5 +1,5 @@
 // A pointer that the keys steer, so that the map can be used without a mouse.
-import ../plan/shape { Point }
+import ../plan/places { Point }
 import ../state/document
 import ../state/session
 import ./pointing

@@ -1,6 +1,6 @@
 import test_tabs { BrowserTab, css }
+import ../plan/places { Point }
 import ../plan/plan { Plan }
-import ../plan/shape { Point }
 import ../plan/sketches { disc, feet, fence, outline_in_inches, three_mower_lawn, with_things }
 import ../plan/starters
 import ../visits {

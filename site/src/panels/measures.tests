@@ -1,5 +1,6 @@
 import test_tabs { BrowserTab, css }
-import ../plan/shape { Point, Shape, rectangle }
+import ../plan/places { Point }
+import ../plan/shape { Shape, rectangle }
 import ../plan/sketches { box, disc, feet, fence, three_mower_lawn }
 import ../visits { click_at, drag, enter, open_with, saved_plan, text_of }
 

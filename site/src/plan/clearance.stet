@@ -1,7 +1,6 @@
 // The shortest way between the outsides of two shapes, as a tape would measure it.
-import ./curves { Vector, vector_of }
-import ./raster { whole }
-import ./shape { Point, Shape, dot, turn }
+import ./places { Point, Vector, dot, turn, vector_of, whole }
+import ./shape { Shape }
 
 // The patches can take a gap for this much narrower than it is.
 pub const inches_in_doubt = 13
@@ -56,9 +55,7 @@ pub fn clearance(first: Shape, second: Shape) -> Clearance? {
 }
 
 // One corner is enough, if the outlines don't cross.
-fn is_inside(shape: Shape, other: Shape) -> Bool {
-  other.encloses(F64(shape.corners[0].x), F64(shape.corners[0].y))
-}
+fn is_inside(shape: Shape, other: Shape) -> Bool { other.encloses(vector_of(shape.corners[0])) }
 
 fn outlines_cross(first: Shape, second: Shape) -> Bool {
   others = second.edges()

@@ -55,7 +55,7 @@ fn places_on(shape: Shape) -> List<Vector> {
 }
 
 fn outside_by(shape: Shape, place: Vector) -> F64 {
-  if shape.encloses(place.east, place.south) { return -1.0 }
+  if shape.encloses(place) { return -1.0 }
   nearest = shape.edges().map(((a, b)) => {
     (x, y) = (F64(b.x - a.x), F64(b.y - a.y))
     (east, south) = (place.east - F64(a.x), place.south - F64(a.y))

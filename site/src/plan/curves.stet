@@ -1,50 +1,5 @@
 // Straight lines and circles, and where they cross. Lengths are in inches.
-import ./raster { whole }
-import ./shape { Peg, Point }
-
-pub const full_turn = F64(360).to_radians()
-
-// A place that needn't be on whole inches or on the site, or else a direction, whose length is 1.
-// Chromium stores records with the same fields alike, so fractions named x and y would slow down
-// every Patch and Point, and a drag would take up to twice as long.
-pub data Vector { east: F64, south: F64 }
-
-pub fn vector_of(point: Point) -> Vector { Vector { east: F64(point.x), south: F64(point.y) } }
-
-pub fn vector_at(peg: Peg) -> Vector { Vector { east: F64(peg.x), south: F64(peg.y) } }
-
-// The 25 places on whole inches that are round this one, the nearest first.
-pub fn Vector.pegs_round(self) -> List<Peg> {
-  (x, y) = (whole(@east.round()), whole(@south.round()))
-  List
-    .filled_by(25, at => Peg { x: x + at % 5 - 2, y: y + at / 5 - 2 })
-    .sorted_by(peg => vector_at(peg).distance_to(self))
-}
-
-pub fn direction_of(angle: F64) -> Vector { Vector { east: angle.cos(), south: angle.sin() } }
-
-pub fn Vector.moved(self, direction: Vector, inches: F64) -> Vector {
-  Vector { east: @east + direction.east * inches, south: @south + direction.south * inches }
-}
-
-// How far this place is beyond `origin`, in that direction.
-pub fn Vector.beyond(self, origin: Vector, direction: Vector) -> F64 {
-  (@east - origin.east) * direction.east + (@south - origin.south) * direction.south
-}
-
-pub fn Vector.distance_to(self, other: Vector) -> F64 {
-  (@east - other.east).hypot(@south - other.south)
-}
-
-// The places have to differ.
-pub fn Vector.direction_to(self, other: Vector) -> Vector {
-  distance = @distance_to(other)
-  Vector { east: (other.east - @east) / distance, south: (other.south - @south) / distance }
-}
-
-pub fn Vector.turned_left(self) -> Vector { Vector { east: @south, south: -@east } }
-
-pub fn Vector.reversed(self) -> Vector { Vector { east: -@east, south: -@south } }
+import ./places { Vector, direction_of, full_turn }
 
 // A line's outside is on its left. A circle begins at its right, and goes clockwise.
 pub type Curve =

@@ -2,9 +2,10 @@
 // were drawn, from a corner of one straight to where the other comes nearest.
 import ../mowing/ground { Gap, sheer }
 import ./meaning { are_drawn_alike }
+import ./places { Point }
 import ./plan { Plan }
 import ./raster
-import ./shape { Bounds, Point, Shape, rectangle }
+import ./shape { Bounds, Shape, rectangle }
 
 data Barrier { shape: Shape, bounds: Bounds, slope: Int }
 

@@ -1,6 +1,7 @@
 // The things that can be drawn on a plan.
 import ../mowing/ground { Degrees }
-import ./shape { Inches, Shape }
+import ./places { Inches }
+import ./shape { Shape }
 
 // An upright thing is trimmed round, and a bed is edged. Mowers stay off both.
 pub type Role = grass | pavement | bed | upright | start

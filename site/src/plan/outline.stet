@@ -1,7 +1,8 @@
 // The outline of some shapes taken together, as they were drawn. A shape is its polygon, with a
 // disc at each corner and a strip along each edge. The outline is what shows of those parts' rims.
-import ./curves { Curve, Vector, vector_of }
-import ./shape { Bounds, Point, Shape, rectangle }
+import ./curves { Curve }
+import ./places { Point, Vector, vector_of }
+import ./shape { Bounds, Shape, rectangle }
 
 // A rim is followed this many inches out. Earlier parts are grown by twice as much and later ones
 // by half, so where rims run together only the first shows, and where they abut neither does.
@@ -39,8 +40,8 @@ pub fn outline_of(shapes: [Shape], site: Point) -> List<Stretch> {
 
         // What's left crosses no edge, so each span is wholly inside a polygon or wholly out.
         for (from, to) in shown {
-          Vector { east, south } = curve.at((from + to) / 2.0).0
-          if near.any(other => shapes[other].encloses(east, south)) { continue }
+          middle = curve.at((from + to) / 2.0).0
+          if near.any(other => shapes[other].encloses(middle)) { continue }
           found.push(Stretch { owner, curve, from, to })
         }
       }

@@ -1,6 +1,6 @@
 // A picture to trace, and where it lies. Its file is kept apart, since a plan is copied at each
 // edit.
-import ./raster { whole }
+import ./places { whole }
 
 // No photo comes near this, but the sums need some limit.
 pub const longest_picture_feet = 1_000_000

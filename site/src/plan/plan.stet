@@ -4,7 +4,8 @@ import ../limits { Limits }
 import ../mowing/mower { Mower }
 import ./item { Item, Kind }
 import ./picture { Picture }
-import ./shape { Point, Shape, longest_side_feet }
+import ./places { Point, longest_side_feet }
+import ./shape { Shape }
 
 // Each mower has a color of its own on the map.
 pub const most_mowers = 6

@@ -1,4 +1,4 @@
-import ./shape { Point }
+import ./places { Point }
 import ./sketches { disc, feet, two_mower_lawn }
 
 test "a new item takes the first name and id that are free" {

@@ -2,12 +2,13 @@
 // fence can't fall between two patches, and a gap is never taken to be wider than it is.
 import ../grid/region { Run, patch_inches }
 import ../grid/row { Row, Span }
-import ./shape { Point, Shape }
+import ./places { Point, Vector, whole }
+import ./shape { Shape }
 
 const side = F64(patch_inches)
 
 // A straight line between two places, which needn't be on whole inches.
-data Line { x1: F64, y1: F64, x2: F64, y2: F64 }
+data Line { from: Vector, to: Vector }
 
 // A patch is overlapped if the outline passes through it, or else if it's wholly inside. The runs
 // are in the order of their rows. A wall also takes a patch beside any line that overlaps none.
@@ -56,8 +57,6 @@ fn span_over(positions: [F64]) -> Span {
   Span { from: whole((left / side).floor()), to: whole((right / side).ceil()) }
 }
 
-pub fn whole(number: F64) -> Int { number.to_int() else panic("a shape is of a limited size") }
-
 // An edge that's grown by a radius is two circles and the two lines that join them. This gives how
 // far each of those goes, left and right, in the row of patches that begins at `top`.
 fn edge_extremes(a: Point, b: Point, radius: F64, top: F64) -> List<F64> {
@@ -79,7 +78,10 @@ fn edge_extremes(a: Point, b: Point, radius: F64, top: F64) -> List<F64> {
 fn beside(a: Point, b: Point, distance: F64) -> Line {
   length = a.distance_to(b)
   (across, down) = (F64(a.y - b.y) * distance / length, F64(b.x - a.x) * distance / length)
-  Line { x1: F64(a.x) + across, y1: F64(a.y) + down, x2: F64(b.x) + across, y2: F64(b.y) + down }
+  Line {
+    from: Vector { east: F64(a.x) + across, south: F64(a.y) + down },
+    to: Vector { east: F64(b.x) + across, south: F64(b.y) + down },
+  }
 }
 
 fn add_circle(edit found: List<F64>, center: Point, radius: F64, top: F64) {
@@ -90,10 +92,11 @@ fn add_circle(edit found: List<F64>, center: Point, radius: F64, top: F64) {
 }
 
 fn add_line(edit found: List<F64>, line: Line, top: F64) {
-  Line { x1, y1, x2, y2 } = line
-  if max(y1, y2) <= top or min(y1, y2) >= top + side { return }
-  if y1 == y2 { return found.extend([x1, x2]) }
-  for end in [y1, y2] {
-    found.push(x1 + (end.clamp(top, top + side) - y1) * (x2 - x1) / (y2 - y1))
+  Line { from, to } = line
+  if max(from.south, to.south) <= top or min(from.south, to.south) >= top + side { return }
+  if from.south == to.south { return found.extend([from.east, to.east]) }
+  for end in [from.south, to.south] {
+    down = end.clamp(top, top + side) - from.south
+    found.push(from.east + down * (to.east - from.east) / (to.south - from.south))
   }
 }

@@ -1,7 +1,7 @@
 import random
 import ../grid/region { Patch }
 import ./geometry { grazes, overlaps }
-import ./shape { Inches }
+import ./places { Inches }
 
 type Near = Int where 0 <= it <= 36
 type Slim = Int where 0 <= it <= 9

@@ -1,8 +1,7 @@
 // What a rope would enclose if it were pulled tight round some shapes. A shape has only one radius,
 // so it takes the least of theirs, and goes round the rest of each with a ring of pegs.
-import ./curves { direction_of, full_turn }
-import ./raster { whole }
-import ./shape { Peg, Point, Shape, hull, hull_of_pegs }
+import ./places { Peg, Point, direction_of, full_turn, whole }
+import ./shape { Shape, hull, hull_of_pegs }
 
 // How many inches a ring stands out from its circle. Moving its pegs to whole inches adds under 1.5
 // more, and cutting the rope at the site's edge adds under 1.

@@ -1,36 +1,11 @@
 // Everything on the plan has the same kind of shape: a polygon, grown all round by a radius. One
 // corner makes a circle, and two make a strip with round ends. Lengths are in inches.
-
-pub const longest_side_feet = 1000
-
-pub type Inches = Int where 0 <= it <= longest_side_feet * 12
-
-// A place on the site, measured from its top left corner.
-pub data Point { x: Inches, y: Inches }
-
-// A place that may be off the site.
-pub data Peg { x: Int, y: Int }
+import ./places { Inches, Peg, Point, Vector, dot, turn, vector_of }
 
 pub data Shape { corners: List<Point>, radius: Inches = 0 } where corners.size >= 1
 
 // The smallest upright rectangle that holds a shape's corners.
 pub data Bounds { left: Int, top: Int, right: Int, bottom: Int }
-
-pub fn Point.distance_to(self, other: Point) -> F64 { F64(@x - other.x).hypot(F64(@y - other.y)) }
-
-// The distance to the nearest inch, with no rounding on the way.
-pub fn Point.inches_to(self, other: Point) -> Int {
-  ((4 * dot(self, other, other)).isqrt() + 1) / 2
-}
-
-pub fn Point.peg(self) -> Peg { Peg { x: @x, y: @y } }
-
-// Gives none for a place that's off every site.
-pub fn Peg.point(self) -> Point? { Point { x: try Inches.of(@x), y: try Inches.of(@y) } }
-
-pub fn Point.halfway_to(self, other: Point) -> Point {
-  Point { x: (@x + other.x) / 2, y: (@y + other.y) / 2 }
-}
 
 pub fn rectangle(a: Point, b: Point) -> Shape {
   Shape { corners: [a, Point { x: b.x, y: a.y }, b, Point { x: a.x, y: b.y }] }
@@ -78,15 +53,15 @@ pub fn Shape.has_area(self) -> Bool { @radius > 0 or hull(@corners).size >= 3 }
 
 // How far outside the shape a point is, which is 0 for one that's inside.
 pub fn Shape.distance_to(self, point: Point) -> F64 {
-  if @encloses(F64(point.x), F64(point.y)) { return 0.0 }
+  if @encloses(vector_of(point)) { return 0.0 }
   nearest =
     @edges().map(((a, b)) => distance_to_edge(point, a, b)).min() else panic("a shape has a corner")
   max(0.0, nearest - F64(@radius))
 }
 
 // Whether a place is inside the polygon, before that's grown by the radius.
-pub fn Shape.encloses(self, x: F64, y: F64) -> Bool {
-  @crossings(y).count(crossing => crossing < x) % 2 == 1
+pub fn Shape.encloses(self, place: Vector) -> Bool {
+  @crossings(place.south).count(crossing => crossing < place.east) % 2 == 1
 }
 
 // Where the polygon's edges cross the level line at `y`, from left to right.
@@ -127,19 +102,6 @@ pub fn Shape.approaches_to(self, point: Point) -> List<(Point, F64)> {
   found
 }
 
-fn Point.toward(self, other: Point, part: F64) -> Point {
-  Point { x: between(@x, other.x, part), y: between(@y, other.y, part) }
-}
-
-fn between(from: Inches, to: Inches, part: F64) -> Inches {
-  (F64(from) + part * F64(to - from)).round().to_int() else panic("it's between two places")
-}
-
-// This is positive if the way from `a` to `b` begins by nearing `c`.
-pub fn dot(a: Point, b: Point, c: Point) -> Int {
-  (b.x - a.x) * (c.x - a.x) + (b.y - a.y) * (c.y - a.y)
-}
-
 // The corners that a rope would touch if it were pulled tight round these points.
 pub fn hull(points: [Point]) -> List<Point> {
   claim every corner in result { points.has(corner) }
@@ -171,6 +133,3 @@ fn half_hull(sorted: [Peg]) -> List<Peg> {
   _ = side.pop()
   side
 }
-
-// This is positive for a turn that's clockwise on the plan, and zero for a straight line.
-pub fn turn(a: Peg, b: Peg, c: Peg) -> Int { (b.x - a.x) * (c.y - a.y) - (b.y - a.y) * (c.x - a.x) }

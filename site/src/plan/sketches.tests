@@ -2,8 +2,9 @@
 import random
 import ../mowing/mower { Mower }
 import ./item { Kind }
+import ./places { Inches, Point }
 import ./plan { Plan }
-import ./shape { Inches, Point, Shape, rectangle }
+import ./shape { Shape, rectangle }
 import ./starters
 
 pub fn feet(x: Int, y: Int) -> Point { Point { x: x * 12, y: y * 12 } }

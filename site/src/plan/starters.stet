@@ -2,8 +2,9 @@
 import ../mowing/ground { Degrees }
 import ../mowing/mower { Mower }
 import ./item { Item, Kind }
+import ./places { Inches, Point }
 import ./plan { Plan }
-import ./shape { Inches, Point, Shape }
+import ./shape { Shape }
 
 const usual_mowers: List<Mower> = [
   Mower { id: 1, name: "Zero-turn", width: 72, speed: 6.0, slope_limit: 15 },

@@ -5,9 +5,9 @@ import ../mowing/ground { Bank, Degrees, Ground }
 import ./gaps { gaps_of }
 import ./item { Item }
 import ./meaning { is_ground_of, takes_up }
+import ./places { Point }
 import ./plan { Plan }
 import ./raster
-import ./shape { Point }
 
 // An item, with the patches that it overlaps.
 pub data Placed { item: Item, runs: List<Run> }

@@ -1,7 +1,8 @@
 // A slow model of the outline of some shapes. It runs a tape round each edge of each shape, a
 // quarter of an inch at a time, and uses none of the code that it checks.
 import random { Rng }
-import ./shape { Point, Shape }
+import ./places { Point }
+import ./shape { Shape }
 
 // A short piece of the outline, with a place just outside its middle, and the position of the first
 // shape that has it.

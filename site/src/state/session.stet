@@ -5,8 +5,8 @@ import ../editing/edits
 import ../editing/joining
 import ../editing/placing { BadMark }
 import ../labor/estimate { estimate }
+import ../plan/places { Point }
 import ../plan/plan { Plan }
-import ../plan/shape { Point }
 import ./document
 
 pub var editor = Editor {}
