@@ -1,4 +1,5 @@
 // The shortest way between the outsides of two shapes, as a tape would measure it.
+import ./approach { Approach }
 import ./places { Point, Vector, dot, turn, vector_of, whole }
 import ./shape { Shape }
 
@@ -84,12 +85,10 @@ fn shortest_links(shape: Shape, other: Shape) -> List<Link> {
 // A length that's a whole number comes out exactly, so that rounding down can't lose an inch. The
 // place at `b` is left to the next edge, which begins there.
 fn link_to_edge(corner: Point, a: Point, b: Point) -> Link {
-  (from, ahead, square) = (vector_of(corner), dot(a, b, corner), dot(a, b, b))
-  if not 0 < ahead < square {
-    return Link { from, to: vector_of(a), length: F64(dot(a, corner, corner)).sqrt() }
+  (from, way) = (vector_of(corner), Approach(corner, a, b))
+  if way.is_to_side() {
+    return Link { from, to: way.foot(), length: way.inches_to_foot() }
   }
 
-  edge_length = F64(square).sqrt()
-  to = vector_of(a).moved(vector_of(a).direction_to(vector_of(b)), F64(ahead) / edge_length)
-  Link { from, to, length: F64(turn(a.peg(), b.peg(), corner.peg()).abs()) / edge_length }
+  Link { from, to: vector_of(a), length: F64(dot(a, corner, corner)).sqrt() }
 }

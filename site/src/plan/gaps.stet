@@ -18,7 +18,7 @@ pub fn gaps_of(plan: Plan) -> List<Gap> {
     // A thing is paired with itself too, since it may have a notch or a courtyard.
     for b in barriers {
       radii = a.shape.radius + b.shape.radius
-      if not are_within(a.bounds, b.bounds, widest + radii) { continue }
+      if not a.bounds.is_within(widest - 1 + radii, b.bounds) { continue }
       for corner in a.shape.corners {
         for (point, distance) in b.shape.approaches_to(corner) {
           inches = distance.floor().to_int_clamped(0, widest + radii) - radii
@@ -54,8 +54,3 @@ fn barriers_of(plan: Plan) -> List<Barrier> {
 }
 
 fn barrier(shape: Shape, slope: Int) -> Barrier { Barrier { shape, bounds: shape.bounds(), slope } }
-
-fn are_within(a: Bounds, b: Bounds, inches: Int) -> Bool {
-  max(a.left - b.right, b.left - a.right) < inches
-    and max(a.top - b.bottom, b.top - a.bottom) < inches
-}

@@ -25,7 +25,7 @@ pub fn outline_of(shapes: [Shape], site: Point) -> List<Stretch> {
   positions: List<Size> = List.filled_by(figures.size, at => at)
   var found = List<Stretch>()
   for owner, figure in figures {
-    near = positions.filter(other => meet(figures[other].bounds, figure.bounds))
+    near = positions.filter(other => figures[other].bounds.is_within(0, figure.bounds))
     for at, part in figure.parts {
       others = parts_near(figures, near, owner, at)
       for curve in part.grown(hair).rims() {
@@ -65,7 +65,7 @@ fn parts_near(figures: [Figure], near: [Size], owner: Size, at: Size) -> List<Pa
   var found = List<Part>()
   for other_owner in near {
     for other_at, other in figures[other_owner].parts {
-      if not meet(other.bounds, figures[owner].parts[at].bounds) { continue }
+      if not other.bounds.is_within(0, figures[owner].parts[at].bounds) { continue }
       if (other_owner, other_at) < (owner, at) { found.push(other.grown(2.0 * hair)) }
       if (other_owner, other_at) > (owner, at) { found.push(other.grown(hair / 2.0)) }
     }
@@ -155,8 +155,4 @@ fn extent_of(shape: Shape) -> Bounds {
   Bounds { left, top, right, bottom } = shape.bounds()
   radius = shape.radius
   Bounds { left: left - radius, top: top - radius, right: right + radius, bottom: bottom + radius }
-}
-
-fn meet(a: Bounds, b: Bounds) -> Bool {
-  a.left <= b.right and b.left <= a.right and a.top <= b.bottom and b.top <= a.bottom
 }

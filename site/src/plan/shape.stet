@@ -1,11 +1,20 @@
 // Everything on the plan has the same kind of shape: a polygon, grown all round by a radius. One
 // corner makes a circle, and two make a strip with round ends. Lengths are in inches.
-import ./places { Inches, Peg, Point, Vector, dot, turn, vector_of }
+import ./approach { Approach }
+import ./places { Inches, Peg, Point, Vector, turn, vector_of }
 
 pub data Shape { corners: List<Point>, radius: Inches = 0 } where corners.size >= 1
 
 // The smallest upright rectangle that holds a shape's corners.
 pub data Bounds { left: Int, top: Int, right: Int, bottom: Int }
+
+// Whether the two are at most this far apart, both across and down. With 0, they have to meet.
+pub fn Bounds.is_within(self, inches: Int, other: Bounds) -> Bool {
+  @left - other.right <= inches
+    and other.left - @right <= inches
+    and @top - other.bottom <= inches
+    and other.top - @bottom <= inches
+}
 
 pub fn rectangle(a: Point, b: Point) -> Shape {
   Shape { corners: [a, Point { x: b.x, y: a.y }, b, Point { x: a.x, y: b.y }] }
@@ -54,8 +63,8 @@ pub fn Shape.has_area(self) -> Bool { @radius > 0 or hull(@corners).size >= 3 }
 // How far outside the shape a point is, which is 0 for one that's inside.
 pub fn Shape.distance_to(self, point: Point) -> F64 {
   if @encloses(vector_of(point)) { return 0.0 }
-  nearest =
-    @edges().map(((a, b)) => distance_to_edge(point, a, b)).min() else panic("a shape has a corner")
+  nearest = @edges().map(((a, b)) => Approach(point, a, b).inches_to_edge()).min()
+    else panic("a shape has a corner")
   max(0.0, nearest - F64(@radius))
 }
 
@@ -76,26 +85,19 @@ pub fn Shape.crossings(self, y: F64) -> List<F64> {
   found.sorted()
 }
 
-fn distance_to_edge(point: Point, a: Point, b: Point) -> F64 {
-  if a == b { return point.distance_to(a) }
-  (edge_x, edge_y) = (F64(b.x - a.x), F64(b.y - a.y))
-  (x, y) = (F64(point.x - a.x), F64(point.y - a.y))
-  along = ((x * edge_x + y * edge_y) / (edge_x * edge_x + edge_y * edge_y)).clamp(0.0, 1.0)
-  (x - along * edge_x).hypot(y - along * edge_y)
-}
-
 // Each place where the polygon's outline stops nearing a point and begins to draw away, to the
 // nearest inch, with its exact distance. Seen from the same outline, an inside corner has none.
 pub fn Shape.approaches_to(self, point: Point) -> List<(Point, F64)> {
   var found = List<(Point, F64)>()
   for at, (a, b) in @edges() {
     before = @corners[(at + @corners.size - 1) % @corners.size]
-    ahead = dot(a, b, point)
-    if ahead <= 0 and dot(a, before, point) <= 0 { found.push((a, a.distance_to(point))) }
-    if 0 < ahead < dot(a, b, b) {
-      foot = a.toward(b, F64(ahead) / F64(dot(a, b, b)))
-      aside = turn(a.peg(), b.peg(), point.peg())
-      found.push((foot, F64(aside.abs()) / F64(dot(a, b, b)).sqrt()))
+    way = Approach(point, a, b)
+    if way.is_to_start() and Approach(point, a, before).is_to_start() {
+      found.push((a, a.distance_to(point)))
+    }
+
+    if way.is_to_side() {
+      found.push((way.foot_to_nearest_inch(), way.inches_to_foot()))
     }
   }
 

@@ -18,3 +18,11 @@ test "a hull holds all of its points" (first: Point, others: List<Point>) {
   around = Shape { corners: hull(points) }
   expect points.all(point => around.distance_to(point) < 0.000001)
 }
+
+test "two bounds are within the larger of the ways between them, across and down" {
+  square = rectangle(at(10, 10), at(20, 20)).bounds()
+  (corner, apart) = each((at(20, 20), 0), (at(23, 21), 3), (at(5, 15), 5), (at(9, 6), 4))
+  other = Shape { corners: [corner] }.bounds()
+  expect square.is_within(apart, other) and other.is_within(apart, square)
+  expect not square.is_within(apart - 1, other) and not other.is_within(apart - 1, square)
+}
