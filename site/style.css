@@ -52,7 +52,7 @@ input:user-invalid { border-color: var(--destructive) }
 .machine .row input { flex: 1; width: 0; font-weight: 600 }
 
 .rates { display: grid; gap: 0.4rem }
-.rates label { grid-template-columns: 1fr 4.5rem; align-items: center; margin: 0; font-weight: 400 }
+.rates label { align-items: center; margin: 0; font-weight: 400 }
 .rates input { width: 100%; min-width: 0 }
 
 @media (max-width: 860px) {

@@ -67,7 +67,8 @@ fn mulch_for(item: Item) -> Shape {
   Shape { ..item.shape, radius: min(item.shape.radius + mulch_margin, longest_side_feet * 12) }
 }
 
-// In patches, as the page gives it.
+// The patches of the site that a bed overlaps. That leaves out a line with no thickness, though the
+// page counts the patches that such a line blocks as weeding.
 fn area_of(shape: Shape, plan: Plan) -> Int {
   (columns, rows) = (plan.width * patches_per_foot, plan.depth * patches_per_foot)
   raster.patches_under(shape)

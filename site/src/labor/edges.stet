@@ -64,7 +64,7 @@ fn has_grass_beside(thing: Placed, place: Vector, outward: Vector, ground: Groun
   for inches in looks {
     patch = patch_under(place.moved(outward, inches))
     if ground.grass.has(patch) { return true }
-    if not takes_up(thing, patch) { return false }
+    if not has_patch(thing, patch) { return false }
   }
 
   none
@@ -72,12 +72,13 @@ fn has_grass_beside(thing: Placed, place: Vector, outward: Vector, ground: Groun
 
 // Whether the patch would be grass if no obstacle were on it.
 fn has_lawn_below(things: [Placed], patch: Patch) -> Bool {
-  surface = things.find_last_where(thing => thing.item.kind.is_surface() and takes_up(thing, patch))
+  surface =
+    things.find_last_where(thing => thing.item.kind.is_surface() and has_patch(thing, patch))
   surface is some(at) and things[at].item.kind.role is :grass
 }
 
-// A thing's runs are in the order of their rows.
-fn takes_up(thing: Placed, patch: Patch) -> Bool {
+// It searches just the patch's row, since a thing's runs are in order.
+fn has_patch(thing: Placed, patch: Patch) -> Bool {
   from = thing.runs.partition_point(run => run.y < patch.y)
   to = thing.runs.partition_point(run => run.y <= patch.y)
   thing.runs[from..to].any(run => run.has(patch))

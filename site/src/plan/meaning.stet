@@ -11,7 +11,11 @@ import ./raster
 pub spec fn takes_up(item: Item, patch: Patch) -> Bool {
   opaque
 
-  raster.patches_under(item.shape, is_wall: stops_mowers(item.kind)).any(run => run.has(patch))
+  if stops_mowers(item.kind) {
+    raster.patches_blocked_by(item.shape).any(run => run.has(patch))
+  } else {
+    raster.patches_under(item.shape).any(run => run.has(patch))
+  }
 }
 
 // A kind that's added later stops mowers, unless it's listed here.

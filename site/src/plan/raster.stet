@@ -3,38 +3,59 @@
 import ../grid/region { Run, patch_inches }
 import ../grid/row { Row, Span }
 import ./places { Point, Vector, whole }
-import ./shape { Shape }
+import ./shape { Bounds, Shape }
 
 const side = F64(patch_inches)
 
 // A straight line between two places, which needn't be on whole inches.
 data Line { from: Vector, to: Vector }
 
-// A patch is overlapped if the outline passes through it, or else if it's wholly inside. The runs
-// are in the order of their rows. A wall also takes a patch beside any line that overlaps none.
-pub fn patches_under(shape: Shape, is_wall: Bool = false) -> List<Run> {
-  bounds = shape.bounds()
-  first_row = (bounds.top - shape.radius).floor_div(patch_inches)
-  end_row = (bounds.bottom + shape.radius).ceil_div(patch_inches)
+// The patches that the shape overlaps, in the order of their rows.
+pub fn patches_under(shape: Shape) -> List<Run> {
+  (first_row, last_row) = rows_of(shape)
+  edges = shape.edges()
+  var runs = List<Run>()
+  for y in first_row..=last_row {
+    for span in row_under(shape, edges, y).spans { runs.push(Run { y, span }) }
+  }
+
+  runs
+}
+
+// The patches that an obstacle of this shape closes to mowers, in the order of their rows. They're
+// those under it, and one beside any line of its outline that overlaps none.
+pub fn patches_blocked_by(shape: Shape) -> List<Run> {
+  if shape.radius > 0 { return patches_under(shape) }
+  (first_row, last_row) = rows_of(shape)
   edges = shape.edges()
   var runs = List<Run>(), above = Row()
-  for y in first_row..=end_row {
-    top = F64(y) * side
-    var row = Row()
-    for (a, b) in edges {
-      row.add(span_over(edge_extremes(a, b, F64(shape.radius), top)))
-    }
-
-    for pair in shape.crossings(top + side / 2.0).chunks(2) { row.add(span_over(pair)) }
-    if is_wall and shape.radius == 0 {
-      for (a, b) in edges { add_beside(edit row, above, a, b, y * patch_inches) }
-    }
-
+  for y in first_row..=last_row {
+    var row = row_under(shape, edges, y)
+    for (a, b) in edges { add_beside(edit row, above, a, b, y * patch_inches) }
     for span in row.spans { runs.push(Run { y, span }) }
     above = row
   }
 
   runs
+}
+
+// The last row is the one just below the shape, where a line along its bottom may take patches.
+fn rows_of(shape: Shape) -> (Int, Int) {
+  Bounds { top, bottom, .. } = shape.bounds()
+  ((top - shape.radius).floor_div(patch_inches), (bottom + shape.radius).ceil_div(patch_inches))
+}
+
+// A patch is overlapped if the outline passes through it, or else if it's wholly inside. `edges`
+// are the shape's, which are too slow to list for each row.
+fn row_under(shape: Shape, edges: [(Point, Point)], y: Int) -> Row {
+  top = F64(y) * side
+  var row = Row()
+  for (a, b) in edges {
+    row.add(span_over(edge_extremes(a, b, F64(shape.radius), top)))
+  }
+
+  for pair in shape.crossings(top + side / 2.0).chunks(2) { row.add(span_over(pair)) }
+  row
 }
 
 // An edge may lie along the patches' sides, with none of the shape on either hand, as where an

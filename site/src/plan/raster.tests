@@ -93,7 +93,7 @@ test "a wall that has an inside along every line takes up no more than it overla
   (a, b) =
     (Point { x: corner.0, y: corner.1 }, Point { x: corner.0 + 3 * across, y: corner.1 + 3 * down })
   drawn = each(shape.rectangle(a, b), Shape { corners: [a, b, Point { x: a.x, y: b.y }] })
-  expect patches_under(drawn, is_wall: true) == patches_under(drawn)
+  expect patches_blocked_by(drawn) == patches_under(drawn)
 }
 
 type Margin = Int where 0 <= it <= 600

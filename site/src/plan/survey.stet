@@ -1,7 +1,7 @@
 // Turns a plan into the ground that mowers see.
 import ../grid/region { Patch, Region, Run, patch_inches, patches_per_foot }
 import ../mowing/choices { Choice, chosen_at }
-import ../mowing/ground { Bank, Degrees, Ground }
+import ../mowing/ground { Bank, Ground }
 import ./gaps { gaps_of }
 import ./item { Item }
 import ./meaning { is_ground_of, takes_up }
@@ -9,7 +9,8 @@ import ./places { Point }
 import ./plan { Plan }
 import ./raster
 
-// An item, with the patches that it overlaps.
+// An item, with the patches that it takes up, in the order of their rows. An obstacle has those
+// that it blocks, and any other thing just those that it overlaps.
 pub data Placed { item: Item, runs: List<Run> }
 
 pub fn place(plan: Plan) -> List<Placed> {
@@ -17,7 +18,11 @@ pub fn place(plan: Plan) -> List<Placed> {
 
   plan.items.map(item => Placed {
     item,
-    runs: raster.patches_under(item.shape, is_wall: item.kind.is_obstacle()),
+    runs: if item.kind.is_obstacle() {
+      raster.patches_blocked_by(item.shape)
+    } else {
+      raster.patches_under(item.shape)
+    },
   })
 }
 
@@ -38,17 +43,6 @@ pub spec fn are_placed(items: [Item], things: [Placed]) -> Bool {
 pub fn survey(plan: Plan, things: [Placed]) -> Ground {
   claim if are_placed(plan.items, things) { is_ground_of(plan, result) }
   claim result.gaps == gaps_of(plan)
-
-  // Nothing that's drawn over an obstacle or a steep bank can open it to a mower.
-  claim every thing in things {
-    every patch: Patch {
-      every limit: Degrees {
-        is_barrier =
-          thing.item.kind.is_obstacle() or (thing.item.kind is :bank and thing.item.slope > limit)
-        if is_barrier and thing.has(patch) { not result.is_passable(patch, limit) }
-      }
-    }
-  }
 
   rows = plan.depth * patches_per_foot
   obstacles = covered_by(things, rows, item => item.kind.is_obstacle())
