@@ -4,7 +4,7 @@ import ../grid/flood { flood }
 import ../grid/region { Patch, Region }
 import ../grid/sweep { sweep }
 import ../mowing/deck { Width, footprint }
-import ../mowing/reach { room }
+import ../mowing/reach { fitting_spots }
 import ../plan/item { Kind }
 import ../plan/places { Point, Vector, full_turn, vector_of }
 import ../plan/plan { Plan }
@@ -88,7 +88,7 @@ fn field(width: Width) -> Plan {
 }
 
 fn spots_driven(plan: Plan, found: Estimate) -> Region {
-  flood(room(found.ground, plan.mowers[0]), found.ground.trailers)
+  flood(fitting_spots(found.ground, plan.mowers[0]), found.ground.trailers)
 }
 
 // The grass that the mower's deck can be over, and that it isn't given.

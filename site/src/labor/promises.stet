@@ -8,7 +8,7 @@ import ../mowing/deck
 import ../mowing/ground { Ground }
 import ../mowing/mower { Mower }
 import ../mowing/promises as mowing
-import ../mowing/reach { can_cut, can_get_to, lanes }
+import ../mowing/reach { can_cut, can_get_to, drivable_spots }
 import ../plan/gaps
 import ../plan/meaning { has_trailer, is_chosen, is_grass, is_open, stops_mowers, takes_up }
 import ../plan/picture { Picture }
@@ -192,11 +192,11 @@ pub proof fn no_mower_is_given_a_shut_yard(
   }
 
   prove every start in ground.trailers { has_trailer(plan, start) }
-  prove walks.has_no_entrance(lanes(ground, mower), yard)
+  prove walks.has_no_entrance(drivable_spots(ground, mower), yard)
   prove every spot: Patch {
     if can_get_to(ground, mower, spot) { not yard.has(spot) }
   } by {
-    walks.stays_outside(lanes(ground, mower), ground.trailers, yard, spot)
+    walks.stays_outside(drivable_spots(ground, mower), ground.trailers, yard, spot)
   }
 
   prove reach.can_cut(ground, mower, patch)

@@ -162,11 +162,11 @@ pub proof fn nothing_is_given_through_a_gap(
 
   claim is_outside_or_on_rim(yard, patch)
 
-  spec lanes = reach.lanes(ground, mowers[at])
+  spec drivable = reach.drivable_spots(ground, mowers[at])
   prove every spot: Patch {
     not (yard.has(spot) and can_get_to(ground, mowers[at], spot))
   } by {
-    walks.stays_outside(lanes, ground.trailers, yard, spot)
+    walks.stays_outside(drivable, ground.trailers, yard, spot)
   }
 
   an_unused_way_in_gives_nothing(ground, mowers, choices, at, yard, patch)
@@ -216,10 +216,10 @@ pub proof fn an_unused_way_in_gives_nothing(
   claim is_outside_or_on_rim(yard, patch)
 
   spec mower = mowers[at]
-  spec lines = reach.narrow_gaps(ground, mower)
+  spec narrow_gaps = reach.narrow_gaps_for(ground, mower)
   prove can_cut(ground, mower, patch)
   prove every pass: Run {
-    if reach.is_pass(ground, mower, pass) and ways.cuts(lines, mower.width, pass, patch) {
+    if reach.is_pass(ground, mower, pass) and ways.cuts(narrow_gaps, mower.width, pass, patch) {
       is_outside_or_on_rim(yard, patch)
     }
   } by {
@@ -231,7 +231,7 @@ pub proof fn an_unused_way_in_gives_nothing(
 
     prove only_pokes_in(ground, mower, pass.y, yard)
     prove can_get_to(ground, mower, Patch { x: pass.span.from, y: pass.y })
-    ways.cuts_only_the_rim(lines, mower.width, pass, yard, patch)
+    ways.cuts_only_the_rim(narrow_gaps, mower.width, pass, yard, patch)
   }
 }
 

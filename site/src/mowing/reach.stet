@@ -1,4 +1,8 @@
-// What one mower can reach. The spec functions define that, and the code is proved to match.
+// What one mower can cut. The spec functions define that, and the code is proved to match.
+//
+// It goes in four steps. The mower fits at some spots. It can get to those that lead to a trailer
+// through no narrow gap. Each run of those along a row is a pass. And each pass cuts what the deck
+// goes over on its own side of any narrow gap, which ways.stet defines and swath.stet finds.
 import ../grid/flood { flood }
 import ../grid/region { Patch, Region, Run }
 import ../grid/row { Span }
@@ -19,7 +23,8 @@ pub spec fn fits(ground: Ground, mower: Mower, spot: Patch) -> Bool {
 
 // Whether the mower can drive here from a trailer, a patch at a time, and fit all the way.
 pub spec fn can_get_to(ground: Ground, mower: Mower, spot: Patch) -> Bool {
-  fits(ground, mower, spot) and walks.is_connected(lanes(ground, mower), ground.trailers, spot)
+  fits(ground, mower, spot)
+    and walks.is_connected(drivable_spots(ground, mower), ground.trailers, spot)
 }
 
 // Whether the patch lies across a gap that the mower is too wide for, and can't climb the side of.
@@ -51,17 +56,18 @@ pub spec fn can_cut(ground: Ground, mower: Mower, patch: Patch) -> Bool {
   }
 
   any pass: Run {
-    is_pass(ground, mower, pass) and ways.cuts(narrow_gaps(ground, mower), mower.width, pass, patch)
+    is_pass(ground, mower, pass)
+      and ways.cuts(narrow_gaps_for(ground, mower), mower.width, pass, patch)
   }
 }
 
 // All the ground that the mower could cut, whether or not it's grass.
 pub fn reach(ground: Ground, mower: Mower) -> Region {
   claim every patch: Patch { result.has(patch) == can_cut(ground, mower, patch) }
-  claim can_be_found(ground, mower)
+  claim finds_spots_and_gaps(ground, mower)
 
-  (lines, brush) = (narrow_gaps(ground, mower), footprint(mower.width))
-  passes = flood(lanes(ground, mower), ground.trailers).runs()
+  (narrow_gaps, brush) = (narrow_gaps_for(ground, mower), footprint(mower.width))
+  passes = flood(drivable_spots(ground, mower), ground.trailers).runs()
   prove every pass: Run { passes.has(pass) == is_pass(ground, mower, pass) }
   var cut = Region(ground.rows)
   for at, pass in passes {
@@ -69,10 +75,10 @@ pub fn reach(ground: Ground, mower: Mower) -> Region {
     invariant every patch: Patch {
       cut.has(patch)
         == (0 <= patch.y < ground.rows
-          and any done in passes[..at] { ways.cuts(lines, mower.width, done, patch) })
+          and any done in passes[..at] { ways.cuts(narrow_gaps, mower.width, done, patch) })
     }
 
-    cut.add_all(swath.cut_on(lines, mower.width, brush, pass))
+    cut.add_all(swath.cut_on(narrow_gaps, mower.width, brush, pass))
   }
 
   prove every pass in passes {
@@ -85,31 +91,32 @@ pub fn reach(ground: Ground, mower: Mower) -> Region {
 }
 
 // The spots where the mower fits, less any on the line across a gap that's too narrow for it.
-pub fn lanes(ground: Ground, mower: Mower) -> Region {
+pub fn drivable_spots(ground: Ground, mower: Mower) -> Region {
   claim result.rows.size == ground.rows
   claim every spot: Patch {
     result.has(spot) == (fits(ground, mower, spot) and not is_in_narrow_gap(ground, mower, spot))
   }
 
-  room(ground, mower).without(narrow_gaps(ground, mower))
+  fitting_spots(ground, mower).without(narrow_gaps_for(ground, mower))
 }
 
-pub fn narrow_gaps(ground: Ground, mower: Mower) -> Region {
+// The patches that lie across the gaps that are too narrow for the mower.
+pub fn narrow_gaps_for(ground: Ground, mower: Mower) -> Region {
   claim result.rows.size == ground.rows
   claim every patch: Patch {
     result.has(patch) == (0 <= patch.y < ground.rows and is_in_narrow_gap(ground, mower, patch))
   }
 
-  var lines = Region(ground.rows)
+  var narrow_gaps = Region(ground.rows)
   for gap in ground.gaps {
-    if gap.inches < mower.width and gap.slope > mower.slope_limit { lines.add_all(gap.line) }
+    if gap.inches < mower.width and gap.slope > mower.slope_limit { narrow_gaps.add_all(gap.line) }
   }
 
-  lines
+  narrow_gaps
 }
 
 // The spots where the mower fits, whether or not it can get to them.
-pub fn room(ground: Ground, mower: Mower) -> Region {
+pub fn fitting_spots(ground: Ground, mower: Mower) -> Region {
   claim result.rows.size == ground.rows
   claim every spot: Patch { result.has(spot) == fits(ground, mower, spot) }
 
@@ -136,9 +143,10 @@ fn spots_on_site(ground: Ground, width: deck.Width) -> Region {
   )
 }
 
-// Whether the code that `can_cut` calls returns.
-pub spec fn can_be_found(ground: Ground, mower: Mower) -> Bool {
-  lanes(ground, mower) returns _ and narrow_gaps(ground, mower) returns _
+// Whether the two functions that `can_cut` is defined by return. That isn't proved of all ground,
+// so a proof that compares two grounds has to be told it of each.
+pub spec fn finds_spots_and_gaps(ground: Ground, mower: Mower) -> Bool {
+  drivable_spots(ground, mower) returns _ and narrow_gaps_for(ground, mower) returns _
 }
 
 // What a mower can cut depends only on where it may be, where it starts, and the gaps.
@@ -149,11 +157,16 @@ pub proof fn cuts_alike(ground: Ground, other: Ground, mower: Mower, patch: Patc
 
   require every spot: Patch { ground.trailers.has(spot) == other.trailers.has(spot) }
   require ground.gaps == other.gaps and ground.rows == other.rows
-  require can_be_found(ground, mower) and can_be_found(other, mower)
+  require finds_spots_and_gaps(ground, mower) and finds_spots_and_gaps(other, mower)
   claim can_cut(ground, mower, patch) == can_cut(other, mower, patch)
 
-  walks.connects_alike(lanes(ground, mower), ground.trailers, lanes(other, mower), other.trailers)
-  prove narrow_gaps(ground, mower) == narrow_gaps(other, mower)
+  walks.connects_alike(
+    drivable_spots(ground, mower),
+    ground.trailers,
+    drivable_spots(other, mower),
+    other.trailers,
+  )
+  prove narrow_gaps_for(ground, mower) == narrow_gaps_for(other, mower)
   prove every spot: Patch {
     can_get_to(ground, mower, spot) == can_get_to(other, mower, spot)
   }

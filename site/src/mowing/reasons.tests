@@ -17,7 +17,7 @@ test "one spot has room just when it's in the mower's room" (
 
   ground = yard(lines.map(line => line[..]))
   mower = machine(width, slope_limit: if can_climb { 20 } else { 19 })
-  (spots, strokes) = (reach.room(ground, mower), footprint(width))
+  (spots, strokes) = (reach.fitting_spots(ground, mower), footprint(width))
   for at in 0..144 {
     spot = Patch { x: at % 12, y: at / 12 }
     expect has_room(ground, mower, strokes, spot) == spots.has(spot)

@@ -3,7 +3,7 @@ import ../grid/region { Patch, Region }
 import ./choices { Choice, chosen_at, chosen_for }
 import ./ground { Ground }
 import ./mower { Mower }
-import ./reach { can_be_found, can_cut, reach }
+import ./reach { can_cut, finds_spots_and_gaps, reach }
 
 // `by_mower` is in the same order as the list of mowers.
 pub data Shares { by_mower: List<Region>, by_hand: Region }
@@ -30,7 +30,7 @@ pub fn share_out(ground: Ground, mowers: [Mower], choices: [Choice]) -> Shares {
   claim result.by_mower.size == mowers.size
 
   // A proof that compares two plans needs this, to speak of what each mower can cut in both.
-  claim every mower in mowers { can_be_found(ground, mower) }
+  claim every mower in mowers { finds_spots_and_gaps(ground, mower) }
 
   // A mower gets just the grass that it can cut, and that none with an earlier pick can.
   claim every patch: Patch {

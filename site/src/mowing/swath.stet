@@ -1,28 +1,33 @@
-// Finds what a mower cuts on one pass, as ways.stet defines it.
-import ../grid/flood { flood }
+// Finds what a mower cuts on one pass, as ways.stet defines it. Most passes meet no narrow gap, and
+// cut their whole swath. The others are left to band.stet.
 import ../grid/region { Patch, Region, Run }
-import ../grid/row { Row, Span }
-import ../grid/sweep { paints, sweep }
-import ./deck { Width, covers, is_footprint, patches_across }
-import ./ways { cuts, is_below, is_in_swath, touches }
+import ../grid/row { Span }
+import ../grid/sweep { paints }
+import ../grid/walks { Steps }
+import ./band
+import ./deck { Width, covers, is_footprint }
+import ./ways { cuts, has_way, is_in_swath }
 
 // `brush` is the deck's footprint, which is too slow to make for each pass.
-pub fn cut_on(lines: Region, width: Width, brush: [Run], pass: Run) -> List<Run> {
-  proved require 0 <= pass.y < lines.rows.size
+pub fn cut_on(narrow_gaps: Region, width: Width, brush: [Run], pass: Run) -> List<Run> {
+  proved require 0 <= pass.y < narrow_gaps.rows.size
   proved require is_footprint(width, brush) and pass.span.from < pass.span.to
   claim every patch: Patch {
-    result.any(run => run.has(patch)) == cuts(lines, width, pass, patch)
+    result.any(run => run.has(patch)) == cuts(narrow_gaps, width, pass, patch)
   }
 
   swath = swath_of(width, brush, pass)
-  if swath.any(run => lines.meets(run)) { return near_side(lines, width, pass, swath) }
+  if swath.any(run => narrow_gaps.meets(run)) {
+    return band.near_side(narrow_gaps, width, pass, swath)
+  }
+
   prove every patch: Patch {
-    if is_in_swath(width, pass, patch) { cuts(lines, width, pass, patch) }
+    if is_in_swath(width, pass, patch) { cuts(narrow_gaps, width, pass, patch) }
   } by {
     prove every spot: Patch {
-      if pass.has(spot) and covers(width, spot, patch) { cuts(lines, width, pass, patch) }
+      if pass.has(spot) and covers(width, spot, patch) { cuts(narrow_gaps, width, pass, patch) }
     } by {
-      ways.has_straight_way(lines, width, pass, spot, patch)
+      has_straight_way(narrow_gaps, width, pass, spot, patch)
     }
   }
 
@@ -58,90 +63,31 @@ fn dragged(stroke: Run, pass: Run) -> Run {
   run
 }
 
-// Its regions have only the swath's rows, counted from `top`, since a large site has thousands.
-fn near_side(lines: Region, width: Width, pass: Run, swath: [Run]) -> List<Run> {
-  proved require 0 <= pass.y < lines.rows.size
-  proved require every patch: Patch {
-    swath.any(run => run.has(patch)) == is_in_swath(width, pass, patch)
+// With no gap in the swath, there's a way along the pass to each spot, and out to all it covers.
+proof fn has_straight_way(narrow_gaps: Region, width: Width, pass: Run, spot: Patch, end: Patch) {
+  require every patch: Patch {
+    not (is_in_swath(width, pass, patch) and narrow_gaps.has(patch))
   }
 
-  claim every patch: Patch {
-    result.any(run => run.has(patch)) == cuts(lines, width, pass, patch)
-  }
+  require pass.has(spot) and covers(width, spot, end)
 
-  half = patches_across(width) / 2
-  top = pass.y - half
-  var whole = Region(2 * half + 1)
-  whole.add_all(lowered(swath, -top))
-  shut = Region { rows: List.filled_by(whole.rows.size, y => lines.rows.get(top + y) else Row()) }
-  (open, start) = (whole.without(shut), Patch { x: pass.span.from, y: half })
-  cut = whole.within(with_rim(flood(open, [start]))).runs()
+  spec count = spot.x - pass.span.from + (end.x - spot.x).abs() + (end.y - spot.y).abs()
 
-  prove every patch: Patch {
-    if is_in_swath(width, pass, patch) { 0 <= patch.y - top <= 2 * half }
-  }
+  decreases count
 
-  prove every patch: Patch {
-    every near: Patch {
-      if is_below(patch, near, top) { whole.has(near) == is_in_swath(width, pass, patch) }
+  claim has_way(narrow_gaps, width, pass, end, Steps { count })
+
+  if end != spot {
+    nearer = if end.y != spot.y {
+      Patch { ..end, y: if end.y < spot.y { end.y + 1 } else { end.y - 1 } }
+    } else {
+      Patch { ..end, x: if end.x < spot.x { end.x + 1 } else { end.x - 1 } }
     }
+
+    deck.has_no_hollow(width, spot, end, nearer)
+    has_straight_way(narrow_gaps, width, pass, spot, nearer)
+  } else if spot.x > pass.span.from {
+    back = Patch { ..spot, x: spot.x - 1 }
+    has_straight_way(narrow_gaps, width, pass, back, back)
   }
-
-  prove ways.is_frame(lines, width, pass, open, start, top)
-  runs = lowered(cut, top)
-  prove every patch: Patch {
-    if is_in_swath(width, pass, patch) {
-      runs.any(run => run.has(patch)) == cuts(lines, width, pass, patch)
-    }
-  } by {
-    near = Patch { ..patch, y: patch.y - top }
-    ways.cuts_in_frame(lines, width, pass, open, start, top, patch, near)
-  }
-
-  runs
-}
-
-fn with_rim(region: Region) -> Region {
-  claim every patch: Patch {
-    result.has(patch)
-      == (0 <= patch.y < region.rows.size
-        and any end: Patch { region.has(end) and touches(patch, end) })
-  }
-
-  across = Span { from: -1, to: 2 }
-  sweep(region, [
-    Run { y: -1, span: across },
-    Run { y: 0, span: across },
-    Run { y: 1, span: across },
-  ])
-}
-
-fn lowered(runs: [Run], rows: Int) -> List<Run> {
-  claim every patch: Patch {
-    every other: Patch {
-      if is_below(patch, other, rows) {
-        result.any(run => run.has(patch)) == runs.any(run => run.has(other))
-      }
-    }
-  }
-
-  claim every patch: Patch {
-    if result.any(run => run.has(patch)) {
-      any other: Patch {
-        is_below(patch, other, rows) and runs.any(run => run.has(other))
-      }
-    }
-  }
-
-  moved = runs.map(run => Run { ..run, y: run.y + rows })
-  prove every at in 0..runs.size {
-    every patch: Patch {
-      other = Patch { x: patch.x, y: runs[at].y }
-      if moved[at].has(patch) {
-        is_below(patch, other, rows) and runs.any(run => run.has(other))
-      }
-    }
-  }
-
-  moved
 }
