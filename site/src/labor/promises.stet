@@ -1,16 +1,15 @@
 // The brief's rules, from the plan that was drawn to the estimate that the page shows. They rest on
-// mowing/promises.stet, which has them for any ground. None of this runs.
+// mowing/promises.stet, which has them for any ground. Those about yards are in shut_yards.stet.
+// None of this runs.
 import ../editing/edits { with_choice }
-import ../grid/region { Patch, Region, patch_inches }
-import ../grid/walks
+import ../grid/region { Patch }
 import ../mowing/choices { chosen_at }
 import ../mowing/deck
-import ../mowing/ground { Ground }
 import ../mowing/mower { Mower }
 import ../mowing/promises as mowing
-import ../mowing/reach { can_cut, can_get_to, drivable_spots }
+import ../mowing/reach { can_cut, can_get_to }
 import ../plan/gaps
-import ../plan/meaning { has_trailer, is_chosen, is_grass, is_open, stops_mowers, takes_up }
+import ../plan/meaning { is_chosen, is_grass, is_open, stops_mowers, takes_up }
 import ../plan/picture { Picture }
 import ../plan/plan { Plan }
 import ./estimate { Estimate, estimate }
@@ -138,73 +137,6 @@ pub proof fn no_mower_crosses_what_it_must_stay_off(
   claim every patch: Patch {
     if deck.covers(mower.width, spot, patch) { is_open(plan, patch, mower.slope_limit) }
   }
-}
-
-// Whether the patch is closed to the mower, or in a gap that's narrower than it, across or down.
-spec fn is_pinched(plan: Plan, mower: Mower, patch: Patch) -> Bool {
-  any a: Patch {
-    any b: Patch {
-      is_across = a.y == patch.y and b.y == patch.y and a.x <= patch.x <= b.x
-      is_down = a.x == patch.x and b.x == patch.x and a.y <= patch.y <= b.y
-      not is_open(plan, a, mower.slope_limit)
-        and not is_open(plan, b, mower.slope_limit)
-        and (is_across or is_down)
-        and (b.x - a.x + b.y - a.y - 1) * patch_inches < mower.width
-    }
-  }
-}
-
-// Whether each step into the yard begins or ends at a pinch.
-spec fn is_shut(plan: Plan, mower: Mower, yard: Region) -> Bool {
-  every a: Patch {
-    every b: Patch {
-      if walks.leads_into(yard, a, b) { is_pinched(plan, mower, a) or is_pinched(plan, mower, b) }
-    }
-  }
-}
-
-// Take a yard of any shape, with no trailer in it, and no gate as wide as a mower. That mower is
-// given only what its deck reaches from outside, which is less than half its width and a patch in.
-// That holds whatever gaps the survey finds. For those that it does, mowing/promises.stet has more.
-pub proof fn no_mower_is_given_a_shut_yard(
-  plan: Plan,
-  shown: Estimate,
-  at: Size,
-  yard: Region,
-  patch: Patch,
-) {
-  require shown == estimate(plan)
-  require at < plan.mowers.size and shown.shares.by_mower[at].has(patch)
-  require every spot: Patch { not (yard.has(spot) and has_trailer(plan, spot)) }
-  require is_shut(plan, plan.mowers[at], yard)
-
-  claim any outside: Patch {
-    patches_apart = max((patch.x - outside.x).abs(), (patch.y - outside.y).abs())
-    not yard.has(outside) and 2 * (patches_apart - 1) * patch_inches < plan.mowers[at].width
-  }
-
-  spec ground = shown.ground
-  spec mower = plan.mowers[at]
-  prove every spot: Patch {
-    if reach.fits(ground, mower, spot) { not is_pinched(plan, mower, spot) }
-  } by {
-    fits_no_pinch(plan, ground, mower, spot)
-  }
-
-  prove every start in ground.trailers { has_trailer(plan, start) }
-  prove walks.has_no_entrance(drivable_spots(ground, mower), yard)
-  prove every spot: Patch {
-    if can_get_to(ground, mower, spot) { not yard.has(spot) }
-  } by {
-    walks.stays_outside(drivable_spots(ground, mower), ground.trailers, yard, spot)
-  }
-
-  prove reach.can_cut(ground, mower, patch)
-}
-
-proof fn fits_no_pinch(plan: Plan, ground: Ground, mower: Mower, spot: Patch) {
-  require meaning.is_ground_of(plan, ground) and reach.fits(ground, mower, spot)
-  claim not is_pinched(plan, mower, spot)
 }
 
 // Choosing, placing or removing a picture changes nothing else in a plan, as placing.stet claims.

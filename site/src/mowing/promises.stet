@@ -1,13 +1,12 @@
 // What the foreman is promised, in terms of the harm that must never happen. None of this runs.
-import ../grid/region { Patch, Region, Run, patch_inches }
-import ../grid/walks
+// The promises about a yard that's behind narrow gaps are in labor/shut_yards.stet.
+import ../grid/region { Patch, patch_inches }
 import ./choices { Choice, chosen_at }
 import ./deck
 import ./ground { Ground }
 import ./mower { Mower }
-import ./reach { can_cut, can_get_to, is_in_narrow_gap }
+import ./reach { can_cut, can_get_to }
 import ./shares { picks_before, share_out }
-import ./ways
 
 // No grass is missed or cut twice, and nobody is sent to cut what isn't grass.
 pub proof fn each_patch_has_one_owner(
@@ -125,114 +124,6 @@ pub proof fn keeps_its_distance(
   claim across * across + down * down >= mower.width * mower.width
 
   deck.covers_its_disc(mower.width, spot, patch, x, y)
-}
-
-spec fn is_shut_to(ground: Ground, mower: Mower, patch: Patch) -> Bool {
-  not ground.is_passable(patch, mower.slope_limit) or is_in_narrow_gap(ground, mower, patch)
-}
-
-spec fn is_outside_or_on_rim(yard: Region, patch: Patch) -> Bool {
-  any outside: Patch {
-    not yard.has(outside) and (patch.x - outside.x).abs() <= 1 and (patch.y - outside.y).abs() <= 1
-  }
-}
-
-// Take a yard of any shape, where a mower has no room at any trailer, and each way in crosses a gap
-// that's narrower than it. However far its deck could poke in, it's given only the yard's very rim.
-pub proof fn nothing_is_given_through_a_gap(
-  ground: Ground,
-  mowers: [Mower],
-  choices: [Choice],
-  at: Size,
-  yard: Region,
-  patch: Patch,
-) {
-  require at < mowers.size and share_out(ground, mowers, choices).by_mower[at].has(patch)
-  require every start in ground.trailers {
-    not (yard.has(start) and reach.fits(ground, mowers[at], start))
-  }
-
-  require every a: Patch {
-    every b: Patch {
-      if walks.leads_into(yard, a, b) {
-        is_shut_to(ground, mowers[at], a) or is_shut_to(ground, mowers[at], b)
-      }
-    }
-  }
-
-  claim is_outside_or_on_rim(yard, patch)
-
-  spec drivable = reach.drivable_spots(ground, mowers[at])
-  prove every spot: Patch {
-    not (yard.has(spot) and can_get_to(ground, mowers[at], spot))
-  } by {
-    walks.stays_outside(drivable, ground.trailers, yard, spot)
-  }
-
-  an_unused_way_in_gives_nothing(ground, mowers, choices, at, yard, patch)
-}
-
-// Whether the deck goes over the patch while the mower is somewhere in this row.
-spec fn is_swept_from(ground: Ground, mower: Mower, row: Int, patch: Patch) -> Bool {
-  any spot: Patch {
-    spot.y == row and can_get_to(ground, mower, spot) and deck.covers(mower.width, spot, patch)
-  }
-}
-
-// Whether the deck, while the mower is in this row, comes into the yard only across narrow gaps.
-spec fn only_pokes_in(ground: Ground, mower: Mower, row: Int, yard: Region) -> Bool {
-  every a: Patch {
-    every b: Patch {
-      if walks.leads_into(yard, a, b)
-          and is_swept_from(ground, mower, row, a)
-          and is_swept_from(ground, mower, row, b) {
-        is_in_narrow_gap(ground, mower, a) or is_in_narrow_gap(ground, mower, b)
-      }
-    }
-  }
-}
-
-// Now take any yard that a mower can't drive into, whatever trailers and other ways in it has. The
-// mower isn't given a patch there that its deck gets to only by poking through a narrow gap.
-pub proof fn an_unused_way_in_gives_nothing(
-  ground: Ground,
-  mowers: [Mower],
-  choices: [Choice],
-  at: Size,
-  yard: Region,
-  patch: Patch,
-) {
-  require at < mowers.size and share_out(ground, mowers, choices).by_mower[at].has(patch)
-  require every spot: Patch {
-    not (yard.has(spot) and can_get_to(ground, mowers[at], spot))
-  }
-
-  require every row: Int {
-    if is_swept_from(ground, mowers[at], row, patch) {
-      only_pokes_in(ground, mowers[at], row, yard)
-    }
-  }
-
-  claim is_outside_or_on_rim(yard, patch)
-
-  spec mower = mowers[at]
-  spec narrow_gaps = reach.narrow_gaps_for(ground, mower)
-  prove can_cut(ground, mower, patch)
-  prove every pass: Run {
-    if reach.is_pass(ground, mower, pass) and ways.cuts(narrow_gaps, mower.width, pass, patch) {
-      is_outside_or_on_rim(yard, patch)
-    }
-  } by {
-    prove every under: Patch {
-      if ways.is_in_swath(mower.width, pass, under) {
-        is_swept_from(ground, mower, pass.y, under) and ground.is_on_site(under)
-      }
-    }
-
-    prove only_pokes_in(ground, mower, pass.y, yard)
-    prove can_get_to(ground, mower, Patch { x: pass.span.from, y: pass.y })
-    ways.cuts_only_the_rim(narrow_gaps, mower.width, pass, yard, patch)
-  }
 }
 
 // Among the first `count` mowers, if any can cut a patch, one of those picks before the rest.

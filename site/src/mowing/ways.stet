@@ -1,7 +1,6 @@
 // What it means for a pass to cut a patch. A pass is a drive along a run of spots, its swath is all
 // that the deck goes over, and `narrow_gaps` has the patches across gaps that are too narrow for
-// it. None of this runs: it's the definition that swath.stet is proved against, and the lemmas
-// about it.
+// it. None of this runs: it's the definition that swath.stet is proved against.
 import ../grid/region { Patch, Region, Run }
 import ../grid/walks { Steps, are_neighbors }
 import ./deck { Width, covers }
@@ -49,61 +48,5 @@ pub spec fn cuts(narrow_gaps: Region, width: Width, pass: Run, patch: Patch) -> 
 
   is_in_swath(width, pass, patch) and any end: Patch {
     touches(patch, end) and is_joined(narrow_gaps, width, pass, end)
-  }
-}
-
-// A pass that's outside a yard cuts only its rim, if the swath comes in nowhere but across a line.
-pub proof fn cuts_only_the_rim(
-  narrow_gaps: Region,
-  width: Width,
-  pass: Run,
-  yard: Region,
-  patch: Patch,
-) {
-  require is_shut_out(narrow_gaps, width, pass, yard) and cuts(narrow_gaps, width, pass, patch)
-  claim any outside: Patch {
-    not yard.has(outside) and (patch.x - outside.x).abs() <= 1 and (patch.y - outside.y).abs() <= 1
-  }
-
-  prove every end: Patch {
-    every steps: Steps {
-      not (has_way(narrow_gaps, width, pass, end, steps) and yard.has(end))
-    }
-  } by {
-    way_stays_outside(narrow_gaps, width, pass, yard, end, steps)
-  }
-}
-
-pub spec fn is_shut_out(narrow_gaps: Region, width: Width, pass: Run, yard: Region) -> Bool {
-  not yard.has(Patch { x: pass.span.from, y: pass.y }) and every a: Patch {
-    every b: Patch {
-      if walks.leads_into(yard, a, b)
-          and is_in_swath(width, pass, a)
-          and is_in_swath(width, pass, b) {
-        narrow_gaps.has(a) or narrow_gaps.has(b)
-      }
-    }
-  }
-}
-
-proof fn way_stays_outside(
-  narrow_gaps: Region,
-  width: Width,
-  pass: Run,
-  yard: Region,
-  end: Patch,
-  steps: Steps,
-) {
-  require is_shut_out(narrow_gaps, width, pass, yard)
-  decreases steps.count
-  claim not (has_way(narrow_gaps, width, pass, end, steps) and yard.has(end))
-
-  if steps.count > 0 {
-    fewer = Steps { count: steps.count - 1 }
-    prove every before: Patch {
-      not (has_way(narrow_gaps, width, pass, before, fewer) and yard.has(before))
-    } by {
-      way_stays_outside(narrow_gaps, width, pass, yard, before, fewer)
-    }
   }
 }
