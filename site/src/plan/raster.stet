@@ -7,8 +7,8 @@ import ./shape { Bounds, Shape }
 
 const side = F64(patch_inches)
 
-// A straight line between two places, which needn't be on whole inches.
-data Line { from: Vector, to: Vector }
+// Its ends aren't named `from` and `to`, as a Span's are, for the reason that's given at Vector.
+data Line { start: Vector, end: Vector }
 
 // The patches that the shape overlaps, in the order of their rows.
 pub fn patches_under(shape: Shape) -> List<Run> {
@@ -100,8 +100,8 @@ fn beside(a: Point, b: Point, distance: F64) -> Line {
   length = a.distance_to(b)
   (across, down) = (F64(a.y - b.y) * distance / length, F64(b.x - a.x) * distance / length)
   Line {
-    from: Vector { east: F64(a.x) + across, south: F64(a.y) + down },
-    to: Vector { east: F64(b.x) + across, south: F64(b.y) + down },
+    start: Vector { east: F64(a.x) + across, south: F64(a.y) + down },
+    end: Vector { east: F64(b.x) + across, south: F64(b.y) + down },
   }
 }
 
@@ -113,11 +113,11 @@ fn add_circle(edit found: List<F64>, center: Point, radius: F64, top: F64) {
 }
 
 fn add_line(edit found: List<F64>, line: Line, top: F64) {
-  Line { from, to } = line
-  if max(from.south, to.south) <= top or min(from.south, to.south) >= top + side { return }
-  if from.south == to.south { return found.extend([from.east, to.east]) }
-  for end in [from.south, to.south] {
-    down = end.clamp(top, top + side) - from.south
-    found.push(from.east + down * (to.east - from.east) / (to.south - from.south))
+  Line { start, end } = line
+  if max(start.south, end.south) <= top or min(start.south, end.south) >= top + side { return }
+  if start.south == end.south { return found.extend([start.east, end.east]) }
+  for south in [start.south, end.south] {
+    down = south.clamp(top, top + side) - start.south
+    found.push(start.east + down * (end.east - start.east) / (end.south - start.south))
   }
 }
