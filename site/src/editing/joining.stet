@@ -52,6 +52,8 @@ fn with_new_bed(plan: Plan, members: [Item]) -> Plan? {
   radius = try members.map(item => mulch_for(item).radius).max()
   bed = Shape { corners: hull(members.flat_map(item => item.shape.corners)), radius }
   if plan.items.any(item => item.kind is :bed and item.shape == bed) { return none }
+
+  // The bed is on the site, since each of its corners is a member's.
   prove every corner in bed.corners {
     any item in members { item.shape.corners.has(corner) }
   }

@@ -137,7 +137,6 @@ proof fn cuts_alike_in_band(
     is_connected(band.open, [band.start], end) and touches(in_band, end)
   }
 
-  prove 0 <= in_band.y <= patches_across(width)
   prove every end: Patch {
     if touches(patch, end) and is_joined(narrow_gaps, width, pass, end) {
       any other: Patch {

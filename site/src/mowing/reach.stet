@@ -87,6 +87,15 @@ pub fn reach(ground: Ground, mower: Mower) -> Region {
     }
   }
 
+  // No pass has been left out.
+  prove every pass: Run {
+    every patch: Patch {
+      if is_pass(ground, mower, pass) and ways.cuts(narrow_gaps, mower.width, pass, patch) {
+        passes.has(pass) and cut.has(patch)
+      }
+    }
+  }
+
   cut
 }
 

@@ -84,6 +84,7 @@ proof fn has_straight_way(narrow_gaps: Region, width: Width, pass: Run, spot: Pa
       Patch { ..end, x: if end.x < spot.x { end.x + 1 } else { end.x - 1 } }
     }
 
+    // The deck covers that patch too, so the way can come through it.
     deck.has_no_hollow(width, spot, end, nearer)
     has_straight_way(narrow_gaps, width, pass, spot, nearer)
   } else if spot.x > pass.span.from {
