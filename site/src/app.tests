@@ -1,7 +1,7 @@
 import test_tabs { css, open_tab }
 import ./plan/item { Kind }
 import ./plan/sketches { box, disc, two_mower_lawn }
-import ./visits { open_with, text_of }
+import ./visits { drag, open_with, point_at, text_of }
 
 with test_tabs
 
@@ -9,6 +9,23 @@ test "the page opens on the sample site" {
   tab = open_tab("/")
   expect tab.count(css(".thing.tree")) == 18
   expect tab.texts(css(".caption")) == ["18°", "24°", "34°", "Offices", "Pond"]
+}
+
+test "the example in README.md gives the figures that it says" {
+  set_time_limit(120s)
+  tab = open_tab("/")
+  expect text_of(tab, "#total, #by-hand, tbody tr:first-child > :nth-child(2)")
+    == "21 h 37 min | 13 h 37 min | 14,847 sq ft"
+  point_at(tab, 26.0, 38.0)
+  expect text_of(tab, "#readout li") == "Walk-behind (36 in) | Zero-turn (72 in): no way in"
+  tab.click("Tree")
+  point_at(tab, 122.0, 68.0)
+  expect text_of(tab, "#price") == "A tree here: +17 min of hand trimming a season, +17 min in all"
+  tab.click("Select")
+  drag(tab, (128.0, 80.0), (156.0, 104.0))
+  expect text_of(tab, ".inspector h2, #saving") == "8 things | Saves 1 h 41 min a season"
+  tab.click("Join into one bed")
+  expect text_of(tab, "#total, #by-hand") == "19 h 56 min | 12 h 01 min"
 }
 
 // The times are worked out in labor/estimate.tests.
